@@ -1,0 +1,114 @@
+// Stretches of time within one calendar day, such as 09:00-12:30.
+
+pub const minutes_per_day = 24 * 60
+
+// Minutes since midnight, by the clock on the wall.
+pub type ClockTime = Int where 0 <= it <= minutes_per_day
+
+// Includes the minute that begins at `start`, but not the one that begins at `end`.
+pub data Span { start: ClockTime, end: ClockTime } where start < end
+
+pub const whole_day = Span { start: 0, end: minutes_per_day }
+
+pub fn Span.minutes(self) -> Int { @end - @start }
+
+pub Span is Shown {
+  fn text(self) -> Text { "{clock_text(@start)}-{clock_text(@end)}" }
+}
+
+pub Span is FromText {
+  misfit = "must be a span within one day, such as 09:00-17:30 or 22:00-24:00"
+
+  fn read(text: Str) -> Span? {
+    (first, second) = text.cut('-')
+    start = try read_clock(first)
+    end = try read_clock(try second)
+    if start < end { Span { start, end } } else { none }
+  }
+}
+
+fn clock_text(at: ClockTime) -> Text { "{(at / 60).zero_pad(2)}:{(at % 60).zero_pad(2)}" }
+
+fn read_clock(text: Str) -> ClockTime? {
+  (hour_digits, some(minute_digits)) = text.cut(':') else return none
+  if hour_digits.size > 2 or minute_digits.size != 2 { return none }
+  hour = try hour_digits.parse_digits(10)
+  minute = try minute_digits.parse_digits(10)
+  if hour > 24 or minute > 59 { return none }
+  ClockTime.of(hour * 60 + minute)
+}
+
+pub spec fn covers(spans: [Span], minute: Int) -> Bool {
+  any span in spans { span.start <= minute < span.end }
+}
+
+// How many of the minutes from `start` up to `end` are in at least one of the spans.
+pub spec fn covered_count(spans: [Span], start: Int, end: Int) -> Int {
+  claim 0 <= result <= max(end - start, 0)
+  decreases max(end - start, 0)
+
+  if end <= start { return 0 }
+  covered_count(spans, start, end - 1) + if covers(spans, end - 1) { 1 } else { 0 }
+}
+
+// Returns the parts of `period` that no span covers, in order. The spans may be in any order, and
+// may overlap.
+pub fn gaps(period: Span, spans: [Span]) -> List<Span> {
+  claim every minute: Int {
+    covers(result, minute) == (period.start <= minute < period.end and not covers(spans, minute))
+  }
+
+  claim result.sum(gap => gap.minutes())
+    == period.minutes() - covered_count(spans, period.start, period.end)
+
+  sorted = spans.sorted_by(span => span.start)
+  prove every minute: Int { covers(sorted, minute) == covers(spans, minute) }
+
+  var found = List<Span>(), reached = period.start
+  for at, span in sorted {
+    invariant period.start <= reached <= period.end
+    invariant every done in sorted[..at] { min(done.end, period.end) <= reached }
+    invariant every minute: Int {
+      covers(found, minute) == (period.start <= minute < reached and not covers(spans, minute))
+    }
+
+    invariant found.sum(gap => gap.minutes())
+      == reached - period.start - covered_count(spans, period.start, reached)
+
+    gap_end = max(reached, min(span.start, period.end))
+    span_end = max(reached, min(span.end, period.end))
+    prove every minute in reached..gap_end { not covers(sorted, minute) }
+    proof count_of_gap(spans, period.start, reached, gap_end)
+    proof count_of_run(spans, period.start, gap_end, span_end)
+    if reached < gap_end { found.push(Span { start: reached, end: gap_end }) }
+    reached = span_end
+  }
+
+  prove every minute in reached..period.end { not covers(sorted, minute) }
+  proof count_of_gap(spans, period.start, reached, period.end)
+  if reached < period.end { found.push(Span { start: reached, end: period.end }) }
+  found
+}
+
+// Counts a minute once, however many spans it's in.
+pub fn minutes_within(period: Span, spans: [Span]) -> Int {
+  claim result == covered_count(spans, period.start, period.end)
+
+  period.minutes() - gaps(period, spans).sum(gap => gap.minutes())
+}
+
+proof fn count_of_gap(spans: [Span], start: Int, middle: Int, end: Int) {
+  require start <= middle <= end, every minute in middle..end { not covers(spans, minute) }
+  claim covered_count(spans, start, end) == covered_count(spans, start, middle)
+  decreases end - middle
+
+  if middle < end { count_of_gap(spans, start, middle, end - 1) }
+}
+
+proof fn count_of_run(spans: [Span], start: Int, middle: Int, end: Int) {
+  require start <= middle <= end, every minute in middle..end { covers(spans, minute) }
+  claim covered_count(spans, start, end) == covered_count(spans, start, middle) + end - middle
+  decreases end - middle
+
+  if middle < end { count_of_run(spans, start, middle, end - 1) }
+}
