@@ -1,0 +1,172 @@
+// One tester's credit: an ordinary balance, and lots of crunch credit that expire.
+import time { Date }
+
+// The minutes in the calendar's ten thousand years. No amount that's given can mean more, and sums
+// of such amounts stay far from overflow.
+const max_minutes = 3_652_425 * 24 * 60
+
+pub type Minutes = Int where 0 <= it <= max_minutes
+pub type SignedMinutes = Int where -max_minutes <= it <= max_minutes
+
+// What's left of one day's crunch time. It can be used up to and including the day it expires.
+pub data Lot { earned: Date, expires: Date, minutes: Minutes }
+  where minutes > 0, "a lot must have some minutes",
+    earned <= expires, "a lot can't expire before it's earned"
+
+// `ordinary` is negative when the tester owes time.
+pub type Bank { pub readonly ordinary: Int, pub readonly lots: List<Lot> }
+  claim is_soonest_first(@lots)
+  // Nobody owes time while holding credit that could expire.
+  claim @ordinary >= 0 or @lots.is_empty()
+
+pub data Forfeit { expired: Int, over_cap: Int }
+
+pub data Overdrawn { date: Date, requested: Int, balance: Int }
+
+Overdrawn is Shown {
+  fn text(self) -> Text {
+    "can't pay {@requested} minutes on {@date}, when the balance is {@balance}"
+  }
+}
+
+spec fn is_soonest_first(lots: [Lot]) -> Bool {
+  every later in 0..lots.size {
+    every sooner in 0..later { lots[sooner].expires <= lots[later].expires }
+  }
+}
+
+// The minutes in the lots that expire on or before `deadline`.
+pub spec fn expiring_by(lots: [Lot], deadline: Date) -> Int {
+  lots.sum(lot => if lot.expires <= deadline { lot.minutes } else { 0 })
+}
+
+// The credit that would be gone by the end of `deadline`, if nothing were earned or used.
+pub spec fn at_risk(bank: Bank, today: Date, cap: Int, deadline: Date) -> Int {
+  over_cap = if month_end(today) <= deadline { max(bank.ordinary - cap, 0) } else { 0 }
+  expiring_by(bank.lots, deadline) + over_cap
+}
+
+pub fn month_end(date: Date) -> Date {
+  claim result.year == date.year and result.month == date.month
+  claim result.day == time.days_in_month(date.year, date.month)
+
+  date.year_month().last_day()
+}
+
+// If time is owed, the lots make it up, beginning with the one that expires soonest.
+pub fn Bank.new(ordinary: SignedMinutes, lots: [Lot]) -> Bank {
+  claim result.total() == ordinary + lots.sum(lot => lot.minutes)
+  claim if ordinary >= 0 {
+    result.ordinary == ordinary and is_permutation(result.lots, lots)
+  }
+
+  var sorted = lots.sorted_by(lot => lot.expires)
+  made_up = min(max(-ordinary, 0), sorted.sum(lot => lot.minutes))
+  draw_on_lots(edit sorted, made_up)
+  Bank { ordinary: ordinary + made_up, lots: sorted }
+}
+
+pub fn Bank.crunch(self) -> Int { @lots.sum(lot => lot.minutes) }
+
+pub fn Bank.total(self) -> Int { @ordinary + @crunch() }
+
+pub fn Bank.earn_ordinary(edit self, minutes: Minutes) {
+  claim @ordinary == old @ordinary + minutes and @lots == old @lots
+
+  @ordinary += minutes
+}
+
+// Makes up any time that's owed, and keeps the rest as a lot of its own.
+pub fn Bank.earn_crunch(edit self, lot: Lot) {
+  claim @total() == (old self).total() + lot.minutes
+  claim if old @ordinary >= 0 { @ordinary == old @ordinary and @lots.has(lot) }
+  claim every kept in old @lots { @lots.has(kept) }
+
+  made_up = min(max(-@ordinary, 0), lot.minutes)
+  @ordinary += made_up
+  if made_up == lot.minutes { return }
+
+  position = @lots.partition_point(held => held.expires <= lot.expires)
+  @lots.insert(position, Lot { ..lot, minutes: lot.minutes - made_up })
+}
+
+// Takes time off. What the credit doesn't cover is owed.
+pub fn Bank.draw(edit self, minutes: Minutes, today: Date, cap: Minutes) {
+  claim @total() == (old self).total() - minutes
+
+  // Whatever the deadline, no minute comes from later credit while any that's due by then is left.
+  claim every deadline: Date {
+    at_risk(self, today, cap, deadline) == max(at_risk(old self, today, cap, deadline) - minutes, 0)
+  }
+
+  // Ordinary credit above the cap is lost when this month ends, so its turn comes after the lots
+  // that expire by then, and before the others.
+  last_day = month_end(today)
+  due = @lots.sum(lot => if lot.expires <= last_day { lot.minutes } else { 0 })
+  from_over_cap = min(max(minutes - due, 0), max(@ordinary - cap, 0))
+  from_lots = min(minutes - from_over_cap, @crunch())
+  draw_on_lots(edit @lots, from_lots)
+  @ordinary -= minutes - from_lots
+}
+
+// Pays out credit, in the same order as time off draws on it.
+pub fn Bank.pay(edit self, minutes: Minutes, today: Date, cap: Minutes) {
+  claim fails == (minutes > 0 and minutes > (old self).total())
+  claim if fails { identical(self, old self) } else { @total() == (old self).total() - minutes }
+
+  // A payout never leaves anyone owing time.
+  claim if succeeds and minutes > 0 { @ordinary >= 0 }
+
+  if minutes == 0 { return }
+  if minutes > @total() {
+    fail Overdrawn { date: today, requested: minutes, balance: @total() }
+  }
+
+  @draw(minutes, today, cap)
+}
+
+// Forfeits what can't be carried into tomorrow.
+pub fn Bank.close_day(edit self, today: Date, cap: Minutes) -> Forfeit {
+  claim result.expired == expiring_by(old @lots, today)
+  claim @lots == (old @lots).filter(lot => lot.expires > today)
+  claim @ordinary == if today == month_end(today) { min(old @ordinary, cap) } else { old @ordinary }
+  claim result.over_cap == old @ordinary - @ordinary
+  claim @total() == (old self).total() - result.expired - result.over_cap
+
+  // Nobody loses credit and is left owing time.
+  claim if @ordinary < 0 { result.expired == 0 and result.over_cap == 0 }
+
+  expired = @lots.sum(lot => if lot.expires <= today { lot.minutes } else { 0 })
+  @lots.retain(lot => lot.expires > today)
+  over_cap = if today == month_end(today) { max(@ordinary - cap, 0) } else { 0 }
+  @ordinary -= over_cap
+  Forfeit { expired, over_cap }
+}
+
+// Takes the minutes from the front of the list, and drops the lots that are used up.
+fn draw_on_lots(edit lots: List<Lot>, minutes: Int) {
+  proved require is_soonest_first(lots), 0 <= minutes <= lots.sum(lot => lot.minutes)
+  claim is_soonest_first(lots)
+  claim lots.sum(lot => lot.minutes) == (old lots).sum(lot => lot.minutes) - minutes
+  claim every deadline: Date {
+    expiring_by(lots, deadline) == max(expiring_by(old lots, deadline) - minutes, 0)
+  }
+
+  claim if minutes == 0 { lots == old lots }
+
+  var used_up = 0, left = minutes
+  while used_up < lots.size and lots[used_up].minutes <= left {
+    invariant 0 <= used_up <= lots.size and left >= 0
+    invariant left == minutes - lots[..used_up].sum(lot => lot.minutes)
+    invariant every deadline: Date {
+      max(expiring_by(lots[used_up..], deadline) - left, 0)
+        == max(expiring_by(lots, deadline) - minutes, 0)
+    }
+
+    left -= lots[used_up].minutes
+    used_up += 1
+  }
+
+  lots.remove_range(0, used_up)
+  if left > 0 { lots[0].minutes -= left }
+}
