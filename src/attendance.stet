@@ -1,0 +1,58 @@
+// Sets one day's work against what was asked of it.
+import ./span { Span, covered_count, covers, gaps, minutes_per_day, minutes_within, whole_day }
+
+pub type DayMinutes = Int where 0 <= it <= minutes_per_day
+
+pub data Workday {
+  target: DayMinutes,
+  core: List<Span>,
+  outer_hours: Span,
+  is_crunch: Bool,
+  worked: List<Span>,
+  off: List<Span>,  // Approved time off, which excuses core hours.
+}
+
+pub data Attendance {
+  credited: DayMinutes,    // Worked within the outer hours.
+  uncredited: DayMinutes,  // Worked outside them.
+  earned_ordinary: DayMinutes,
+  earned_crunch: DayMinutes,
+  used: DayMinutes,  // The shortfall against the target, approved or not.
+  missed_core: List<Span>,
+}
+
+pub fn assess(day: Workday) -> Attendance {
+  claim result.credited == covered_count(day.worked, day.outer_hours.start, day.outer_hours.end)
+  claim result.earned_ordinary + result.earned_crunch == max(result.credited - day.target, 0)
+  claim result.used == max(day.target - result.credited, 0)
+  claim if day.is_crunch { result.earned_ordinary == 0 } else { result.earned_crunch == 0 }
+  claim every minute: Int {
+    covers(result.missed_core, minute)
+      == (covers(day.core, minute)
+        and not covers(day.worked, minute)
+        and not covers(day.off, minute))
+  }
+
+  credited = minutes_within(day.outer_hours, day.worked)
+  surplus = max(credited - day.target, 0)
+  Attendance {
+    credited,
+    uncredited: minutes_within(whole_day, day.worked) - credited,
+    earned_ordinary: if day.is_crunch { 0 } else { surplus },
+    earned_crunch: if day.is_crunch { surplus } else { 0 },
+    used: max(day.target - credited, 0),
+    missed_core: missed_core(day),
+  }
+}
+
+fn missed_core(day: Workday) -> List<Span> {
+  outside_core = gaps(whole_day, day.core)
+  gaps(whole_day, outside_core + day.worked + day.off)
+}
+
+// Extra work at another time of day never erases a missed minute of core hours.
+pub proof fn extra_work_erases_nothing(day: Workday, longer: Workday, extra: Span, minute: Int) {
+  require longer.core == day.core, longer.off == day.off, longer.worked == day.worked + [extra]
+  require not (extra.start <= minute < extra.end)
+  claim covers(assess(longer).missed_core, minute) == covers(assess(day).missed_core, minute)
+}
