@@ -1,4 +1,5 @@
 // One tester's credit: an ordinary balance, and lots of crunch credit that expire.
+import json { Json }
 import time { Date }
 
 // The minutes in the calendar's ten thousand years. No amount that's given can mean more, and sums
@@ -12,6 +13,8 @@ pub type SignedMinutes = Int where -max_minutes <= it <= max_minutes
 pub data Lot { earned: Date, expires: Date, minutes: Minutes }
   where minutes > 0, "a lot must have some minutes",
     earned <= expires, "a lot can't expire before it's earned"
+
+pub Lot is Json
 
 // `ordinary` is negative when the tester owes time.
 pub type Bank { pub readonly ordinary: Int, pub readonly lots: List<Lot> }

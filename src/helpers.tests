@@ -2,6 +2,7 @@
 import time { Date }
 import ./bank { Lot, Minutes }
 import ./span { Span }
+import ./timesheet { Duty, Policy, Timesheet, Week }
 
 pub fn span_of(text: Str) -> Span { Span.read(text) else panic("that isn't a span") }
 
@@ -13,4 +14,17 @@ pub fn on(text: Str) -> Date { Date.parse("2027-{text}") else panic("that isn't 
 
 pub fn lot_of(minutes: Minutes, expires: Str) -> Lot {
   Lot { earned: on("01-01"), expires: on(expires), minutes }
+}
+
+// Eight hours from Monday to Friday, a cap of ten hours, and lots that last 30 days.
+pub fn sheet_for(from: Str, through: Str) -> Timesheet {
+  duty = Duty { target: 480, core: spans_of("10:00-12:00 14:00-16:00") }
+  policy = Policy {
+    week: Week { monday: duty, tuesday: duty, wednesday: duty, thursday: duty, friday: duty },
+    outer_hours: span_of("07:00-20:00"),
+    carryover_cap: 600,
+    crunch_lasts_days: 30,
+  }
+
+  Timesheet { tester: "Mina", from: on(from), through: on(through), policy }
 }

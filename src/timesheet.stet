@@ -1,0 +1,116 @@
+// All that a manager supplies about one tester.
+import json { Json }
+import time { Date }
+import ./attendance { DayMinutes, Workday }
+import ./bank { Lot, Minutes, SignedMinutes }
+import ./span { Span, whole_day }
+
+pub data Timesheet {
+  tester: Text,
+  from: Date,
+  through: Date,  // The last day that has happened. Entries for later days are plans.
+  policy: Policy,
+  opening: Opening = Opening {},
+  crunch_dates: Set<Date> = Set(),
+  days: Map<Date, Entry> = Map(),
+} where from <= through, "`from` can't be later than `through`"
+
+pub data Policy {
+  week: Week,
+  outer_hours: Span,
+  crunch_outer_hours: Span? = none,  // Replaces `outer_hours` on crunch dates.
+  carryover_cap: Minutes,
+  crunch_lasts_days: Size,  // A lot expires this many days after the day it's earned.
+}
+
+// A weekday that's left out has no target and no core hours.
+pub data Week {
+  monday: Duty? = none,
+  tuesday: Duty? = none,
+  wednesday: Duty? = none,
+  thursday: Duty? = none,
+  friday: Duty? = none,
+  saturday: Duty? = none,
+  sunday: Duty? = none,
+}
+
+pub data Duty { target: DayMinutes, core: List<Span> = [] }
+
+pub data Opening { ordinary: SignedMinutes = 0, lots: List<Lot> = [] }
+
+pub data Entry {
+  worked: List<Span> = [],
+  off: List<Span> = [],   // Approved time off for part of the day.
+  day_off: Bool = false,  // Approved time off for all of it.
+  duty: Duty? = none,     // Replaces the weekday's duty, as on a holiday or a sick day.
+  paid: Minutes = 0,
+}
+
+pub Timesheet is Json
+
+// Each of these would otherwise drop a record, or count one twice.
+pub type Mistake =
+  | entry_before_start(Date)
+  | work_after_end(Date)
+  | opening_lot_expired(Lot)
+  | opening_lot_too_new(Lot)
+
+pub Mistake is Shown {
+  fn text(self) -> Text {
+    match self {
+      :entry_before_start(date) => "{date} has an entry, but is before `from`"
+      :work_after_end(date) => "{date} has worked spans, but is after `through`"
+      :opening_lot_expired(lot) => "an opening lot expired on {lot.expires}, before `from`"
+      :opening_lot_too_new(lot) => "an opening lot was earned on {lot.earned}, not before `from`"
+    }
+  }
+}
+
+// A misspelled field is refused, since skipping it could lose a day's work.
+pub fn Timesheet.from_json(source: [u8]) -> Timesheet { json.decode_strict<Timesheet>(source) }
+
+pub fn Timesheet.check_dates(self) {
+  for date, entry in @days {
+    if date < @from { fail Mistake.entry_before_start(date) }
+    if date > @through and not entry.worked.is_empty() { fail Mistake.work_after_end(date) }
+  }
+
+  for lot in @opening.lots {
+    if lot.expires < @from { fail Mistake.opening_lot_expired(lot) }
+    if lot.earned >= @from { fail Mistake.opening_lot_too_new(lot) }
+  }
+}
+
+pub fn Timesheet.entry(self, date: Date) -> Entry { @days.get(date) else Entry {} }
+
+pub fn Timesheet.workday(self, date: Date) -> Workday {
+  claim result.is_crunch == @crunch_dates.has(date)
+
+  entry = @entry(date)
+  duty = entry.duty else @policy.week.duty(date) else Duty { target: 0 }
+  is_crunch = @crunch_dates.has(date)
+  Workday {
+    target: duty.target,
+    core: duty.core,
+    outer_hours: @policy.outer_hours_on(is_crunch),
+    is_crunch,
+    worked: entry.worked,
+    off: if entry.day_off { [whole_day] } else { entry.off },
+  }
+}
+
+fn Policy.outer_hours_on(self, is_crunch: Bool) -> Span {
+  if is_crunch and @crunch_outer_hours is some(hours) { hours } else { @outer_hours }
+}
+
+fn Week.duty(self, date: Date) -> Duty? {
+  match date.weekday() {
+    1 => @monday
+    2 => @tuesday
+    3 => @wednesday
+    4 => @thursday
+    5 => @friday
+    6 => @saturday
+    else => @sunday
+  }
+}

@@ -1,0 +1,94 @@
+import ./helpers { lot_of, on, sheet_for, span_of, spans_of }
+
+const source = `
+  {
+    "tester": "Mina", "from": "2027-03-01", "through": "2027-03-31",
+    "policy": {
+      "week": {"monday": {"target": 480, "core": ["10:00-16:00"]}},
+      "outer_hours": "07:00-20:00", "carryover_cap": 600, "crunch_lasts_days": 30
+    },
+    "opening": {"ordinary": -5, "lots": [{"earned": "2027-01-01", "expires": "2027-03-09", "minutes": 90}]},
+    "crunch_dates": ["2027-03-01"],
+    "days": {"2027-03-01": {"worked": ["09:00-19:00"]}, "2027-03-08": {"day_off": true}}
+  }
+  `
+
+test "a timesheet is read from JSON" {
+  sheet = Timesheet.from_json(source)
+  expect sheet.opening == Opening { ordinary: -5, lots: [lot_of(90, "03-09")] }
+  expect sheet.workday(on("03-01")) == Workday {
+    target: 480,
+    core: spans_of("10:00-16:00"),
+    outer_hours: span_of("07:00-20:00"),
+    is_crunch: true,
+    worked: spans_of("09:00-19:00"),
+    off: [],
+  }
+
+  expect sheet.workday(on("03-08")).off == [whole_day]
+}
+
+test "wrong names, repeated dates and numbers out of range are refused" {
+  (right, wrong) = each(
+    ("worked", "wroked"),
+    ("2027-03-08", "2027-03-01"),
+    ("2027-03-31", "2027-02-28"),
+    ("2027-03-09", "2026-12-31"),
+    ("480", "1441"),
+    ("600", "-1"),
+    (": 90", ": 0"),
+    (": 30", ": -1"),
+    ("-5", "-9223372036854775808"),
+  )
+  expect Timesheet.from_json(source.replace(right, wrong)) fails json.Error { .. }
+}
+
+test "each weekday has its own duty" {
+  var sheet = sheet_for("03-01", "03-07")
+  sheet.policy.week = Week {
+    monday: Duty { target: 1 },
+    tuesday: Duty { target: 2 },
+    wednesday: Duty { target: 3 },
+    thursday: Duty { target: 4 },
+    friday: Duty { target: 5 },
+    saturday: Duty { target: 6 },
+    sunday: Duty { target: 7 },
+  }
+
+  for date in sheet.from.through(sheet.through) { expect sheet.workday(date).target == date.day }
+}
+
+test "a holiday has no target and no core hours" {
+  var sheet = sheet_for("03-01", "03-07")
+  sheet.days[on("03-02")] = Entry { duty: Duty { target: 0 } }
+  holiday = sheet.workday(on("03-02"))
+  expect holiday.target == 0 and holiday.core.is_empty()
+}
+
+test "crunch dates may have wider outer hours" {
+  var sheet = sheet_for("03-01", "03-07")
+  sheet.policy.crunch_outer_hours = whole_day
+  sheet.crunch_dates.add(on("03-02"))
+  expect sheet.workday(on("03-01")).outer_hours == span_of("07:00-20:00")
+  expect sheet.workday(on("03-02")).outer_hours == whole_day
+}
+
+test "a record that wouldn't be counted is refused" {
+  var sheet = sheet_for("03-01", "03-07")
+  sheet.days[on("03-08")] = Entry { day_off: true }
+  sheet.check_dates()
+  sheet.days[on("03-08")] = Entry { worked: spans_of("09:00-17:00") }
+  expect sheet.check_dates() fails :work_after_end(_)
+  sheet.days = Map.of_pairs([(on("02-28"), Entry {})])
+  expect sheet.check_dates() fails :entry_before_start(_)
+}
+
+test "an opening lot was earned before the first day, and lasts until then" {
+  var sheet = sheet_for("03-01", "03-07")
+  sheet.opening.lots = [lot_of(5, "03-01")]
+  sheet.check_dates()
+  sheet.opening.lots = [lot_of(5, "02-28")]
+  expect sheet.check_dates() fails :opening_lot_expired(_)
+  sheet.opening.lots = [Lot { earned: on("03-01"), expires: on("04-01"), minutes: 5 }]
+  expect sheet.check_dates() fails :opening_lot_too_new(_)
+}
