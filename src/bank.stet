@@ -38,6 +38,8 @@ spec fn is_soonest_first(lots: [Lot]) -> Bool {
   }
 }
 
+pub spec fn balance(bank: Bank) -> Int { bank.ordinary + bank.lots.sum(lot => lot.minutes) }
+
 // The minutes in the lots that expire on or before `deadline`.
 pub spec fn expiring_by(lots: [Lot], deadline: Date) -> Int {
   lots.sum(lot => if lot.expires <= deadline { lot.minutes } else { 0 })
@@ -58,7 +60,7 @@ pub fn month_end(date: Date) -> Date {
 
 // If time is owed, the lots make it up, beginning with the one that expires soonest.
 pub fn Bank.new(ordinary: SignedMinutes, lots: [Lot]) -> Bank {
-  claim result.total() == ordinary + lots.sum(lot => lot.minutes)
+  claim balance(result) == ordinary + lots.sum(lot => lot.minutes)
   claim if ordinary >= 0 {
     result.ordinary == ordinary and is_permutation(result.lots, lots)
   }
@@ -71,17 +73,21 @@ pub fn Bank.new(ordinary: SignedMinutes, lots: [Lot]) -> Bank {
 
 pub fn Bank.crunch(self) -> Int { @lots.sum(lot => lot.minutes) }
 
-pub fn Bank.total(self) -> Int { @ordinary + @crunch() }
+pub fn Bank.total(self) -> Int {
+  claim result == balance(self)
+
+  @ordinary + @crunch()
+}
 
 pub fn Bank.earn_ordinary(edit self, minutes: Minutes) {
-  claim @ordinary == old @ordinary + minutes and @lots == old @lots
+  claim balance(self) == balance(old self) + minutes and @lots == old @lots
 
   @ordinary += minutes
 }
 
 // Makes up any time that's owed, and keeps the rest as a lot of its own.
 pub fn Bank.earn_crunch(edit self, lot: Lot) {
-  claim @total() == (old self).total() + lot.minutes
+  claim balance(self) == balance(old self) + lot.minutes
   claim if old @ordinary >= 0 { @ordinary == old @ordinary and @lots.has(lot) }
   claim every kept in old @lots { @lots.has(kept) }
 
@@ -95,7 +101,7 @@ pub fn Bank.earn_crunch(edit self, lot: Lot) {
 
 // Takes time off. What the credit doesn't cover is owed.
 pub fn Bank.draw(edit self, minutes: Minutes, today: Date, cap: Minutes) {
-  claim @total() == (old self).total() - minutes
+  claim balance(self) == balance(old self) - minutes
 
   // Whatever the deadline, no minute comes from later credit while any that's due by then is left.
   claim every deadline: Date {
@@ -114,8 +120,8 @@ pub fn Bank.draw(edit self, minutes: Minutes, today: Date, cap: Minutes) {
 
 // Pays out credit, in the same order as time off draws on it.
 pub fn Bank.pay(edit self, minutes: Minutes, today: Date, cap: Minutes) {
-  claim fails == (minutes > 0 and minutes > (old self).total())
-  claim if fails { identical(self, old self) } else { @total() == (old self).total() - minutes }
+  claim fails == (minutes > 0 and minutes > balance(old self))
+  claim if fails { identical(self, old self) } else { balance(self) == balance(old self) - minutes }
 
   // A payout never leaves anyone owing time.
   claim if succeeds and minutes > 0 { @ordinary >= 0 }
@@ -134,7 +140,7 @@ pub fn Bank.close_day(edit self, today: Date, cap: Minutes) -> Forfeit {
   claim @lots == (old @lots).filter(lot => lot.expires > today)
   claim @ordinary == if today == month_end(today) { min(old @ordinary, cap) } else { old @ordinary }
   claim result.over_cap == old @ordinary - @ordinary
-  claim @total() == (old self).total() - result.expired - result.over_cap
+  claim balance(self) == balance(old self) - result.expired - result.over_cap
 
   // Nobody loses credit and is left owing time.
   claim if @ordinary < 0 { result.expired == 0 and result.over_cap == 0 }

@@ -2,7 +2,7 @@
 import time { Date }
 import ./bank { Lot, Minutes }
 import ./span { Span }
-import ./timesheet { Duty, Policy, Timesheet, Week }
+import ./timesheet { Duty, Entry, Policy, Timesheet, Week }
 
 pub fn span_of(text: Str) -> Span { Span.read(text) else panic("that isn't a span") }
 
@@ -27,4 +27,11 @@ pub fn sheet_for(from: Str, through: Str) -> Timesheet {
   }
 
   Timesheet { tester: "Mina", from: on(from), through: on(through), policy }
+}
+
+// Records the same spans on each weekday of the timesheet.
+pub fn work_weekdays(edit sheet: Timesheet, worked: Str) {
+  for date in sheet.from.through(sheet.through) {
+    if date.weekday() <= 5 { sheet.days[date] = Entry { worked: spans_of(worked) } }
+  }
 }

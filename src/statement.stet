@@ -1,0 +1,151 @@
+// Runs a timesheet through the bank, and reports each month.
+import time { Date }
+import ./attendance { Attendance, DayMinutes, assess }
+import ./bank { Bank, Forfeit, Lot, Minutes, balance, month_end }
+import ./timesheet { Timesheet }
+
+pub data Line {
+  date: Date,
+  target: DayMinutes,
+  is_crunch: Bool,
+  attendance: Attendance,
+  paid: Minutes,
+  forfeit: Forfeit,
+  balance: Int,  // Ordinary and crunch credit together, when the day has ended.
+}
+
+pub data Totals {
+  earned_ordinary: Int,
+  earned_crunch: Int,
+  used: Int,
+  paid: Int,
+  expired: Int,
+  over_cap: Int,
+}
+
+// Covers a calendar month, or as much of it as the timesheet does.
+pub type Statement {
+  pub readonly from: Date,
+  pub readonly through: Date,
+  pub readonly opening: Bank,
+  pub readonly totals: Totals,
+  pub readonly closing: Bank,
+  pub readonly lines: List<Line>,
+}
+  claim balance(@opening)
+      + @totals.earned_ordinary
+      + @totals.earned_crunch
+      - @totals.used
+      - @totals.paid
+      - @totals.expired
+      - @totals.over_cap
+    == balance(@closing)
+
+pub data ExpiryOutOfRange { earned: Date }
+
+pub ExpiryOutOfRange is Shown {
+  fn text(self) -> Text {
+    "crunch time earned on {@earned} would expire after the year 9999"
+  }
+}
+
+spec fn change(line: Line) -> Int {
+  earned = line.attendance.earned_ordinary + line.attendance.earned_crunch
+  earned - line.attendance.used - line.paid - line.forfeit.expired - line.forfeit.over_cap
+}
+
+// Returns a statement for each month, in order. There's always at least one.
+pub fn statements(sheet: Timesheet) -> List<Statement> {
+  claim if succeeds {
+    result.size > 0
+      and balance(result[0].opening)
+        == sheet.opening.ordinary + sheet.opening.lots.sum(lot => lot.minutes)
+  }
+
+  claim if succeeds {
+    every at in 1..result.size { result[at].opening == result[at - 1].closing }
+  }
+
+  sheet.check_dates()
+  var months = List<Statement>()
+  var bank = Bank(sheet.opening.ordinary, sheet.opening.lots), from = sheet.from
+  spec first = bank
+  loop {
+    invariant if months.is_empty() {
+      bank == first
+    } else {
+      months[0].opening == first and months[months.size - 1].closing == bank
+    }
+
+    invariant every at in 1..months.size { months[at].opening == months[at - 1].closing }
+
+    through = min(month_end(from), sheet.through)
+    months.push(post_period(edit bank, sheet, from, through))
+    if through == sheet.through { return months }
+    from = through.plus_days(1) else panic("the timesheet has a later day")
+  }
+}
+
+fn post_period(edit bank: Bank, sheet: Timesheet, from: Date, through: Date) -> Statement {
+  claim if succeeds { result.opening == old bank and result.closing == bank }
+
+  opening = bank
+  var lines = List<Line>()
+  for date in from.through(through) {
+    invariant balance(bank) == balance(opening) + lines.sum(line => change(line))
+
+    lines.push(post_day(edit bank, sheet, date))
+  }
+
+  Statement { from, through, opening, totals: totals_of(lines), closing: bank, lines }
+}
+
+// The day's work comes first, then any payout, and last what's forfeited at midnight.
+fn post_day(edit bank: Bank, sheet: Timesheet, date: Date) -> Line {
+  claim if succeeds { balance(bank) == balance(old bank) + change(result) }
+  claim if succeeds { result.balance == balance(bank) }
+
+  cap = sheet.policy.carryover_cap
+  day = sheet.workday(date)
+  attendance = assess(day)
+  bank.earn_ordinary(attendance.earned_ordinary)
+  if attendance.earned_crunch > 0 {
+    expires = date.plus_days(sheet.policy.crunch_lasts_days)
+      else fail ExpiryOutOfRange { earned: date }
+    bank.earn_crunch(Lot { earned: date, expires, minutes: attendance.earned_crunch })
+  }
+
+  prove balance(bank) == balance(old bank) + attendance.earned_ordinary + attendance.earned_crunch
+  bank.draw(attendance.used, date, cap)
+  paid = sheet.entry(date).paid
+  bank.pay(paid, date, cap)
+  forfeit = bank.close_day(date, cap)
+  Line {
+    date,
+    target: day.target,
+    is_crunch: day.is_crunch,
+    attendance,
+    paid,
+    forfeit,
+    balance: bank.total(),
+  }
+}
+
+fn totals_of(lines: [Line]) -> Totals {
+  claim result.earned_ordinary
+      + result.earned_crunch
+      - result.used
+      - result.paid
+      - result.expired
+      - result.over_cap
+    == lines.sum(line => change(line))
+
+  Totals {
+    earned_ordinary: lines.sum(line => line.attendance.earned_ordinary),
+    earned_crunch: lines.sum(line => line.attendance.earned_crunch),
+    used: lines.sum(line => line.attendance.used),
+    paid: lines.sum(line => line.paid),
+    expired: lines.sum(line => line.forfeit.expired),
+    over_cap: lines.sum(line => line.forfeit.over_cap),
+  }
+}
