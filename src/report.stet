@@ -1,0 +1,86 @@
+// Words the library's results for people.
+import printf
+import time { Date }
+import unicode
+import ./bank { Bank }
+import ./statement { Line, Statement }
+
+const weekday_names = ["Mon", "Tue", "Wed", "Thu", "Fri", "Sat", "Sun"]
+
+pub fn statement_text(tester: Str, month: Statement) -> Text {
+  title = "{printf.replace_control_chars(tester)}: {month.from} to {month.through}\n"
+  missed = month.lines.sum(line => line.attendance.missed_core.sum(span => span.minutes()))
+  "{title}\n{days_table(month.lines)}\n{balance_table(month)}\nCore hours missed: {hours(missed)}\n"
+}
+
+fn days_table(lines: [Line]) -> Text {
+  var rows: List<List<Text>> = [["Day", "Target", "Credited", "Balance", "Notes"]]
+  for line in lines {
+    notes = notes_on(line)
+    credited = line.attendance.credited
+    if line.target == 0 and credited == 0 and notes.is_empty() { continue }
+    rows.push([
+      day_text(line.date),
+      hours(line.target),
+      hours(credited),
+      hours(line.balance),
+      notes.join("; "),
+    ])
+  }
+
+  unicode.format_table(rows, [:left, :right, :right, :right])
+}
+
+fn notes_on(line: Line) -> List<Text> {
+  var notes = line.attendance.missed_core.map(span => "missed core {span}")
+  amounts = [
+    (line.attendance.earned_ordinary, "earned"),
+    (line.attendance.earned_crunch, "earned in crunch"),
+    (line.attendance.uncredited, "outside the outer hours"),
+    (line.attendance.used, "used"),
+    (line.paid, "paid"),
+    (line.forfeit.expired, "expired"),
+    (line.forfeit.over_cap, "forfeited above the cap"),
+  ]
+  for (minutes, what) in amounts {
+    if minutes > 0 { notes.push("{hours(minutes)} {what}") }
+  }
+
+  notes
+}
+
+fn balance_table(month: Statement) -> Text {
+  totals = month.totals
+  movements: List<List<Text>> = [
+    ["+ Earned, ordinary", hours(totals.earned_ordinary)],
+    ["+ Earned in crunch", hours(totals.earned_crunch)],
+    ["- Used", hours(totals.used)],
+    ["- Paid", hours(totals.paid)],
+    ["- Forfeited, expired", hours(totals.expired)],
+    ["- Forfeited, above the cap", hours(totals.over_cap)],
+  ]
+  opening: List<List<Text>> = [["Opening balance", hours(month.opening.total())]]
+  unicode.format_table(opening + movements + closing_rows(month.closing), [:left, :right])
+}
+
+fn closing_rows(bank: Bank) -> List<List<Text>> {
+  var rows: List<List<Text>> = [
+    ["Closing balance", hours(bank.total())],
+    ["  Ordinary", hours(bank.ordinary)],
+  ]
+  for lot in bank.lots {
+    rows.push(["  Crunch of {lot.earned}", hours(lot.minutes), "use by {lot.expires}"])
+  }
+
+  rows
+}
+
+fn day_text(date: Date) -> Text { "{weekday_names[date.weekday() - 1]} {date}" }
+
+fn hours(minutes: Int) -> Text {
+  sign = if minutes < 0 { "-" } else { "" }
+  "{sign}{minutes.abs() / 60}:{(minutes.abs() % 60).zero_pad(2)}"
+}
+
+expect [0, 5, -5, -60, 6001].map(minutes => hours(minutes))
+  == ["0:00", "0:05", "-0:05", "-1:00", "100:01"]
