@@ -1,0 +1,68 @@
+import ./bank { Lot, SignedMinutes }
+import ./helpers { lot_of, on, sheet_for, spans_of, work_weekdays }
+import ./timesheet { Duty, Entry, Opening }
+
+// Ends on Sunday, March 7, with this balance.
+fn sheet_with(ordinary: SignedMinutes, lots: [Lot]) -> Timesheet {
+  Timesheet { ..sheet_for("03-07", "03-07"), opening: Opening { ordinary, lots } }
+}
+
+fn whole(date: Str) -> DayOff { DayOff { date: on(date), minutes: 480, is_whole_day: true } }
+
+fn part(date: Str, minutes: DayMinutes) -> DayOff {
+  DayOff { date: on(date), minutes, is_whole_day: false }
+}
+
+fn loss(date: Str, minutes: Int) -> Loss { Loss { date: on(date), minutes } }
+
+test "credit that carries over needs no day off" {
+  expect suggest(sheet_with(each(-100, 0, 600), []))
+    == Advice { at_risk: [], days_off: [], still_lost: [] }
+}
+
+test "days off use the lots and the credit above the cap, and nothing else" {
+  expect suggest(sheet_with(700, [lot_of(500, "03-20"), lot_of(400, "05-01")])) == Advice {
+    at_risk: [loss("03-20", 500), loss("03-31", 100), loss("05-01", 400)],
+    days_off: [whole("03-08"), whole("03-09"), part("03-10", 40)],
+    still_lost: [],
+  }
+}
+
+test "crunch dates, holidays, booked days and weekends are passed over" {
+  var sheet = sheet_with(0, [lot_of(1920, "03-31")])
+  sheet.crunch_dates.add(on("03-08"))
+  sheet.days[on("03-09")] = Entry { duty: Duty { target: 0 } }
+  sheet.days[on("03-10")] = Entry { day_off: true }
+  sheet.days[on("03-11")] = Entry { off: spans_of("09:00-12:00") }
+  expect suggest(sheet).days_off == [part("03-11", 300), whole("03-12"), whole("03-15")]
+}
+
+test "credit that can't be used in time is reported, and later lots are still saved" {
+  expect suggest(sheet_with(0, [lot_of(1000, "03-09"), lot_of(60, "03-10")])) == Advice {
+    at_risk: [loss("03-09", 1000), loss("03-10", 60)],
+    days_off: [whole("03-08"), whole("03-09"), part("03-10", 60)],
+    still_lost: [loss("03-09", 40)],
+  }
+}
+
+test "credit that's set aside for a later day off or payout isn't at risk" {
+  var sheet = sheet_with(0, [lot_of(600, "03-31")])
+  sheet.days[on("03-30")] = Entry { day_off: true }
+  sheet.days[on("03-31")] = Entry { paid: 100 }
+  expect suggest(sheet).days_off == [part("03-08", 20)]
+  sheet.days[on("03-31")].paid = 121
+  expect suggest(sheet).days_off.is_empty()
+}
+
+test "the forecast can reach the calendar's last day" {
+  last = Date { year: 9999, month: 12, day: 31 }
+  eve = last.with_day(each(30, 31))
+  var sheet = Timesheet {
+    ..sheet_with(700, [Lot { earned: on("01-01"), expires: last, minutes: 5 }]),
+    from: eve,
+    through: eve,
+  }
+
+  work_weekdays(edit sheet, "09:00-17:00")
+  expect suggest(sheet).at_risk.sum(lost => lost.minutes) == if eve == last { 0 } else { 105 }
+}
