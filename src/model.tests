@@ -1,0 +1,263 @@
+// Compares the library with a slow model of the rules, which moves one minute at a time.
+import time { Date }
+import ./advice { suggest }
+import ./bank { Lot, Overdrawn }
+import ./helpers { sheet_for, span_of, spans_of, work_weekdays }
+import ./span { Span }
+import ./statement { statements }
+import ./timesheet { Duty, Entry, Opening, Timesheet }
+
+type Days = Int where 0 <= it <= 45
+type Amount = Int where 1 <= it <= 1500
+type Ordinary = Int where -600 <= it <= 1500
+
+type Event = work(List<Span>) | long_day | crunch_day | off(Span) | day_off | holiday | pay(Amount)
+
+// Ordinary weeks around a leap day, with a few events that may also fall after the last day.
+data Story {
+  start: Days,
+  length: Days,
+  cap: Days,  // In quarters of an hour.
+  lasts: Days,
+  ordinary: Ordinary,
+  lots: List<(Days, Amount)>,
+  events: List<(Days, Event)>,
+}
+
+fn after(date: Date, days: Int) -> Date { date.plus_days(days) else panic("that's a date") }
+
+fn Story.sheet(self) -> Timesheet {
+  from = after(Date { year: 2028, month: 1, day: 25 }, @start)
+  lots = @lots.map(((days, minutes)) => Lot {
+    earned: after(from, -1),
+    expires: after(from, days),
+    minutes,
+  })
+
+  var sheet = Timesheet {
+    ..sheet_for("01-01", "01-01"),
+    from,
+    through: after(from, @length),
+    opening: Opening { ordinary: @ordinary, lots },
+  }
+
+  sheet.policy.carryover_cap = @cap * 15
+  sheet.policy.crunch_lasts_days = @lasts
+  sheet.policy.crunch_outer_hours = span_of("06:00-23:00")
+  work_weekdays(edit sheet, "09:00-17:00")
+  for (days, event) in @events {
+    date = after(from, days)
+    if event is :crunch_day { sheet.crunch_dates.add(date) }
+    edit entry = sheet.days.get_or_insert(date, Entry {})
+    match event {
+      :work(spans) => entry.worked = spans
+      :long_day | :crunch_day => entry.worked = spans_of("10:30-13:00 13:30-23:30")
+      :off(span) => entry = Entry { ..entry, worked: spans_of("09:00-11:00"), off: [span] }
+      :day_off => entry = Entry { day_off: true }
+      :holiday => entry.duty = Duty { target: 0 }
+      :pay(minutes) => entry.paid = minutes / 10
+    }
+
+    if date > sheet.through { entry.worked = [] }
+  }
+
+  sheet
+}
+
+// Holds the last day of each minute of crunch credit, with the soonest at the end.
+data Model { ordinary: Int, crunch: List<Date>, cap: Int }
+
+// What a day comes to.
+data Outcome {
+  ordinary: Int = 0,
+  crunch: Int = 0,
+  used: Int = 0,
+  paid: Int = 0,
+  expired: Int = 0,
+  over_cap: Int = 0,
+  missed: List<Int> = [],
+  balance: Int = 0,
+}
+
+fn Model.open(sheet: Timesheet) -> Model {
+  var model = Model {
+    ordinary: sheet.opening.ordinary,
+    crunch: [],
+    cap: sheet.policy.carryover_cap,
+  }
+
+  for lot in sheet.opening.lots.sorted_by(lot => lot.expires) {
+    model.add_crunch(lot.minutes, lot.expires)
+  }
+
+  model
+}
+
+fn Model.add_crunch(edit self, minutes: Int, expires: Date) {
+  for _ in 0..minutes {
+    if @ordinary < 0 { @ordinary += 1 } else { @crunch.push(expires) }
+  }
+
+  @crunch.sort()
+  @crunch.reverse()
+}
+
+fn Model.spend(edit self, minutes: Int, today: Date) {
+  for _ in 0..minutes {
+    is_crunch_next = @crunch.last() is some(expires)
+      and (@ordinary <= @cap or (expires.year, expires.month) == (today.year, today.month))
+    if is_crunch_next { _ = @crunch.pop() } else { @ordinary -= 1 }
+  }
+}
+
+// Returns the crunch credit and the ordinary credit that are lost.
+fn Model.midnight(edit self, today: Date) -> (Int, Int) {
+  var expired = 0, over_cap = 0
+  while @crunch.last() == today {
+    _ = @crunch.pop()
+    expired += 1
+  }
+
+  while after(today, 1).day == 1 and @ordinary > @cap {
+    @ordinary -= 1
+    over_cap += 1
+  }
+
+  (expired, over_cap)
+}
+
+fn has_minute(spans: [Span], minute: Int) -> Bool {
+  spans.any(span => span.start <= minute < span.end)
+}
+
+fn target_on(sheet: Timesheet, date: Date) -> Int {
+  if date.weekday() > 5 or sheet.days.get(date)?.duty is not none { 0 } else { 480 }
+}
+
+// Returns none if the day's payout is more than the balance.
+fn Model.live(edit self, sheet: Timesheet, date: Date) -> Outcome? {
+  entry = sheet.days.get(date) else Entry {}
+  is_crunch = sheet.crunch_dates.has(date)
+  (opens, closes) = if is_crunch { (6 * 60, 23 * 60) } else { (7 * 60, 20 * 60) }
+  target = target_on(sheet, date)
+  var day = Outcome { used: target, paid: entry.paid }
+  for minute in opens..closes {
+    if not has_minute(entry.worked, minute) {
+      is_core = target > 0 and minute / 60 is 10 | 11 | 14 | 15
+      if is_core and not entry.day_off and not has_minute(entry.off, minute) {
+        day.missed.push(minute)
+      }
+    } else if day.used > 0 {
+      day.used -= 1
+    } else if is_crunch {
+      day.crunch += 1
+    } else {
+      day.ordinary += 1
+    }
+  }
+
+  @ordinary += day.ordinary
+  if day.crunch > 0 {
+    @add_crunch(day.crunch, after(date, sheet.policy.crunch_lasts_days))
+  }
+
+  @spend(day.used + day.paid, date)
+  if day.paid > 0 and @ordinary < 0 { return none }
+  (expired, over_cap) = @midnight(date)
+  Outcome { ..day, expired, over_cap, balance: @ordinary + @crunch.size }
+}
+
+fn minutes_of(spans: [Span]) -> List<Int> {
+  spans.flat_map(span => List.filled_by(span.end - span.start, at => span.start + at))
+}
+
+test "statements agree with the model" (story: Story) {
+  sheet = story.sheet()
+  var model = Model.open(sheet), expected = List<(Date, Outcome)>()
+  for date in sheet.from.through(sheet.through) {
+    outcome = model.live(sheet, date) else {
+      expect statements(sheet) fails Overdrawn { .. }
+      return
+    }
+
+    expected.push((date, outcome))
+  }
+
+  months = statements(sheet)
+  actual = months
+    .flat_map(month => month.lines)
+    .map(
+      line => (
+        line.date,
+        Outcome {
+          ordinary: line.attendance.earned_ordinary,
+          crunch: line.attendance.earned_crunch,
+          used: line.attendance.used,
+          paid: line.paid,
+          expired: line.forfeit.expired,
+          over_cap: line.forfeit.over_cap,
+          missed: minutes_of(line.attendance.missed_core),
+          balance: line.balance,
+        },
+      )
+    )
+  expect actual == expected
+
+  closing = months[months.size - 1].closing
+  expect closing.ordinary == model.ordinary
+  expect closing.lots.flat_map(lot => List.filled(lot.minutes, lot.expires))
+    == model.crunch.reversed()
+}
+
+// How the next three months go.
+data Future { losses: List<(Date, Int)> = [], balance: Int = 0 }
+
+fn Future.lost(self) -> Int { @losses.sum(((_, minutes)) => minutes) }
+
+fn booked_on(sheet: Timesheet, date: Date) -> Int {
+  entry = sheet.days.get(date) else Entry {}
+  booked = if entry.day_off { 1440 } else { minutes_of(entry.off).size }
+  min(booked, target_on(sheet, date))
+}
+
+fn free_on(sheet: Timesheet, date: Date) -> Int {
+  if sheet.crunch_dates.has(date) { 0 } else { target_on(sheet, date) - booked_on(sheet, date) }
+}
+
+fn future(take model: Model, sheet: Timesheet, extra_off: fn(Date) -> Int) -> Future {
+  var losses = List<(Date, Int)>()
+  for date in after(sheet.through, 1).through(after(sheet.through, 92)) {
+    paid = sheet.days.get(date)?.paid else 0
+    model.spend(booked_on(sheet, date) + extra_off(date) + paid, date)
+    (expired, over_cap) = model.midnight(date)
+    if expired + over_cap > 0 { losses.push((date, expired + over_cap)) }
+  }
+
+  Future { losses, balance: model.ordinary + model.crunch.size }
+}
+
+test "suggested days off save all that can be saved, and cost nothing else" (story: Story) {
+  sheet = story.sheet()
+  var model = Model.open(sheet)
+  for date in sheet.from.through(sheet.through) {
+    if model.live(sheet, date) is none {
+      expect suggest(sheet) fails Overdrawn { .. }
+      return
+    }
+  }
+
+  advice = suggest(sheet)
+  for day in advice.days_off {
+    expect day.date > sheet.through and 0 < day.minutes <= free_on(sheet, day.date)
+    expect day.is_whole_day == (day.minutes == target_on(sheet, day.date))
+  }
+
+  suggested = Map.of(advice.days_off, day => (day.date, day.minutes))
+  ignored = future(model, sheet, _ => 0)
+  followed = future(model, sheet, date => suggested.get(date) else 0)
+  never_working = future(model, sheet, date => free_on(sheet, date))
+  expect advice.at_risk.map(loss => (loss.date, loss.minutes)) == ignored.losses
+  expect advice.still_lost.map(loss => (loss.date, loss.minutes)) == followed.losses
+  expect followed.balance == ignored.balance
+  expect followed.lost() == never_working.lost()
+}
