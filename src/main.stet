@@ -3,6 +3,7 @@ import cli
 import io
 import system
 import time { YearMonth }
+import ./advice { suggest }
 import ./report
 import ./statement { statements }
 import ./timesheet { Timesheet }
@@ -12,6 +13,7 @@ data Options { command: Command }
 
 type Command =
   | statement(timesheet: cli.FileOrDash, Selection)  // print a statement for each month
+  | suggest(timesheet: cli.FileOrDash)  // suggest days off that use credit before it's lost
 
 data Selection {
   month: YearMonth?,  // print only this month
@@ -40,9 +42,14 @@ fn statement_output(sheet: Timesheet, selection: Selection) -> Text {
   months.map(month => report.statement_text(sheet.tester, month)).join("\n")
 }
 
+fn advice_output(sheet: Timesheet) -> Text {
+  report.advice_text(sheet.tester, sheet.through, suggest(sheet))
+}
+
 fn run(options: Options) -> Text {
   match options.command {
     :statement(file, selection) => statement_output(read_timesheet(file), selection)
+    :suggest(file) => advice_output(read_timesheet(file))
   }
 }
 

@@ -4,6 +4,7 @@ import server/scenarios { CommandResult, run_command, start_command }
 
 const mina: Str = embed "../examples/mina.json"
 const mina_statement: Str = embed "../examples/mina-statement.txt"
+const mina_advice: Str = embed "../examples/mina-advice.txt"
 
 fn with_tool(scene: fn()) {
   scenarios.run(main, autostart: false, files: [("mina.json", mina)], scene)
@@ -29,6 +30,23 @@ test "--month chooses one of the statements" with scenarios {
     expect run_command("statement -", input: longer).stdout == "{march}\n{april}"
     expect run_command("statement mina.json --month 2027-04")
       == refused("the timesheet doesn't cover 2027-04")
+  })
+}
+
+test "days off are suggested" with scenarios {
+  with_tool(() => {
+    expect run_command("suggest mina.json") == CommandResult { stdout: mina_advice }
+  })
+}
+
+test "advice says when nothing is at risk, and when credit can't be saved" with scenarios {
+  with_tool(() => {
+    safe = mina.replace(`"paid": 120`, `"paid": 950`)
+    expect run_command("suggest -", input: safe).stdout
+      == "Mina: looking ahead from 2027-03-17\n\nNo credit is at risk.\n"
+    tight = mina.replace(`"crunch_lasts_days": 30`, `"crunch_lasts_days": 8`)
+    expect run_command("suggest -", input: tight).stdout
+      .ends_with("\nCan't be taken off in time: 5:00\n  Sun 2027-03-21  5:00\n")
   })
 }
 

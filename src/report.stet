@@ -2,6 +2,7 @@
 import printf
 import time { Date }
 import unicode
+import ./advice { Advice, Loss }
 import ./bank { Bank }
 import ./statement { Line, Statement }
 
@@ -74,6 +75,34 @@ fn closing_rows(bank: Bank) -> List<List<Text>> {
 
   rows
 }
+
+pub fn advice_text(tester: Str, as_of: Date, advice: Advice) -> Text {
+  var text = "{printf.replace_control_chars(tester)}: looking ahead from {as_of}\n"
+  if advice.at_risk.is_empty() { return "{text}\nNo credit is at risk.\n" }
+
+  text.add(losses_text("At risk", advice.at_risk))
+  if not advice.days_off.is_empty() {
+    rows = advice.days_off.map(
+      day => dated_row(day.date, day.minutes)
+        + [if day.is_whole_day { "whole day" } else { "part of the day" }]
+    )
+    text.add(section("Suggested time off", advice.days_off.sum(day => day.minutes), rows))
+  }
+
+  if advice.still_lost.is_empty() { return "{text}\nWith this time off, nothing is lost.\n" }
+  text + losses_text("Can't be taken off in time", advice.still_lost)
+}
+
+fn losses_text(title: Str, losses: [Loss]) -> Text {
+  rows = losses.map(loss => dated_row(loss.date, loss.minutes))
+  section(title, losses.sum(loss => loss.minutes), rows)
+}
+
+fn section(title: Str, total: Int, rows: [List<Text>]) -> Text {
+  "\n{title}: {hours(total)}\n{unicode.format_table(rows, [:left, :right])}"
+}
+
+fn dated_row(date: Date, minutes: Int) -> List<Text> { ["  {day_text(date)}", hours(minutes)] }
 
 fn day_text(date: Date) -> Text { "{weekday_names[date.weekday() - 1]} {date}" }
 

@@ -23,6 +23,9 @@ examples=$(dirname "$0")/../examples
 expect_exit 0 "$PROGRAM" statement "$examples/mina.json"
 diff "$examples/mina-statement.txt" out
 
+expect_exit 0 "$PROGRAM" suggest "$examples/mina.json"
+diff "$examples/mina-advice.txt" out
+
 echo '{}' > empty.json
 expect_exit 1 "$PROGRAM" statement empty.json
 
