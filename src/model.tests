@@ -8,12 +8,13 @@ import ./statement { statements }
 import ./timesheet { Duty, Entry, Opening, Timesheet }
 
 type Days = Int where 0 <= it <= 45
+type Period = Int where 2 <= it <= 20
 type Amount = Int where 1 <= it <= 1500
 type Ordinary = Int where -600 <= it <= 1500
 
 type Event = work(List<Span>) | long_day | crunch_day | off(Span) | day_off | holiday | pay(Amount)
 
-// Ordinary weeks around a leap day, with a few events that may also fall after the last day.
+// Ordinary weeks around a leap day, with events that may also fall after the last day.
 data Story {
   start: Days,
   length: Days,
@@ -22,9 +23,20 @@ data Story {
   ordinary: Ordinary,
   lots: List<(Days, Amount)>,
   events: List<(Days, Event)>,
+  period: Period,  // Events other than payouts come again after this many days.
 }
 
 fn after(date: Date, days: Int) -> Date { date.plus_days(days) else panic("that's a date") }
+
+fn Story.timeline(self) -> List<(Int, Event)> {
+  var timeline = List<(Int, Event)>()
+  for (first, event) in @events {
+    last = if event is :pay(_) { first } else { 70 }
+    for days in first..=last by @period { timeline.push((days, event)) }
+  }
+
+  timeline
+}
 
 fn Story.sheet(self) -> Timesheet {
   from = after(Date { year: 2028, month: 1, day: 25 }, @start)
@@ -45,7 +57,7 @@ fn Story.sheet(self) -> Timesheet {
   sheet.policy.crunch_lasts_days = @lasts
   sheet.policy.crunch_outer_hours = span_of("06:00-23:00")
   work_weekdays(edit sheet, "09:00-17:00")
-  for (days, event) in @events {
+  for (days, event) in @timeline() {
     date = after(from, days)
     if event is :crunch_day { sheet.crunch_dates.add(date) }
     edit entry = sheet.days.get_or_insert(date, Entry {})
