@@ -1,4 +1,5 @@
 // Suggests days off that would use credit before it's lost.
+import json { Json }
 import time { Date }
 import ./attendance { DayMinutes, Workday }
 import ./bank { Bank }
@@ -11,6 +12,8 @@ pub data Advice {
   days_off: List<DayOff>,
   still_lost: List<Loss>,  // What would be forfeited even with them.
 }
+
+pub Advice is Json
 
 pub data Loss { date: Date, minutes: Int }
 

@@ -18,9 +18,13 @@ pub Lot is Json
 
 // `ordinary` is negative when the tester owes time.
 pub type Bank { pub readonly ordinary: Int, pub readonly lots: List<Lot> }
+  // allow(slow-guard): a bank is only written as JSON, and comes back in as an Opening
   claim is_soonest_first(@lots)
   // Nobody owes time while holding credit that could expire.
   claim @ordinary >= 0 or @lots.is_empty()
+
+// It's written in the same form as a timesheet's opening balance.
+pub Bank is Json
 
 pub data Forfeit { expired: Int, over_cap: Int }
 

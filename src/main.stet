@@ -1,6 +1,7 @@
 // The command that drives the library. No other module reads or writes anything.
 import cli
 import io
+import json
 import system
 import time { YearMonth }
 import ./advice { suggest }
@@ -9,7 +10,10 @@ import ./statement { statements }
 import ./timesheet { Timesheet }
 
 // Keeps a bank of flexible hours and crunch credit, from a timesheet in JSON.
-data Options { command: Command }
+data Options {
+  as_json: Bool,  // print JSON, with amounts in minutes
+  command: Command,
+}
 
 type Command =
   | statement(timesheet: cli.FileOrDash, Selection)  // print a statement for each month
@@ -19,7 +23,7 @@ data Selection {
   month: YearMonth?,  // print only this month
 }
 
-Options is cli.Cli { command as "COMMAND" }
+Options is cli.Cli { as_json as "--json", command as "COMMAND" }
 Selection is cli.Cli { month as "--month YYYY-MM" }
 
 data NoSuchMonth { month: YearMonth }
@@ -32,24 +36,28 @@ fn read_timesheet(file: cli.FileOrDash) -> Timesheet {
   Timesheet.from_json(io.reader_or_stdin(file.path()).read_all())
 }
 
-fn statement_output(sheet: Timesheet, selection: Selection) -> Text {
+fn statement_output(sheet: Timesheet, selection: Selection, as_json: Bool) -> Text {
   var months = statements(sheet)
   if selection.month is some(wanted) {
     months.retain(month => month.from.year_month() == wanted)
     if months.is_empty() { fail NoSuchMonth { month: wanted } }
   }
 
+  if as_json { return "{json.pretty(json.encode(months))}\n" }
   months.map(month => report.statement_text(sheet.tester, month)).join("\n")
 }
 
-fn advice_output(sheet: Timesheet) -> Text {
-  report.advice_text(sheet.tester, sheet.through, suggest(sheet))
+fn advice_output(sheet: Timesheet, as_json: Bool) -> Text {
+  advice = suggest(sheet)
+  if as_json { return "{json.pretty(json.encode(advice))}\n" }
+  report.advice_text(sheet.tester, sheet.through, advice)
 }
 
 fn run(options: Options) -> Text {
   match options.command {
-    :statement(file, selection) => statement_output(read_timesheet(file), selection)
-    :suggest(file) => advice_output(read_timesheet(file))
+    :statement(file, selection) =>
+      statement_output(read_timesheet(file), selection, options.as_json)
+    :suggest(file) => advice_output(read_timesheet(file), options.as_json)
   }
 }
 

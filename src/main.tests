@@ -1,6 +1,8 @@
 // These tests run the real main on a simulated machine.
 import tasks
 import server/scenarios { CommandResult, run_command, start_command }
+import ./advice { Advice }
+import ./statement { Statement }
 
 const mina: Str = embed "../examples/mina.json"
 const mina_statement: Str = embed "../examples/mina-statement.txt"
@@ -50,6 +52,28 @@ test "advice says when nothing is at risk, and when credit can't be saved" with 
   })
 }
 
+test "--json prints all that the library returns" with scenarios {
+  sheet = Timesheet.from_json(mina)
+  with_tool(() => {
+    months = run_command("statement mina.json --json").stdout
+    expect json.decode<List<Statement>>(months) == statements(sheet)
+    expect json.decode<Advice>(run_command("suggest mina.json --json").stdout) == suggest(sheet)
+  })
+}
+
+test "a closing balance in JSON can open the next timesheet" {
+  sheet = Timesheet.from_json(mina)
+  closing = statements(sheet)[0].closing
+  next = json.object()
+    .put("tester", sheet.tester)
+    .put("from", "2027-03-18")
+    .put("through", "2027-03-18")
+    .put("policy", json.parse(mina).at("policy").tree())
+    .put("opening", closing)
+    .finish()
+  expect statements(Timesheet.from_json(next))[0].opening == closing
+}
+
 test "a wrong timesheet exits with 1, and prints no statement" with scenarios {
   with_tool(() => {
     expect run_command("statement -", input: mina.replace(`"paid": 120`, `"paid": 1551`))
@@ -85,7 +109,9 @@ test "damaged input doesn't crash or hang the program" (position: u16, new_byte:
   index = Int(position) % input.size
   if new_byte is some(byte) { input[index] = byte } else { input.truncate(index) }
   _ = tasks.isolated(limits: tasks.Limits { cpu: :total(60s), memory: 1 << 32 }, () => {
-    statement_output(Timesheet.from_json(input), Selection { month: none }).size catch _ { 0 }
+    statement_output(Timesheet.from_json(input), Selection { month: none }, false).size catch _ {
+      0
+    }
   })
 }
 

@@ -1,4 +1,5 @@
 // Runs a timesheet through the bank, and reports each month.
+import json { Json }
 import time { Date }
 import ./attendance { Attendance, DayMinutes, assess }
 import ./bank { Bank, Forfeit, Lot, Minutes, balance, month_end }
@@ -40,6 +41,8 @@ pub type Statement {
       - @totals.expired
       - @totals.over_cap
     == balance(@closing)
+
+pub Statement is Json
 
 pub data ExpiryOutOfRange { earned: Date }
 
