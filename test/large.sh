@@ -1,0 +1,30 @@
+#!/bin/sh
+# Runs a long career through the built program: 48 years in which every day is a crunch date, and
+# every lot is still held at the end.
+set -eu
+
+awk 'function each_day(suffix,   year, month, day, last, separator) {
+  for (year = 2001; year <= 2048; year++) for (month = 1; month <= 12; month++) {
+    last = month == 2 ? 28 + (year % 4 == 0) : 30 + (month + (month > 7)) % 2
+    for (day = 1; day <= last; day++) {
+      printf "%s\"%d-%02d-%02d\"%s\n", separator, year, month, day, suffix
+      separator = ","
+    }
+  }
+}
+BEGIN {
+  print "{\"tester\": \"Mina\", \"from\": \"2001-01-01\", \"through\": \"2048-12-31\","
+  print "\"policy\": {\"week\": {\"monday\": {\"target\": 60}}, \"outer_hours\": \"07:00-20:00\","
+  print "\"carryover_cap\": 600, \"crunch_lasts_days\": 20000}, \"crunch_dates\": ["
+  each_day("")
+  print "], \"days\": {"
+  each_day(": {\"worked\": [\"09:00-11:00\"]}")
+  print "}}"
+}' > career.json
+
+# 17,532 days of two hours, less an hour's target on each of 2,505 Mondays.
+"$PROGRAM" statement career.json --month 2048-12 > out
+grep -q '^Closing balance  *32559:00$' out
+
+"$PROGRAM" suggest career.json > out
+grep -q '^At risk: 32559:00$' out
