@@ -15,3 +15,16 @@
 5. I lose only crunch credit whose last day has ended, and ordinary credit above the cap when a month ends. I never lose credit while I owe time.
 6. I'm never paid for credit that I don't have.
 7. A suggested day off is one that I'd otherwise work, and it costs me only credit that I'd otherwise lose.
+
+## Other rules
+- Overlapping worked spans count once. Times are by the wall clock, with no allowance for clock changes.
+- Work after midnight belongs to the next date, with that date's target, outer hours and crunch approval.
+- Any shortfall against the target is "used", whether or not the time off was approved. Approved time off that's made up on the same day uses nothing.
+- Work outside the outer hours earns nothing, but the statement shows it. It still counts as attending any core hours there.
+- A day's work is posted first, then its payout, and last what's forfeited. Of lots that expire together, the one that the bank has held longer is drawn first, and opening lots in the order given.
+- The cap doesn't count crunch lots. It isn't applied to a statement that ends before its month does.
+- An opening balance that both owes time and has lots is netted before the first statement, soonest lot first.
+- A timesheet is refused whole if it has an unknown field, two entries for a date, an entry before `from`, work after `through`, or an opening lot that expired before `from` or wasn't earned before it. So is one with a payout above that day's balance, or a lot that would expire after the year 9999.
+- A printed statement leaves out the days that have no target and on which nothing happened.
+- Suggestions assume that each future target is met exactly, apart from booked time off, which uses its length up to the day's target. A planned payout counts as credit that's spent, and isn't refused until its day is within the timesheet.
+- Suggestions take the earliest working days after `through` that aren't crunch dates. The last may be part of a day, so that no safe credit is spent.
