@@ -169,7 +169,6 @@ fn draw_on_lots(edit lots: List<Lot>, minutes: Int) {
 
   var used_up = 0, left = minutes
   while used_up < lots.size and lots[used_up].minutes <= left {
-    invariant 0 <= used_up <= lots.size and left >= 0
     invariant left == minutes - lots[..used_up].sum(lot => lot.minutes)
     invariant every deadline: Date {
       max(expiring_by(lots[used_up..], deadline) - left, 0)

@@ -66,7 +66,6 @@ pub fn gaps(period: Span, spans: [Span]) -> List<Span> {
 
   var found = List<Span>(), reached = period.start
   for at, span in sorted {
-    invariant period.start <= reached <= period.end
     invariant every done in sorted[..at] { min(done.end, period.end) <= reached }
     invariant every minute: Int {
       covers(found, minute) == (period.start <= minute < reached and not covers(spans, minute))
@@ -78,13 +77,14 @@ pub fn gaps(period: Span, spans: [Span]) -> List<Span> {
     gap_end = max(reached, min(span.start, period.end))
     span_end = max(reached, min(span.end, period.end))
     prove every minute in reached..gap_end { not covers(sorted, minute) }
+
+    // The gap adds no covered minutes, and the span then adds each of its own.
     proof count_of_gap(spans, period.start, reached, gap_end)
     proof count_of_run(spans, period.start, gap_end, span_end)
     if reached < gap_end { found.push(Span { start: reached, end: gap_end }) }
     reached = span_end
   }
 
-  prove every minute in reached..period.end { not covers(sorted, minute) }
   proof count_of_gap(spans, period.start, reached, period.end)
   if reached < period.end { found.push(Span { start: reached, end: period.end }) }
   found

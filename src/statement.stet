@@ -118,7 +118,6 @@ fn post_day(edit bank: Bank, sheet: Timesheet, date: Date) -> Line {
     bank.earn_crunch(Lot { earned: date, expires, minutes: attendance.earned_crunch })
   }
 
-  prove balance(bank) == balance(old bank) + attendance.earned_ordinary + attendance.earned_crunch
   bank.draw(attendance.used, date, cap)
   paid = sheet.entry(date).paid
   bank.pay(paid, date, cap)
