@@ -105,6 +105,7 @@ test "a tester's name can't send commands to the terminal" with scenarios {
 // Changes one byte of a valid timesheet, or truncates it there. It may be refused, but a panic or a
 // loop that stops making progress fails this test.
 test "damaged input doesn't crash or hang the program" (position: u16, new_byte: u8?) {
+  set_time_limit(120s)  // One changed digit can make the timesheet thousands of years long.
   var input = copy mina.bytes
   index = Int(position) % input.size
   if new_byte is some(byte) { input[index] = byte } else { input.truncate(index) }
