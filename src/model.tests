@@ -1,86 +1,21 @@
 // Compares the library with a slow model of the rules, which moves one minute at a time.
 import time { Date }
 import ./advice { suggest }
-import ./bank { Lot, Overdrawn }
-import ./helpers { sheet_for, span_of, spans_of, work_weekdays }
+import ./bank { Overdrawn }
 import ./span { Span }
 import ./statement { statements }
-import ./timesheet { Duty, Entry, Opening, Timesheet }
-
-type Days = Int where 0 <= it <= 45
-type Period = Int where 2 <= it <= 20
-type Amount = Int where 1 <= it <= 1500
-type Ordinary = Int where -600 <= it <= 1500
-
-type Event = work(List<Span>) | long_day | crunch_day | off(Span) | day_off | holiday | pay(Amount)
-
-// Ordinary weeks around a leap day, with events that may also fall after the last day.
-data Story {
-  start: Days,
-  length: Days,
-  cap: Days,  // In quarters of an hour.
-  lasts: Days,
-  ordinary: Ordinary,
-  lots: List<(Days, Amount)>,
-  events: List<(Days, Event)>,
-  period: Period,  // Events other than payouts come again after this many days.
-}
-
-fn after(date: Date, days: Int) -> Date { date.plus_days(days) else panic("that's a date") }
-
-fn Story.timeline(self) -> List<(Int, Event)> {
-  var timeline = List<(Int, Event)>()
-  for (first, event) in @events {
-    last = if event is :pay(_) { first } else { 70 }
-    for days in first..=last by @period { timeline.push((days, event)) }
-  }
-
-  timeline
-}
-
-fn Story.sheet(self) -> Timesheet {
-  from = after(Date { year: 2028, month: 1, day: 25 }, @start)
-  lots = @lots.map(((days, minutes)) => Lot {
-    earned: after(from, -1),
-    expires: after(from, days),
-    minutes,
-  })
-
-  var sheet = Timesheet {
-    ..sheet_for("01-01", "01-01"),
-    from,
-    through: after(from, @length),
-    opening: Opening { ordinary: @ordinary, lots },
-  }
-
-  sheet.policy.carryover_cap = @cap * 15
-  sheet.policy.crunch_lasts_days = @lasts
-  sheet.policy.crunch_outer_hours = span_of("06:00-23:00")
-  work_weekdays(edit sheet, "09:00-17:00")
-  for (days, event) in @timeline() {
-    date = after(from, days)
-    if event is :crunch_day { sheet.crunch_dates.add(date) }
-    edit entry = sheet.days.get_or_insert(date, Entry {})
-    match event {
-      :work(spans) => entry.worked = spans
-      :long_day | :crunch_day => entry.worked = spans_of("10:30-13:00 13:30-23:30")
-      :off(span) => entry = Entry { ..entry, worked: spans_of("09:00-11:00"), off: [span] }
-      :day_off => entry = Entry { day_off: true }
-      :holiday => entry.duty = Duty { target: 0 }
-      :pay(minutes) => entry.paid = minutes / 10
-    }
-
-    if date > sheet.through { entry.worked = [] }
-  }
-
-  sheet
-}
+import ./story { Story, after, weekday_duty }
+import ./timesheet { Duty, Entry, Timesheet }
 
 // Holds the last day of each minute of crunch credit, with the soonest at the end.
 data Model { ordinary: Int, crunch: List<Date>, cap: Int }
 
 // What a day comes to.
 data Outcome {
+  target: Int,
+  is_crunch: Bool,
+  credited: Int = 0,
+  uncredited: Int = 0,
   ordinary: Int = 0,
   crunch: Int = 0,
   used: Int = 0,
@@ -142,29 +77,37 @@ fn has_minute(spans: [Span], minute: Int) -> Bool {
   spans.any(span => span.start <= minute < span.end)
 }
 
-fn target_on(sheet: Timesheet, date: Date) -> Int {
-  if date.weekday() > 5 or sheet.days.get(date)?.duty is not none { 0 } else { 480 }
+fn duty_on(sheet: Timesheet, date: Date) -> Duty {
+  if sheet.days.get(date) is some(entry) and entry.duty is some(duty) { return duty }
+  weekday_duty(sheet.policy.week, date)
 }
+
+fn target_on(sheet: Timesheet, date: Date) -> Int { duty_on(sheet, date).target }
 
 // Returns none if the day's payout is more than the balance.
 fn Model.live(edit self, sheet: Timesheet, date: Date) -> Outcome? {
   entry = sheet.days.get(date) else Entry {}
   is_crunch = sheet.crunch_dates.has(date)
-  (opens, closes) = if is_crunch { (6 * 60, 23 * 60) } else { (7 * 60, 20 * 60) }
-  target = target_on(sheet, date)
-  var day = Outcome { used: target, paid: entry.paid }
-  for minute in opens..closes {
+  usual_hours = sheet.policy.outer_hours
+  outer = if is_crunch { sheet.policy.crunch_outer_hours else usual_hours } else { usual_hours }
+  Duty { target, core } = duty_on(sheet, date)
+  var day = Outcome { target, is_crunch, used: target, paid: entry.paid }
+  for minute in 0..1440 {
     if not has_minute(entry.worked, minute) {
-      is_core = target > 0 and minute / 60 is 10 | 11 | 14 | 15
-      if is_core and not entry.day_off and not has_minute(entry.off, minute) {
+      if has_minute(core, minute) and not entry.day_off and not has_minute(entry.off, minute) {
         day.missed.push(minute)
       }
-    } else if day.used > 0 {
-      day.used -= 1
-    } else if is_crunch {
-      day.crunch += 1
+    } else if minute < outer.start or minute >= outer.end {
+      day.uncredited += 1
     } else {
-      day.ordinary += 1
+      day.credited += 1
+      if day.used > 0 {
+        day.used -= 1
+      } else if is_crunch {
+        day.crunch += 1
+      } else {
+        day.ordinary += 1
+      }
     }
   }
 
@@ -202,6 +145,10 @@ test "statements agree with the model" (story: Story) {
       line => (
         line.date,
         Outcome {
+          target: line.target,
+          is_crunch: line.is_crunch,
+          credited: line.attendance.credited,
+          uncredited: line.attendance.uncredited,
           ordinary: line.attendance.earned_ordinary,
           crunch: line.attendance.earned_crunch,
           used: line.attendance.used,
@@ -228,7 +175,7 @@ fn Future.lost(self) -> Int { @losses.sum(((_, minutes)) => minutes) }
 
 fn booked_on(sheet: Timesheet, date: Date) -> Int {
   entry = sheet.days.get(date) else Entry {}
-  booked = if entry.day_off { 1440 } else { minutes_of(entry.off).size }
+  booked = if entry.day_off { 1440 } else { Set.of(minutes_of(entry.off)).size }
   min(booked, target_on(sheet, date))
 }
 

@@ -1,0 +1,156 @@
+// Builds timesheets from generated values, so that credit is earned, used, paid and lost in them.
+import time { Date }
+import ./attendance { DayMinutes }
+import ./bank { Lot }
+import ./helpers { sheet_for, span_of, spans_of }
+import ./span { Span }
+import ./timesheet { Duty, Entry, Opening, Timesheet, Week }
+
+type Days = Int where 0 <= it <= 45
+type Period = Int where 2 <= it <= 20
+type Amount = Int where 1 <= it <= 1500
+type Ordinary = Int where -600 <= it <= 1500
+
+// Generated spans crowd around midnight, so these place more of them in the working day.
+type Stretch = exactly(Span) | morning | midday | afternoon | daytime
+
+// What's asked of a day.
+data Demand { target: DayMinutes, core: List<Stretch> }
+
+type Event =
+  | work(List<Stretch>)
+  | long_day
+  | crunch_day
+  | off(List<Stretch>)
+  | off_twice  // Two spans of time off that overlap.
+  | day_off
+  | holiday
+  | own_duty(Demand)
+  | no_entry
+  | pay(Amount)
+
+// Whatever is left out is as in `sheet_for`.
+data Terms { week: [Demand?; 7]?, outer_hours: Stretch?, crunch_outer_hours: Stretch? }
+
+// Weeks around a leap day, with events that may also fall after the last day.
+pub type Story {
+  start: Days,
+  length: Days,
+  terms: Terms?,
+  cap: Days,  // In quarters of an hour.
+  lasts: Days,
+  ordinary: Ordinary,
+  lots: List<(Days, Amount)>,
+  events: List<(Days, Event)>,
+  period: Period,  // Events other than payouts come again after this many days.
+}
+
+pub fn after(date: Date, days: Int) -> Date { date.plus_days(days) else panic("that's a date") }
+
+pub fn weekday_duty(week: Week, date: Date) -> Duty {
+  Week { monday, tuesday, wednesday, thursday, friday, saturday, sunday } = week
+  duties = [monday, tuesday, wednesday, thursday, friday, saturday, sunday]
+  duties[date.weekday() - 1] else Duty { target: 0 }
+}
+
+fn Stretch.span(self) -> Span {
+  match self {
+    :exactly(span) => span
+    :morning => span_of("08:15-12:00")
+    :midday => span_of("11:00-14:30")
+    :afternoon => span_of("14:30-19:00")
+    :daytime => span_of("08:00-22:00")
+  }
+}
+
+fn spans(stretches: [Stretch]) -> List<Span> { stretches.map(stretch => stretch.span()) }
+
+fn Demand.duty(self) -> Duty { Duty { target: @target, core: spans(@core) } }
+
+fn Terms.apply(self, edit sheet: Timesheet) {
+  if @week is some(demands) {
+    duties = demands.map(demand => demand.map(each_day => each_day.duty()))
+    sheet.policy.week = Week {
+      monday: duties[0],
+      tuesday: duties[1],
+      wednesday: duties[2],
+      thursday: duties[3],
+      friday: duties[4],
+      saturday: duties[5],
+      sunday: duties[6],
+    }
+  }
+
+  if @outer_hours is some(hours) { sheet.policy.outer_hours = hours.span() }
+  sheet.policy.crunch_outer_hours = @crunch_outer_hours.map(hours => hours.span())
+}
+
+// Meets the target if the outer hours allow it, starting as near to 09:00 as will fit.
+pub fn work_for(target: Int, outer_hours: Span) -> List<Span> {
+  if target == 0 { return [] }
+  start = max(min(9 * 60, outer_hours.end - target), outer_hours.start)
+  [Span { start, end: min(start + target, outer_hours.end) }]
+}
+
+fn Story.timeline(self) -> List<(Int, Event)> {
+  var timeline = List<(Int, Event)>()
+  for (first, event) in @events {
+    last = if event is :pay(_) { first } else { 70 }
+    for days in first..=last by @period { timeline.push((days, event)) }
+  }
+
+  timeline
+}
+
+pub fn Story.sheet(self) -> Timesheet {
+  from = after(Date { year: 2028, month: 1, day: 25 }, @start)
+  lots = @lots.map(((days, minutes)) => Lot {
+    earned: after(from, -1),
+    expires: after(from, days),
+    minutes,
+  })
+
+  var sheet = Timesheet {
+    ..sheet_for("01-01", "01-01"),
+    from,
+    through: after(from, @length),
+    opening: Opening { ordinary: @ordinary, lots },
+  }
+
+  sheet.policy.carryover_cap = @cap * 15
+  sheet.policy.crunch_lasts_days = @lasts
+  sheet.policy.crunch_outer_hours = span_of("06:00-23:00")
+  if @terms is some(terms) { terms.apply(edit sheet) }
+  for date in from.through(sheet.through) {
+    target = weekday_duty(sheet.policy.week, date).target
+    if target > 0 {
+      sheet.days[date] = Entry { worked: work_for(target, sheet.policy.outer_hours) }
+    }
+  }
+
+  for (days, event) in @timeline() { event.apply(edit sheet, after(from, days)) }
+  sheet
+}
+
+fn Event.apply(self, edit sheet: Timesheet, date: Date) {
+  var entry = sheet.days.swap_remove(date) else Entry {}
+  match self {
+    :work(stretches) => entry.worked = spans(stretches)
+    :long_day | :crunch_day => entry.worked = spans_of("10:30-13:00 13:30-23:30")
+    :off(stretches) => entry = Entry {
+      ..entry,
+      worked: spans_of("09:00-11:00"),
+      off: spans(stretches),
+    }
+    :off_twice => entry.off = spans([:morning, :midday])
+    :day_off => entry = Entry { day_off: true }
+    :holiday => entry.duty = Duty { target: 0 }
+    :own_duty(demand) => entry.duty = demand.duty()
+    :no_entry => return
+    :pay(minutes) => entry.paid = minutes / 10
+  }
+
+  if self is :crunch_day { sheet.crunch_dates.add(date) }
+  if date > sheet.through { entry.worked = [] }
+  sheet.days[date] = entry
+}
