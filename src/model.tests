@@ -1,17 +1,21 @@
 // Compares the library with a slow model of the rules, which moves one minute at a time.
 import time { Date }
 import ./advice { suggest }
-import ./bank { Overdrawn }
+import ./bank { Lot, Overdrawn }
 import ./span { Span }
-import ./statement { statements }
+import ./statement { Line, Statement, Totals, statements }
 import ./story { Story, after, weekday_duty }
-import ./timesheet { Duty, Entry, Timesheet }
+import ./timesheet { Duty, Entry, Opening, Timesheet }
 
-// Holds the last day of each minute of crunch credit, with the soonest at the end.
-data Model { ordinary: Int, crunch: List<Date>, cap: Int }
+// One minute of crunch credit. Lots are numbered in the order that they reach the bank.
+data Token { lot: Int, earned: Date, expires: Date }
+
+// The crunch minute that's next to be drawn is at the end of the list.
+data Model { ordinary: Int, crunch: List<Token>, cap: Int, lots_seen: Int = 0 }
 
 // What a day comes to.
 data Outcome {
+  date: Date,
   target: Int,
   is_crunch: Bool,
   credited: Int = 0,
@@ -34,24 +38,38 @@ fn Model.open(sheet: Timesheet) -> Model {
   }
 
   for lot in sheet.opening.lots.sorted_by(lot => lot.expires) {
-    model.add_crunch(lot.minutes, lot.expires)
+    model.add_crunch(lot.minutes, lot.earned, lot.expires)
   }
 
   model
 }
 
-fn Model.add_crunch(edit self, minutes: Int, expires: Date) {
+fn Model.add_crunch(edit self, minutes: Int, earned: Date, expires: Date) {
+  @lots_seen += 1
   for _ in 0..minutes {
-    if @ordinary < 0 { @ordinary += 1 } else { @crunch.push(expires) }
+    if @ordinary < 0 {
+      @ordinary += 1
+    } else {
+      @crunch.push(Token { lot: @lots_seen, earned, expires })
+    }
   }
 
-  @crunch.sort()
+  @crunch.sort_by(token => (token.expires, token.lot))
   @crunch.reverse()
+}
+
+fn Model.holdings(self) -> Opening {
+  tokens = @crunch.reversed()
+  lots = tokens
+    .chunks_by(token => token.lot)
+    .map(same => Lot { earned: same[0].earned, expires: same[0].expires, minutes: same.size })
+
+  Opening { ordinary: @ordinary, lots }
 }
 
 fn Model.spend(edit self, minutes: Int, today: Date) {
   for _ in 0..minutes {
-    is_crunch_next = @crunch.last() is some(expires)
+    is_crunch_next = @crunch.last() is some(Token { expires, .. })
       and (@ordinary <= @cap or (expires.year, expires.month) == (today.year, today.month))
     if is_crunch_next { _ = @crunch.pop() } else { @ordinary -= 1 }
   }
@@ -60,7 +78,7 @@ fn Model.spend(edit self, minutes: Int, today: Date) {
 // Returns the crunch credit and the ordinary credit that are lost.
 fn Model.midnight(edit self, today: Date) -> (Int, Int) {
   var expired = 0, over_cap = 0
-  while @crunch.last() == today {
+  while @crunch.last()?.expires == today {
     _ = @crunch.pop()
     expired += 1
   }
@@ -84,14 +102,13 @@ fn duty_on(sheet: Timesheet, date: Date) -> Duty {
 
 fn target_on(sheet: Timesheet, date: Date) -> Int { duty_on(sheet, date).target }
 
-// Returns none if the day's payout is more than the balance.
-fn Model.live(edit self, sheet: Timesheet, date: Date) -> Outcome? {
+fn Model.live(edit self, sheet: Timesheet, date: Date) -> Outcome {
   entry = sheet.days.get(date) else Entry {}
   is_crunch = sheet.crunch_dates.has(date)
   usual_hours = sheet.policy.outer_hours
   outer = if is_crunch { sheet.policy.crunch_outer_hours else usual_hours } else { usual_hours }
   Duty { target, core } = duty_on(sheet, date)
-  var day = Outcome { target, is_crunch, used: target, paid: entry.paid }
+  var day = Outcome { date, target, is_crunch, used: target, paid: entry.paid }
   for minute in 0..1440 {
     if not has_minute(entry.worked, minute) {
       if has_minute(core, minute) and not entry.day_off and not has_minute(entry.off, minute) {
@@ -113,11 +130,14 @@ fn Model.live(edit self, sheet: Timesheet, date: Date) -> Outcome? {
 
   @ordinary += day.ordinary
   if day.crunch > 0 {
-    @add_crunch(day.crunch, after(date, sheet.policy.crunch_lasts_days))
+    @add_crunch(day.crunch, date, after(date, sheet.policy.crunch_lasts_days))
   }
 
   @spend(day.used + day.paid, date)
-  if day.paid > 0 and @ordinary < 0 { return none }
+  if day.paid > 0 and @ordinary < 0 {
+    fail Overdrawn { date, requested: day.paid, balance: @ordinary + day.paid }
+  }
+
   (expired, over_cap) = @midnight(date)
   Outcome { ..day, expired, over_cap, balance: @ordinary + @crunch.size }
 }
@@ -126,46 +146,84 @@ fn minutes_of(spans: [Span]) -> List<Int> {
   spans.flat_map(span => List.filled_by(span.end - span.start, at => span.start + at))
 }
 
-test "statements agree with the model" (story: Story) {
-  sheet = story.sheet()
-  var model = Model.open(sheet), expected = List<(Date, Outcome)>()
+data Month {
+  from: Date,
+  through: Date,
+  opening: Opening,
+  days: List<Outcome>,
+  totals: Totals,
+  closing: Opening,
+}
+
+// Lives through the whole timesheet. It fails as the library should if a payout is too large.
+fn Model.months(edit self, sheet: Timesheet) -> List<Month> {
+  var months = List<Month>(), opening = @holdings(), days = List<Outcome>()
   for date in sheet.from.through(sheet.through) {
-    outcome = model.live(sheet, date) else {
-      expect statements(sheet) fails Overdrawn { .. }
-      return
+    days.push(@live(sheet, date))
+    if date < sheet.through and after(date, 1).day != 1 { continue }
+    totals = Totals {
+      earned_ordinary: days.sum(day => day.ordinary),
+      earned_crunch: days.sum(day => day.crunch),
+      used: days.sum(day => day.used),
+      paid: days.sum(day => day.paid),
+      expired: days.sum(day => day.expired),
+      over_cap: days.sum(day => day.over_cap),
     }
 
-    expected.push((date, outcome))
+    months.push(Month {
+      from: days[0].date,
+      through: date,
+      opening,
+      days,
+      totals,
+      closing: @holdings(),
+    })
+
+    opening = @holdings()
+    days = []
   }
 
-  months = statements(sheet)
-  actual = months
-    .flat_map(month => month.lines)
-    .map(
-      line => (
-        line.date,
-        Outcome {
-          target: line.target,
-          is_crunch: line.is_crunch,
-          credited: line.attendance.credited,
-          uncredited: line.attendance.uncredited,
-          ordinary: line.attendance.earned_ordinary,
-          crunch: line.attendance.earned_crunch,
-          used: line.attendance.used,
-          paid: line.paid,
-          expired: line.forfeit.expired,
-          over_cap: line.forfeit.over_cap,
-          missed: minutes_of(line.attendance.missed_core),
-          balance: line.balance,
-        },
-      )
-    )
-  expect actual == expected
+  months
+}
 
-  closing = months[months.size - 1].closing
-  expect closing.ordinary == model.ordinary
-  expect closing.lots.flat_map(lot => List.filled(lot.minutes, lot.expires))
-    == model.crunch.reversed()
+fn outcome_of(line: Line) -> Outcome {
+  Outcome {
+    date: line.date,
+    target: line.target,
+    is_crunch: line.is_crunch,
+    credited: line.attendance.credited,
+    uncredited: line.attendance.uncredited,
+    ordinary: line.attendance.earned_ordinary,
+    crunch: line.attendance.earned_crunch,
+    used: line.attendance.used,
+    paid: line.paid,
+    expired: line.forfeit.expired,
+    over_cap: line.forfeit.over_cap,
+    missed: minutes_of(line.attendance.missed_core),
+    balance: line.balance,
+  }
+}
+
+fn month_of(statement: Statement) -> Month {
+  Month {
+    from: statement.from,
+    through: statement.through,
+    opening: Opening { ordinary: statement.opening.ordinary, lots: statement.opening.lots },
+    days: statement.lines.map(line => outcome_of(line)),
+    totals: statement.totals,
+    closing: Opening { ordinary: statement.closing.ordinary, lots: statement.closing.lots },
+  }
+}
+
+test "statements agree with the model" (story: Story) {
+  sheet = story.sheet()
+  var model = Model.open(sheet)
+  expected = model.months(sheet) catch refusal {
+    expect statements(sheet) fails Overdrawn(actual) and actual == refusal
+    return
+  }
+
+  expect statements(sheet).map(statement => month_of(statement)) == expected
 }
 
 // How the next three months go.
@@ -198,11 +256,9 @@ fn future(take model: Model, sheet: Timesheet, extra_off: fn(Date) -> Int) -> Fu
 test "suggested days off save all that can be saved, and cost nothing else" (story: Story) {
   sheet = story.sheet()
   var model = Model.open(sheet)
-  for date in sheet.from.through(sheet.through) {
-    if model.live(sheet, date) is none {
-      expect suggest(sheet) fails Overdrawn { .. }
-      return
-    }
+  _ = model.months(sheet) catch _ {
+    expect suggest(sheet) fails Overdrawn { .. }
+    return
   }
 
   advice = suggest(sheet)

@@ -40,7 +40,7 @@ pub type Story {
   cap: Days,  // In quarters of an hour.
   lasts: Days,
   ordinary: Ordinary,
-  lots: List<(Days, Amount)>,
+  lots: List<(Days, Days, Amount)>,  // Each lot's age, its days left and its minutes.
   events: List<(Days, Event)>,
   period: Period,  // Events other than payouts come again after this many days.
 }
@@ -104,8 +104,8 @@ fn Story.timeline(self) -> List<(Int, Event)> {
 
 pub fn Story.sheet(self) -> Timesheet {
   from = after(Date { year: 2028, month: 1, day: 25 }, @start)
-  lots = @lots.map(((days, minutes)) => Lot {
-    earned: after(from, -1),
+  lots = @lots.map(((age, days, minutes)) => Lot {
+    earned: after(from, -1 - age),
     expires: after(from, days),
     minutes,
   })
