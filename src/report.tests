@@ -1,0 +1,186 @@
+// Reads the printed reports back, as a tester would.
+import ./advice { suggest }
+import ./bank { Overdrawn }
+import ./helpers { lot_of, on, sheet_for, spans_of }
+import ./statement { Totals, statements }
+import ./story { Story }
+import ./timesheet { Duty, Entry, Opening }
+
+// The lines of each paragraph, with a single space between words.
+fn paragraphs(text: Str) -> List<List<Text>> {
+  var found: List<List<Text>> = [[]]
+  for line in text.lines() {
+    if line.is_empty() {
+      found.push([])
+    } else {
+      found[found.size - 1].push(line.words().list().join(" "))
+    }
+  }
+
+  found
+}
+
+fn read_hours(word: Str) -> Int {
+  if word.strip_prefix("-") is some(rest) { return -read_hours(rest) }
+  (whole, some(part)) = word.cut(':') else panic("that isn't a number of hours")
+  (whole.to_int() else panic("those aren't hours")) * 60
+    + (part.to_int() else panic("those aren't minutes"))
+}
+
+fn amount_after(label: Str, rows: [Text]) -> Int {
+  [amount] =
+    rows.filter_map(row => row.strip_prefix("{label} ")) else panic("that row isn't there once")
+  read_hours(amount)
+}
+
+fn named_day(date: Date) -> Text {
+  days_since_a_monday = date.day_number() - on("03-01").day_number()
+  name = "MonTueWedThuFriSatSun"[days_since_a_monday.floor_mod(7) * 3..][..3]
+  "{name} {date}"
+}
+
+// Returns none for a day that's left out.
+fn expected_row(line: Line) -> Text? {
+  day = line.attendance
+  var notes = day.missed_core.map(span => "missed core {span}")
+  if day.earned_ordinary != 0 { notes.push("{hours(day.earned_ordinary)} earned") }
+  if day.earned_crunch != 0 { notes.push("{hours(day.earned_crunch)} earned in crunch") }
+  if day.uncredited != 0 {
+    notes.push("{hours(day.uncredited)} outside the outer hours")
+  }
+
+  if day.used != 0 { notes.push("{hours(day.used)} used") }
+  if line.paid != 0 { notes.push("{hours(line.paid)} paid") }
+  if line.forfeit.expired != 0 { notes.push("{hours(line.forfeit.expired)} expired") }
+  if line.forfeit.over_cap != 0 {
+    notes.push("{hours(line.forfeit.over_cap)} forfeited above the cap")
+  }
+
+  if line.target == 0 and notes.is_empty() { return none }
+  numbers = "{hours(line.target)} {hours(day.credited)} {hours(line.balance)}"
+  Text("{named_day(line.date)} {numbers} {notes.join("; ")}".trim())
+}
+
+fn expect_printed(month: Statement) {
+  [title, days, sums, footer] =
+    paragraphs(statement_text("Mina", month)) else panic("a statement has four paragraphs")
+  expect title == ["Mina: {month.from} to {month.through}"]
+  expect days[1..] == month.lines.filter_map(line => expected_row(line))
+
+  printed = Totals {
+    earned_ordinary: amount_after("+ Earned, ordinary", sums),
+    earned_crunch: amount_after("+ Earned in crunch", sums),
+    used: amount_after("- Used", sums),
+    paid: amount_after("- Paid", sums),
+    expired: amount_after("- Forfeited, expired", sums),
+    over_cap: amount_after("- Forfeited, above the cap", sums),
+  }
+
+  expect printed == month.totals
+  closing = amount_after("Closing balance", sums)
+  expect closing == month.closing.total()
+  expect amount_after("Opening balance", sums)
+      + printed.earned_ordinary
+      + printed.earned_crunch
+      - printed.used
+      - printed.paid
+      - printed.expired
+      - printed.over_cap
+    == closing
+  expect amount_after("Ordinary", sums) == month.closing.ordinary
+  expect sums[9..] == month.closing.lots.map(
+    lot => "Crunch of {lot.earned} {hours(lot.minutes)} use by {lot.expires}"
+  )
+
+  var missed = 0
+  for line in month.lines {
+    for span in line.attendance.missed_core { missed += span.end - span.start }
+  }
+
+  expect amount_after("Core hours missed:", footer) == missed
+}
+
+test "hours read back as the same minutes" (minutes: i32) {
+  expect read_hours(hours(minutes)) == minutes
+}
+
+test "a printed statement has every figure, and adds up" (story: Story) {
+  months = statements(story.sheet()) catch Overdrawn { .. } { return }
+  for month in months { expect_printed(month) }
+}
+
+test "a month's end with every kind of movement is printed in full" {
+  var sheet = sheet_for("03-26", "03-31")
+  sheet.opening = Opening { ordinary: 900, lots: [lot_of(45, "03-26")] }
+  sheet.crunch_dates.add(on("03-27"))
+  sheet.days = Map.of_pairs([
+    (on("03-26"), Entry { worked: spans_of("10:20-15:00 15:30-20:15") }),
+    (
+      on("03-27"),
+      Entry {
+        worked: spans_of("09:00-11:00"),
+        duty: Duty { target: 60, core: spans_of("10:00-11:05") },
+      },
+    ),
+    (on("03-29"), Entry { worked: spans_of("09:00-16:00") }),
+    (on("03-30"), Entry { worked: spans_of("09:00-17:00"), paid: 25 }),
+    (on("03-31"), Entry { worked: spans_of("09:00-17:00") }),
+  ])
+  expect statement_text("Mina", statements(sheet)[0]) == """
+    Mina: 2027-03-26 to 2027-03-31
+
+    Day             Target  Credited  Balance  Notes
+    Fri 2027-03-26    8:00      9:10    16:10  missed core 10:00-10:20; missed core 15:00-15:30; 1:10 earned; 0:15 outside the outer hours; 0:45 expired
+    Sat 2027-03-27    1:00      2:00    17:10  missed core 11:00-11:05; 1:00 earned in crunch
+    Mon 2027-03-29    8:00      7:00    16:10  1:00 used
+    Tue 2027-03-30    8:00      8:00    15:45  0:25 paid
+    Wed 2027-03-31    8:00      8:00    11:00  4:45 forfeited above the cap
+
+    Opening balance             15:45
+    + Earned, ordinary           1:10
+    + Earned in crunch           1:00
+    - Used                       1:00
+    - Paid                       0:25
+    - Forfeited, expired         0:45
+    - Forfeited, above the cap   4:45
+    Closing balance             11:00
+      Ordinary                  10:00
+      Crunch of 2027-03-27       1:00  use by 2027-04-26
+
+    Core hours missed: 0:55
+
+    """
+}
+
+fn expected_losses(title: Str, losses: [Loss]) -> List<Text> {
+  var rows: List<Text> = ["{title}: {hours(losses.sum(loss => loss.minutes))}"]
+  for loss in losses { rows.push("{named_day(loss.date)} {hours(loss.minutes)}") }
+  rows
+}
+
+test "printed advice has every loss and every day off" (story: Story) {
+  sheet = story.sheet()
+  advice = suggest(sheet) catch Overdrawn { .. } { return }
+  var expected: List<List<Text>> = [["Mina: looking ahead from {sheet.through}"]]
+  if advice.at_risk.is_empty() {
+    expected.push(["No credit is at risk."])
+  } else {
+    expected.push(expected_losses("At risk", advice.at_risk))
+    var off: List<Text> = ["Suggested time off: {hours(advice.days_off.sum(day => day.minutes))}"]
+    for day in advice.days_off {
+      extent = if day.is_whole_day { "whole day" } else { "part of the day" }
+      off.push("{named_day(day.date)} {hours(day.minutes)} {extent}")
+    }
+
+    if off.size > 1 { expected.push(off) }
+    expected.push(
+      if advice.still_lost.is_empty() {
+        ["With this time off, nothing is lost."]
+      } else {
+        expected_losses("Can't be taken off in time", advice.still_lost)
+      }
+    )
+  }
+
+  expect paragraphs(advice_text("Mina", sheet.through, advice)) == expected
+}
