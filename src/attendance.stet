@@ -1,5 +1,7 @@
 // Sets one day's work against what was asked of it.
-import ./span { Span, covered_count, covers, gaps, minutes_per_day, minutes_within, whole_day }
+import ./span {
+  Span, are_apart, covered_count, covers, gaps, minutes_per_day, minutes_within, whole_day,
+}
 
 pub type DayMinutes = Int where 0 <= it <= minutes_per_day
 
@@ -23,6 +25,7 @@ pub data Attendance {
 
 pub fn assess(day: Workday) -> Attendance {
   claim result.credited == covered_count(day.worked, day.outer_hours.start, day.outer_hours.end)
+  claim result.credited + result.uncredited == covered_count(day.worked, 0, 24 * 60)
   claim result.earned_ordinary + result.earned_crunch == max(result.credited - day.target, 0)
   claim result.used == max(day.target - result.credited, 0)
   claim if day.is_crunch { result.earned_ordinary == 0 } else { result.earned_crunch == 0 }
@@ -32,6 +35,9 @@ pub fn assess(day: Workday) -> Attendance {
         and not covers(day.worked, minute)
         and not covers(day.off, minute))
   }
+
+  // No missed minute is listed twice.
+  claim are_apart(result.missed_core)
 
   credited = minutes_within(day.outer_hours, day.worked)
   surplus = max(credited - day.target, 0)

@@ -42,6 +42,13 @@ pub spec fn covers(spans: [Span], minute: Int) -> Bool {
   any span in spans { span.start <= minute < span.end }
 }
 
+// The spans are in order, and no two share a minute.
+pub spec fn are_apart(spans: [Span]) -> Bool {
+  every later in 0..spans.size {
+    every sooner in 0..later { spans[sooner].end <= spans[later].start }
+  }
+}
+
 // How many of the minutes from `start` up to `end` are in at least one of the spans.
 pub spec fn covered_count(spans: [Span], start: Int, end: Int) -> Int {
   claim 0 <= result <= max(end - start, 0)
@@ -58,6 +65,7 @@ pub fn gaps(period: Span, spans: [Span]) -> List<Span> {
     covers(result, minute) == (period.start <= minute < period.end and not covers(spans, minute))
   }
 
+  claim are_apart(result)
   claim result.sum(gap => gap.minutes())
     == period.minutes() - covered_count(spans, period.start, period.end)
 
@@ -67,6 +75,7 @@ pub fn gaps(period: Span, spans: [Span]) -> List<Span> {
   var found = List<Span>(), reached = period.start
   for at, span in sorted {
     invariant every done in sorted[..at] { min(done.end, period.end) <= reached }
+    invariant are_apart(found) and every gap in found { gap.end <= reached }
     invariant every minute: Int {
       covers(found, minute) == (period.start <= minute < reached and not covers(spans, minute))
     }

@@ -69,7 +69,15 @@ pub Mistake is Shown {
 // A misspelled field is refused, since skipping it could lose a day's work.
 pub fn Timesheet.from_json(source: [u8]) -> Timesheet { json.decode_strict<Timesheet>(source) }
 
+pub spec fn has_sound_dates(sheet: Timesheet) -> Bool {
+  (every date, entry in sheet.days {
+    sheet.from <= date and (date <= sheet.through or entry.worked.is_empty())
+  }) and every lot in sheet.opening.lots { lot.earned < sheet.from <= lot.expires }
+}
+
 pub fn Timesheet.check_dates(self) {
+  claim succeeds == has_sound_dates(self)
+
   for date, entry in @days {
     if date < @from { fail Mistake.entry_before_start(date) }
     if date > @through and not entry.worked.is_empty() { fail Mistake.work_after_end(date) }
@@ -81,10 +89,51 @@ pub fn Timesheet.check_dates(self) {
   }
 }
 
-pub fn Timesheet.entry(self, date: Date) -> Entry { @days.get(date) else Entry {} }
+// What the timesheet says about a date. Claims use these in place of the code that looks it up.
+pub spec fn duty_on(sheet: Timesheet, date: Date) -> Duty {
+  if sheet.days.get(date) is some(entry) and entry.duty is some(own) { return own }
+  week = sheet.policy.week
+  duties = [
+    week.monday,
+    week.tuesday,
+    week.wednesday,
+    week.thursday,
+    week.friday,
+    week.saturday,
+    week.sunday,
+  ]
+  duties[date.weekday() - 1] else Duty { target: 0, core: [] }
+}
+
+pub spec fn outer_hours_for(sheet: Timesheet, date: Date) -> Span {
+  if not sheet.crunch_dates.has(date) { return sheet.policy.outer_hours }
+  sheet.policy.crunch_outer_hours else sheet.policy.outer_hours
+}
+
+pub spec fn worked_on(sheet: Timesheet, date: Date) -> [Span] {
+  if sheet.days.get(date) is some(entry) { entry.worked } else { [] }
+}
+
+pub spec fn off_on(sheet: Timesheet, date: Date) -> [Span] {
+  entry = sheet.days.get(date) else return []
+  if entry.day_off { [Span { start: 0, end: 24 * 60 }] } else { entry.off }
+}
+
+pub spec fn paid_on(sheet: Timesheet, date: Date) -> Int {
+  if sheet.days.get(date) is some(entry) { entry.paid } else { 0 }
+}
+
+pub fn Timesheet.entry(self, date: Date) -> Entry {
+  claim result.paid == paid_on(self, date)
+
+  @days.get(date) else Entry {}
+}
 
 pub fn Timesheet.workday(self, date: Date) -> Workday {
   claim result.is_crunch == @crunch_dates.has(date)
+  claim result.target == duty_on(self, date).target and result.core == duty_on(self, date).core
+  claim result.outer_hours == outer_hours_for(self, date)
+  claim result.worked == worked_on(self, date) and result.off == off_on(self, date)
 
   entry = @entry(date)
   duty = entry.duty else @policy.week.duty(date) else Duty { target: 0 }

@@ -65,6 +65,13 @@ test "a holiday has no target and no core hours" {
   expect holiday.target == 0 and holiday.core.is_empty()
 }
 
+test "a date's own duty brings its own core hours, on a weekday or a weekend" {
+  var sheet = sheet_for("03-01", "03-07")
+  date = on(each("03-02", "03-06"))
+  sheet.days[date] = Entry { duty: Duty { target: 240, core: spans_of("08:00-09:00") } }
+  expect sheet.workday(date).target == 240 and sheet.workday(date).core == spans_of("08:00-09:00")
+}
+
 test "crunch dates may have wider outer hours" {
   var sheet = sheet_for("03-01", "03-07")
   sheet.policy.crunch_outer_hours = whole_day
