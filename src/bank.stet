@@ -55,6 +55,25 @@ pub spec fn at_risk(bank: Bank, today: Date, cap: Int, deadline: Date) -> Int {
   expiring_by(bank.lots, deadline) + over_cap
 }
 
+// `left` is `lots` without some minutes from the front. No lot's dates change, and no lot is
+// touched until those before it are used up.
+pub spec fn is_rest_of(left: [Lot], lots: [Lot]) -> Bool {
+  used_up = lots.size - left.size
+  used_up >= 0 and every at in 0..left.size {
+    lot = lots[used_up + at]
+    left[at].earned == lot.earned
+      and left[at].expires == lot.expires
+      and (left[at].minutes == lot.minutes or at == 0 and left[at].minutes < lot.minutes)
+  }
+}
+
+// The lot is what's left of one of `lots`.
+pub spec fn comes_from(held: Lot, lots: [Lot]) -> Bool {
+  any lot in lots {
+    lot.earned == held.earned and lot.expires == held.expires and held.minutes <= lot.minutes
+  }
+}
+
 pub fn month_end(date: Date) -> Date {
   claim result.year == date.year and result.month == date.month
   claim result.day == time.days_in_month(date.year, date.month)
@@ -67,6 +86,12 @@ pub fn Bank.new(ordinary: SignedMinutes, lots: [Lot]) -> Bank {
   claim balance(result) == ordinary + lots.sum(lot => lot.minutes)
   claim if ordinary >= 0 {
     result.ordinary == ordinary and is_permutation(result.lots, lots)
+  }
+
+  claim if ordinary < 0 { result.ordinary == min(balance(result), 0) }
+  claim every held in result.lots { comes_from(held, lots) }
+  claim every deadline: Date {
+    expiring_by(result.lots, deadline) == max(expiring_by(lots, deadline) - max(-ordinary, 0), 0)
   }
 
   var sorted = lots.sorted_by(lot => lot.expires)
@@ -94,6 +119,15 @@ pub fn Bank.earn_crunch(edit self, lot: Lot) {
   claim balance(self) == balance(old self) + lot.minutes
   claim if old @ordinary >= 0 { @ordinary == old @ordinary and @lots.has(lot) }
   claim every kept in old @lots { @lots.has(kept) }
+  claim if old @ordinary < 0 { @ordinary == min(old @ordinary + lot.minutes, 0) }
+  claim every held in @lots {
+    (old @lots).has(held) or held.earned == lot.earned and held.expires == lot.expires
+  }
+
+  claim every deadline: Date {
+    kept = if lot.expires <= deadline { max(lot.minutes + min(old @ordinary, 0), 0) } else { 0 }
+    expiring_by(@lots, deadline) == expiring_by(old @lots, deadline) + kept
+  }
 
   made_up = min(max(-@ordinary, 0), lot.minutes)
   @ordinary += made_up
@@ -112,6 +146,11 @@ pub fn Bank.draw(edit self, minutes: Minutes, today: Date, cap: Minutes) {
     at_risk(self, today, cap, deadline) == max(at_risk(old self, today, cap, deadline) - minutes, 0)
   }
 
+  // A lot that expires with the month goes before the credit above the cap.
+  claim expiring_by(@lots, month_end(today))
+    == max(expiring_by(old @lots, month_end(today)) - minutes, 0)
+  claim is_rest_of(@lots, old @lots)
+
   // Ordinary credit above the cap is lost when this month ends, so its turn comes after the lots
   // that expire by then, and before the others.
   last_day = month_end(today)
@@ -129,6 +168,20 @@ pub fn Bank.pay(edit self, minutes: Minutes, today: Date, cap: Minutes) {
 
   // A payout never leaves anyone owing time.
   claim if succeeds and minutes > 0 { @ordinary >= 0 }
+
+  claim if succeeds {
+    every deadline: Date {
+      at_risk(self, today, cap, deadline)
+        == max(at_risk(old self, today, cap, deadline) - minutes, 0)
+    }
+  }
+
+  claim if succeeds {
+    expiring_by(@lots, month_end(today))
+      == max(expiring_by(old @lots, month_end(today)) - minutes, 0)
+  }
+
+  claim is_rest_of(@lots, old @lots)
 
   if minutes == 0 { return }
   if minutes > @total() {
@@ -159,7 +212,7 @@ pub fn Bank.close_day(edit self, today: Date, cap: Minutes) -> Forfeit {
 // Takes the minutes from the front of the list, and drops the lots that are used up.
 fn draw_on_lots(edit lots: List<Lot>, minutes: Int) {
   proved require is_soonest_first(lots), 0 <= minutes <= lots.sum(lot => lot.minutes)
-  claim is_soonest_first(lots)
+  claim is_soonest_first(lots) and is_rest_of(lots, old lots)
   claim lots.sum(lot => lot.minutes) == (old lots).sum(lot => lot.minutes) - minutes
   claim every deadline: Date {
     expiring_by(lots, deadline) == max(expiring_by(old lots, deadline) - minutes, 0)
