@@ -1,8 +1,9 @@
 // Runs a timesheet through the bank, and reports each month.
 import json { Json }
-import time { Date }
+import time { Date, epoch_day }
 import ./attendance { Attendance, DayMinutes, assess }
 import ./bank { Bank, Forfeit, Lot, Minutes, balance, month_end }
+import ./statement_rules { are_totals_of, is_statement_of, matches_timesheet }
 import ./timesheet { Timesheet }
 
 pub data Line {
@@ -69,6 +70,23 @@ pub fn statements(sheet: Timesheet) -> List<Statement> {
     every at in 1..result.size { result[at].opening == result[at - 1].closing }
   }
 
+  // The statements run from the timesheet's first day to its last, with no gap or overlap.
+  claim if succeeds {
+    result[0].from == sheet.from and result[result.size - 1].through == sheet.through
+  }
+
+  claim if succeeds {
+    every at in 1..result.size {
+      epoch_day(result[at].from) == epoch_day(result[at - 1].through) + 1
+    }
+  }
+
+  claim if succeeds {
+    every month in result {
+      month.through == min(month_end(month.from), sheet.through) and is_statement_of(month, sheet)
+    }
+  }
+
   sheet.check_dates()
   var months = List<Statement>()
   var bank = Bank(sheet.opening.ordinary, sheet.opening.lots), from = sheet.from
@@ -81,20 +99,46 @@ pub fn statements(sheet: Timesheet) -> List<Statement> {
     }
 
     invariant every at in 1..months.size { months[at].opening == months[at - 1].closing }
+    invariant from <= sheet.through
+    invariant if months.is_empty() {
+      from == sheet.from
+    } else {
+      months[0].from == sheet.from
+        and epoch_day(from) == epoch_day(months[months.size - 1].through) + 1
+    }
+
+    invariant every at in 1..months.size {
+      epoch_day(months[at].from) == epoch_day(months[at - 1].through) + 1
+    }
+
+    invariant every month in months {
+      month.through == min(month_end(month.from), sheet.through) and is_statement_of(month, sheet)
+    }
 
     through = min(month_end(from), sheet.through)
     months.push(post_period(edit bank, sheet, from, through))
     if through == sheet.through { return months }
     from = through.plus_days(1) else panic("the timesheet has a later day")
+    proof time.epoch_day_is_monotonic(through, sheet.through)
+    proof time.epoch_day_is_monotonic(sheet.through, from)
   }
 }
 
 fn post_period(edit bank: Bank, sheet: Timesheet, from: Date, through: Date) -> Statement {
+  proved require from <= through
   claim if succeeds { result.opening == old bank and result.closing == bank }
+  claim if succeeds {
+    result.from == from and result.through == through and is_statement_of(result, sheet)
+  }
 
   opening = bank
   var lines = List<Line>()
-  for date in from.through(through) {
+  for at, date in from.through(through) {
+    invariant lines.size == at
+    invariant every done, line in lines {
+      epoch_day(line.date) == epoch_day(from) + done and matches_timesheet(line, sheet)
+    }
+
     invariant balance(bank) == balance(opening) + lines.sum(line => change(line))
 
     lines.push(post_day(edit bank, sheet, date))
@@ -107,6 +151,7 @@ fn post_period(edit bank: Bank, sheet: Timesheet, from: Date, through: Date) -> 
 fn post_day(edit bank: Bank, sheet: Timesheet, date: Date) -> Line {
   claim if succeeds { balance(bank) == balance(old bank) + change(result) }
   claim if succeeds { result.balance == balance(bank) }
+  claim if succeeds { result.date == date and matches_timesheet(result, sheet) }
 
   cap = sheet.policy.carryover_cap
   day = sheet.workday(date)
@@ -134,6 +179,7 @@ fn post_day(edit bank: Bank, sheet: Timesheet, date: Date) -> Line {
 }
 
 fn totals_of(lines: [Line]) -> Totals {
+  claim are_totals_of(result, lines)
   claim result.earned_ordinary
       + result.earned_crunch
       - result.used
