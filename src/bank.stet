@@ -199,6 +199,15 @@ pub fn Bank.close_day(edit self, today: Date, cap: Minutes) -> Forfeit {
   claim result.over_cap == old @ordinary - @ordinary
   claim balance(self) == balance(old self) - result.expired - result.over_cap
 
+  // What's forfeited is all that was due today, and nothing that's due later.
+  claim result.expired + result.over_cap == at_risk(old self, today, cap, today)
+  claim every deadline: Date {
+    if today <= deadline {
+      at_risk(self, today, cap, deadline)
+        == at_risk(old self, today, cap, deadline) - result.expired - result.over_cap
+    }
+  }
+
   // Nobody loses credit and is left owing time.
   claim if @ordinary < 0 { result.expired == 0 and result.over_cap == 0 }
 

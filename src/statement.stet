@@ -2,8 +2,8 @@
 import json { Json }
 import time { Date, epoch_day }
 import ./attendance { Attendance, DayMinutes, assess }
-import ./bank { Bank, Forfeit, Lot, Minutes, balance, month_end }
-import ./statement_rules { are_totals_of, is_statement_of, matches_timesheet }
+import ./bank { Bank, Forfeit, Lot, Minutes, at_risk, balance, comes_from, expiring_by, month_end }
+import ./statement_rules as rules
 import ./timesheet { Timesheet }
 
 pub data Line {
@@ -53,11 +53,6 @@ pub ExpiryOutOfRange is Shown {
   }
 }
 
-spec fn change(line: Line) -> Int {
-  earned = line.attendance.earned_ordinary + line.attendance.earned_crunch
-  earned - line.attendance.used - line.paid - line.forfeit.expired - line.forfeit.over_cap
-}
-
 // Returns a statement for each month, in order. There's always at least one.
 pub fn statements(sheet: Timesheet) -> List<Statement> {
   claim if succeeds {
@@ -83,7 +78,8 @@ pub fn statements(sheet: Timesheet) -> List<Statement> {
 
   claim if succeeds {
     every month in result {
-      month.through == min(month_end(month.from), sheet.through) and is_statement_of(month, sheet)
+      month.through == min(month_end(month.from), sheet.through)
+        and rules.is_statement_of(month, sheet)
     }
   }
 
@@ -112,7 +108,8 @@ pub fn statements(sheet: Timesheet) -> List<Statement> {
     }
 
     invariant every month in months {
-      month.through == min(month_end(month.from), sheet.through) and is_statement_of(month, sheet)
+      month.through == min(month_end(month.from), sheet.through)
+        and rules.is_statement_of(month, sheet)
     }
 
     through = min(month_end(from), sheet.through)
@@ -128,18 +125,19 @@ fn post_period(edit bank: Bank, sheet: Timesheet, from: Date, through: Date) -> 
   proved require from <= through
   claim if succeeds { result.opening == old bank and result.closing == bank }
   claim if succeeds {
-    result.from == from and result.through == through and is_statement_of(result, sheet)
+    result.from == from and result.through == through and rules.is_statement_of(result, sheet)
   }
 
   opening = bank
   var lines = List<Line>()
   for at, date in from.through(through) {
-    invariant lines.size == at
+    invariant lines.size == at and rules.leads_to(opening, lines, bank, sheet)
+    invariant every line in lines { rules.does_no_harm(line) }
     invariant every done, line in lines {
-      epoch_day(line.date) == epoch_day(from) + done and matches_timesheet(line, sheet)
+      epoch_day(line.date) == epoch_day(from) + done and rules.matches_timesheet(line, sheet)
     }
 
-    invariant balance(bank) == balance(opening) + lines.sum(line => change(line))
+    invariant balance(bank) == balance(opening) + lines.sum(line => rules.change(line))
 
     lines.push(post_day(edit bank, sheet, date))
   }
@@ -149,9 +147,15 @@ fn post_period(edit bank: Bank, sheet: Timesheet, from: Date, through: Date) -> 
 
 // The day's work comes first, then any payout, and last what's forfeited at midnight.
 fn post_day(edit bank: Bank, sheet: Timesheet, date: Date) -> Line {
-  claim if succeeds { balance(bank) == balance(old bank) + change(result) }
+  claim if succeeds { balance(bank) == balance(old bank) + rules.change(result) }
   claim if succeeds { result.balance == balance(bank) }
-  claim if succeeds { result.date == date and matches_timesheet(result, sheet) }
+  claim if succeeds {
+    result.date == date and rules.matches_timesheet(result, sheet)
+  }
+
+  claim if succeeds { rules.draws_soonest_first(old bank, result, bank, sheet) }
+  claim if succeeds { rules.keeps_true_lots(old bank, result, bank, sheet) }
+  claim if succeeds { rules.does_no_harm(result) }
 
   cap = sheet.policy.carryover_cap
   day = sheet.workday(date)
@@ -163,11 +167,14 @@ fn post_day(edit bank: Bank, sheet: Timesheet, date: Date) -> Line {
     bank.earn_crunch(Lot { earned: date, expires, minutes: attendance.earned_crunch })
   }
 
+  spec credited = bank
   bank.draw(attendance.used, date, cap)
+  spec drawn = bank
   paid = sheet.entry(date).paid
   bank.pay(paid, date, cap)
+  spec evening = bank
   forfeit = bank.close_day(date, cap)
-  Line {
+  line = Line {
     date,
     target: day.target,
     is_crunch: day.is_crunch,
@@ -176,17 +183,36 @@ fn post_day(edit bank: Bank, sheet: Timesheet, date: Date) -> Line {
     forfeit,
     balance: bank.total(),
   }
+
+  prove every deadline: Date {
+    expiring_by(credited.lots, deadline) == rules.crunch_due(old bank, line, sheet, deadline)
+  }
+
+  prove every deadline: Date {
+    at_risk(credited, date, cap, deadline) == rules.credit_due(old bank, line, sheet, deadline)
+  }
+
+  prove every deadline: Date {
+    at_risk(evening, date, cap, deadline)
+      == max(at_risk(credited, date, cap, deadline) - line.attendance.used - paid, 0)
+  }
+
+  prove every lot in drawn.lots { comes_from(lot, credited.lots) }
+  prove every lot in evening.lots { comes_from(lot, drawn.lots) }
+  prove every lot in evening.lots { comes_from(lot, credited.lots) }
+  prove every lot in bank.lots { comes_from(lot, credited.lots) }
+  line
 }
 
 fn totals_of(lines: [Line]) -> Totals {
-  claim are_totals_of(result, lines)
+  claim rules.are_totals_of(result, lines)
   claim result.earned_ordinary
       + result.earned_crunch
       - result.used
       - result.paid
       - result.expired
       - result.over_cap
-    == lines.sum(line => change(line))
+    == lines.sum(line => rules.change(line))
 
   Totals {
     earned_ordinary: lines.sum(line => line.attendance.earned_ordinary),

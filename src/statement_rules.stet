@@ -1,6 +1,7 @@
 // What a correct statement says. Only claims use these, and they're kept apart from the code that
 // they judge.
-import time { epoch_day }
+import time { Date, epoch_day }
+import ./bank { Bank, Forfeit, at_risk, balance, comes_from, expiring_by, month_end }
 import ./span { are_apart, covered_count, covers }
 import ./statement { Line, Statement, Totals }
 import ./timesheet { Timesheet, duty_on, off_on, outer_hours_for, paid_on, worked_on }
@@ -29,6 +30,79 @@ pub spec fn matches_timesheet(line: Line, sheet: Timesheet) -> Bool {
     }
 }
 
+pub spec fn change(line: Line) -> Int {
+  earned = line.attendance.earned_ordinary + line.attendance.earned_crunch
+  earned - line.attendance.used - line.paid - line.forfeit.expired - line.forfeit.over_cap
+}
+
+// The crunch credit that expires by `deadline`, once the day's work has made up any time owed.
+pub spec fn crunch_due(before: Bank, line: Line, sheet: Timesheet, deadline: Date) -> Int {
+  kept = max(line.attendance.earned_crunch + min(before.ordinary, 0), 0)
+  is_due = epoch_day(line.date) + sheet.policy.crunch_lasts_days <= epoch_day(deadline)
+  expiring_by(before.lots, deadline) + if is_due { kept } else { 0 }
+}
+
+// The same, with the ordinary credit above the cap if the month ends by then.
+pub spec fn credit_due(before: Bank, line: Line, sheet: Timesheet, deadline: Date) -> Int {
+  over_cap = max(before.ordinary + line.attendance.earned_ordinary - sheet.policy.carryover_cap, 0)
+  crunch_due(before, line, sheet, deadline)
+    + if month_end(line.date) <= deadline { over_cap } else { 0 }
+}
+
+// The day's time off and payout draw first on the credit that expires soonest. What's forfeited is
+// just what expires that day and wasn't drawn.
+pub spec fn draws_soonest_first(before: Bank, line: Line, after: Bank, sheet: Timesheet) -> Bool {
+  spent = line.attendance.used + line.paid
+  lost = line.forfeit.expired + line.forfeit.over_cap
+  line.forfeit.expired == max(crunch_due(before, line, sheet, line.date) - spent, 0)
+    and lost == max(credit_due(before, line, sheet, line.date) - spent, 0)
+    and every deadline: Date {
+      if line.date <= deadline {
+        lost + at_risk(after, line.date, sheet.policy.carryover_cap, deadline)
+          == max(credit_due(before, line, sheet, deadline) - spent, 0)
+      }
+    }
+}
+
+// A lot that's held overnight hasn't expired. Either it was held the night before, with the same
+// dates, or it's this day's crunch time and lasts as long as the policy says.
+pub spec fn keeps_true_lots(before: Bank, line: Line, after: Bank, sheet: Timesheet) -> Bool {
+  every lot in after.lots {
+    is_new = lot.earned == line.date
+      and line.attendance.earned_crunch > 0
+      and epoch_day(lot.expires) == epoch_day(line.date) + sheet.policy.crunch_lasts_days
+    line.date < lot.expires and (is_new or comes_from(lot, before.lots))
+  }
+}
+
+pub spec fn is_posting(before: Bank, line: Line, after: Bank, sheet: Timesheet) -> Bool {
+  opaque
+  balance(after) == balance(before) + change(line)
+    and line.balance == balance(after)
+    and draws_soonest_first(before, line, after, sheet)
+    and keeps_true_lots(before, line, after, sheet)
+}
+
+// Posting the lines one after another takes the bank from `opening` to `closing`.
+pub spec fn leads_to(opening: Bank, lines: [Line], closing: Bank, sheet: Timesheet) -> Bool {
+  decreases lines.size
+
+  last = lines.last() else return opening == closing
+  any eve: Bank {
+    leads_to(opening, lines[..lines.size - 1], eve, sheet) and is_posting(eve, last, closing, sheet)
+  }
+}
+
+// Someone who ends a day owing time neither lost credit nor was paid that day, and the cap takes
+// nothing before the month ends.
+pub spec fn does_no_harm(line: Line) -> Bool {
+  Forfeit { expired, over_cap } = line.forfeit
+  expired >= 0
+    and over_cap >= 0
+    and (line.balance >= 0 or expired == 0 and over_cap == 0 and line.paid == 0)
+    and (over_cap == 0 or line.date.day == time.days_in_month(line.date.year, line.date.month))
+}
+
 // There's one line for each of the statement's dates, in order.
 pub spec fn has_each_date_once(month: Statement) -> Bool {
   month.lines.size == epoch_day(month.through) - epoch_day(month.from) + 1
@@ -47,5 +121,6 @@ pub spec fn are_totals_of(totals: Totals, lines: [Line]) -> Bool {
 pub spec fn is_statement_of(month: Statement, sheet: Timesheet) -> Bool {
   has_each_date_once(month)
     and are_totals_of(month.totals, month.lines)
-    and every line in month.lines { matches_timesheet(line, sheet) }
+    and leads_to(month.opening, month.lines, month.closing, sheet)
+    and every line in month.lines { matches_timesheet(line, sheet) and does_no_harm(line) }
 }
