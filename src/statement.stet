@@ -4,7 +4,7 @@ import time { Date, epoch_day }
 import ./attendance { Attendance, DayMinutes, assess }
 import ./bank { Bank, Forfeit, Lot, Minutes, at_risk, balance, comes_from, expiring_by, month_end }
 import ./statement_rules as rules
-import ./timesheet { Timesheet }
+import ./timesheet { Timesheet, has_sound_dates }
 
 pub data Line {
   date: Date,
@@ -55,6 +55,12 @@ pub ExpiryOutOfRange is Shown {
 
 // Returns a statement for each month, in order. There's always at least one.
 pub fn statements(sheet: Timesheet) -> List<Statement> {
+  claim if not has_sound_dates(sheet) { fails }
+  claim if has_sound_dates(sheet) and rules.has_nothing_to_refuse(sheet) { succeeds }
+  claim if succeeds {
+    result[0].opening == Bank(sheet.opening.ordinary, sheet.opening.lots)
+  }
+
   claim if succeeds {
     result.size > 0
       and balance(result[0].opening)
@@ -123,6 +129,7 @@ pub fn statements(sheet: Timesheet) -> List<Statement> {
 
 fn post_period(edit bank: Bank, sheet: Timesheet, from: Date, through: Date) -> Statement {
   proved require from <= through
+  claim if rules.has_nothing_to_refuse(sheet) { succeeds }
   claim if succeeds { result.opening == old bank and result.closing == bank }
   claim if succeeds {
     result.from == from and result.through == through and rules.is_statement_of(result, sheet)
@@ -147,6 +154,8 @@ fn post_period(edit bank: Bank, sheet: Timesheet, from: Date, through: Date) -> 
 
 // The day's work comes first, then any payout, and last what's forfeited at midnight.
 fn post_day(edit bank: Bank, sheet: Timesheet, date: Date) -> Line {
+  claim fails
+    == (rules.overdraws(old bank, sheet, date) or rules.earns_lot_past_calendar(sheet, date))
   claim if succeeds { balance(bank) == balance(old bank) + rules.change(result) }
   claim if succeeds { result.balance == balance(bank) }
   claim if succeeds {

@@ -124,3 +124,28 @@ pub spec fn is_statement_of(month: Statement, sheet: Timesheet) -> Bool {
     and leads_to(month.opening, month.lines, month.closing, sheet)
     and every line in month.lines { matches_timesheet(line, sheet) and does_no_harm(line) }
 }
+
+// The minutes by which the day's credited work is above its target, or below it if negative.
+spec fn net_minutes(sheet: Timesheet, date: Date) -> Int {
+  outer_hours = outer_hours_for(sheet, date)
+  covered_count(worked_on(sheet, date), outer_hours.start, outer_hours.end)
+    - duty_on(sheet, date).target
+}
+
+pub spec fn overdraws(before: Bank, sheet: Timesheet, date: Date) -> Bool {
+  paid_on(sheet, date) > max(balance(before) + net_minutes(sheet, date), 0)
+}
+
+pub spec fn earns_lot_past_calendar(sheet: Timesheet, date: Date) -> Bool {
+  last_day = Date { year: 9999, month: 12, day: 31 }
+  sheet.crunch_dates.has(date)
+    and net_minutes(sheet, date) > 0
+    and epoch_day(date) + sheet.policy.crunch_lasts_days > epoch_day(last_day)
+}
+
+// No day could be refused, whatever the balance is.
+pub spec fn has_nothing_to_refuse(sheet: Timesheet) -> Bool {
+  every date: Date {
+    paid_on(sheet, date) == 0 and not earns_lot_past_calendar(sheet, date)
+  }
+}
