@@ -1,11 +1,12 @@
 // Suggests days off that would use credit before it's lost.
 import json { Json }
-import time { Date }
+import time { Date, epoch_day }
+import ./advice_rules as rules
 import ./attendance { DayMinutes, Workday }
-import ./bank { Bank }
+import ./bank { Bank, at_risk, month_end }
 import ./span { minutes_within, whole_day }
 import ./statement { statements }
-import ./timesheet { Timesheet }
+import ./timesheet { Timesheet, duty_on }
 
 pub data Advice {
   at_risk: List<Loss>,  // What would be forfeited without the days off.
@@ -50,25 +51,71 @@ pub fn suggest(sheet: Timesheet) -> Advice {
   advice
 }
 
+spec fn is_prospect(day: Prospect, sheet: Timesheet, bank: Bank, ahead: Int) -> Bool {
+  rules.days_ahead(sheet, day.date) == ahead
+    and day.date == rules.date_at(sheet, ahead)
+    and day.target == duty_on(sheet, day.date).target
+    and day.free == rules.free_on(sheet, day.date)
+    and day.lost == rules.lost_on(sheet, bank, [], ahead)
+}
+
 // Runs the bank on until it holds nothing that could be lost.
 fn forecast(sheet: Timesheet, take bank: Bank) -> List<Prospect> {
+  claim every at, day in result { is_prospect(day, sheet, old bank, at + 1) }
+
+  // Nothing is left to lose after the last of these days.
+  claim every ahead: Int {
+    if ahead > result.size {
+      rules.due_by(sheet, old bank, ahead) <= rules.gone_by(sheet, old bank, [], result.size)
+    }
+  }
+
   cap = sheet.policy.carryover_cap
   var days = List<Prospect>(), date = sheet.through
   while not bank.lots.is_empty() or bank.ordinary > cap {
+    invariant rules.days_ahead(sheet, date) == days.size
+    invariant every at, day in days { is_prospect(day, sheet, old bank, at + 1) }
+    invariant is_left_after(bank, sheet, old bank, days.size)
+
+    spec morning = bank
+    spec ahead = days.size + 1
     date = date.plus_days(1) else panic("nothing that could be lost outlasts the calendar")
+    proof time.date_round_trip_from_day(epoch_day(sheet.through) + ahead)
+    prove date == rules.date_at(sheet, ahead) and rules.days_ahead(sheet, date) == ahead
     day = sheet.workday(date)
     booked = booked_minutes(day)
     bank.draw(booked, date, cap)
 
     // A planned payout isn't refused here, since it may count on credit that's yet to be earned.
     bank.draw(sheet.entry(date).paid, date, cap)
+    spec evening = bank
+    prove every deadline: Date {
+      at_risk(evening, date, cap, deadline)
+        == max(at_risk(morning, date, cap, deadline) - rules.planned(sheet, ahead), 0)
+    }
+
     forfeit = bank.close_day(date, cap)
+    prove forfeit.expired + forfeit.over_cap == rules.lost_on(sheet, old bank, [], ahead)
+    proof next_day(sheet, ahead)
+    prove every deadline: Date {
+      at_risk(bank, date, cap, deadline)
+        == at_risk(bank, rules.date_at(sheet, ahead + 1), cap, deadline)
+    }
+
     days.push(Prospect {
       date,
       target: day.target,
       free: if day.is_crunch { 0 } else { day.target - booked },
       lost: forfeit.expired + forfeit.over_cap,
     })
+  }
+
+  prove every ahead: Int {
+    if ahead > days.size {
+      rules.due_by(sheet, old bank, ahead) <= rules.gone_by(sheet, old bank, [], days.size)
+    }
+  } by {
+    dates_are_in_order(sheet, days.size + 1, ahead)
   }
 
   days
@@ -112,4 +159,41 @@ fn decide(days: [Prospect]) -> List<Decision> {
   }
 
   decisions
+}
+
+// Whatever the deadline, `bank` has at risk what `start` had, less what's gone since.
+spec fn is_left_after(bank: Bank, sheet: Timesheet, start: Bank, ahead: Int) -> Bool {
+  cap = sheet.policy.carryover_cap
+  next = rules.date_at(sheet, ahead + 1)
+  every deadline: Date {
+    if next <= deadline {
+      at_risk(bank, next, cap, deadline) == max(
+        at_risk(start, rules.date_at(sheet, 1), cap, deadline)
+          - rules.gone_by(sheet, start, [], ahead),
+        0,
+      )
+    }
+  }
+}
+
+proof fn dates_are_in_order(sheet: Timesheet, sooner: Int, later: Int) {
+  require sooner <= later
+  claim rules.date_at(sheet, sooner) <= rules.date_at(sheet, later)
+
+  time.date_round_trip_from_day(epoch_day(sheet.through) + sooner)
+  time.date_round_trip_from_day(epoch_day(sheet.through) + later)
+  time.epoch_day_is_monotonic(rules.date_at(sheet, later), rules.date_at(sheet, sooner))
+}
+
+proof fn next_day(sheet: Timesheet, ahead: Int) {
+  spec today = rules.date_at(sheet, ahead)
+  spec tomorrow = rules.date_at(sheet, ahead + 1)
+  claim today <= tomorrow
+  claim today == month_end(today) or month_end(tomorrow) == month_end(today)
+
+  dates_are_in_order(sheet, ahead, ahead + 1)
+  time.date_round_trip_from_day(epoch_day(sheet.through) + ahead)
+  time.date_round_trip_from_day(epoch_day(sheet.through) + ahead + 1)
+  time.epoch_day_is_monotonic(today, month_end(today))
+  time.epoch_day_is_monotonic(month_end(today), tomorrow)
 }

@@ -37,6 +37,16 @@ test "crunch dates, holidays, booked days and weekends are passed over" {
   expect suggest(sheet).days_off == [part("03-11", 300), whole("03-12"), whole("03-15")]
 }
 
+test "booked time off that overlaps is counted once" {
+  var sheet = sheet_with(0, [lot_of(600, "03-08")])
+  sheet.days[on("03-08")] = Entry { off: spans_of("09:00-12:00 11:00-13:00 09:00-10:00") }
+  expect suggest(sheet) == Advice {
+    at_risk: [loss("03-08", 360)],
+    days_off: [part("03-08", 240)],
+    still_lost: [loss("03-08", 120)],
+  }
+}
+
 test "credit that can't be used in time is reported, and later lots are still saved" {
   expect suggest(sheet_with(0, [lot_of(1000, "03-09"), lot_of(60, "03-10")])) == Advice {
     at_risk: [loss("03-09", 1000), loss("03-10", 60)],

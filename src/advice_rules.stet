@@ -1,0 +1,72 @@
+// What correct advice says. Only claims use these, and they're kept apart from the code that they
+// judge. A day to come is given as the number of days that it's `ahead` of the timesheet's last.
+import time { Date, epoch_day }
+import ./advice { Advice, DayOff, Loss }
+import ./bank { Bank, at_risk }
+import ./span { covered_count }
+import ./timesheet { Timesheet, duty_on, off_on, paid_on }
+
+pub spec fn date_at(sheet: Timesheet, ahead: Int) -> Date {
+  time.date_of_epoch_day(epoch_day(sheet.through) + ahead)
+}
+
+pub spec fn days_ahead(sheet: Timesheet, date: Date) -> Int {
+  epoch_day(date) - epoch_day(sheet.through)
+}
+
+pub spec fn booked_on(sheet: Timesheet, date: Date) -> Int {
+  min(covered_count(off_on(sheet, date), 0, 24 * 60), duty_on(sheet, date).target)
+}
+
+// What the tester would otherwise work on a date that isn't a crunch date.
+pub spec fn free_on(sheet: Timesheet, date: Date) -> Int {
+  if sheet.crunch_dates.has(date) {
+    0
+  } else {
+    duty_on(sheet, date).target - booked_on(sheet, date)
+  }
+}
+
+pub spec fn taken_off(sheet: Timesheet, days_off: [DayOff], ahead: Int) -> Int {
+  claim result >= 0
+
+  days_off.sum(day => if days_ahead(sheet, day.date) == ahead { day.minutes } else { 0 })
+}
+
+pub spec fn listed_loss(sheet: Timesheet, losses: [Loss], ahead: Int) -> Int {
+  losses.sum(loss => if days_ahead(sheet, loss.date) == ahead { loss.minutes } else { 0 })
+}
+
+// A day's booked time off and its planned payout.
+pub spec fn planned(sheet: Timesheet, ahead: Int) -> Int {
+  opaque
+
+  claim result >= 0
+
+  booked_on(sheet, date_at(sheet, ahead)) + paid_on(sheet, date_at(sheet, ahead))
+}
+
+// The part of today's credit that doesn't outlast that day.
+pub spec fn due_by(sheet: Timesheet, bank: Bank, ahead: Int) -> Int {
+  opaque
+
+  at_risk(bank, date_at(sheet, 1), sheet.policy.carryover_cap, date_at(sheet, ahead))
+}
+
+// How far the balance has fallen by the end of a day, if these days are taken off. Credit is spent
+// soonest first, so all that's due by then is gone, whether it was spent or lost.
+pub spec fn gone_by(sheet: Timesheet, bank: Bank, days_off: [DayOff], ahead: Int) -> Int {
+  claim result >= 0
+  decreases max(ahead, 0)
+
+  if ahead <= 0 { return 0 }
+  spent = planned(sheet, ahead) + taken_off(sheet, days_off, ahead)
+  max(gone_by(sheet, bank, days_off, ahead - 1) + spent, due_by(sheet, bank, ahead))
+}
+
+// What's forfeited on a day: the fall in the balance that wasn't spent.
+pub spec fn lost_on(sheet: Timesheet, bank: Bank, days_off: [DayOff], ahead: Int) -> Int {
+  if ahead <= 0 { return 0 }
+  spent = planned(sheet, ahead) + taken_off(sheet, days_off, ahead)
+  gone_by(sheet, bank, days_off, ahead) - gone_by(sheet, bank, days_off, ahead - 1) - spent
+}
