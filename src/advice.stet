@@ -1,4 +1,6 @@
 // Suggests days off that would use credit before it's lost.
+part proofs/advice
+
 import json { Json }
 import time { Date, epoch_day }
 import ./advice_rules as rules
@@ -29,10 +31,40 @@ data Decision { off: DayMinutes, still_lost: Int }
 // Looks ahead from the timesheet's last day. It assumes that the tester meets each target exactly,
 // apart from the time off that's booked.
 pub fn suggest(sheet: Timesheet) -> Advice {
+  claim if statements(sheet) returns months {
+    bank = months[months.size - 1].closing
+    succeeds
+      and rules.takes_only_free_time(result, sheet)
+      and rules.are_in_order(result.at_risk, sheet)
+      and rules.are_in_order(result.still_lost, sheet)
+      and rules.lists_every_loss(result, sheet, bank)
+      and rules.spends_no_safe_credit(result, sheet, bank)
+      and rules.gives_up_last(result.days_off, sheet, bank)
+  }
+
   months = statements(sheet)
-  days = forecast(sheet, months[months.size - 1].closing)
+  advise(sheet, months[months.size - 1].closing)
+}
+
+fn advise(sheet: Timesheet, bank: Bank) -> Advice {
+  claim rules.takes_only_free_time(result, sheet)
+  claim rules.are_in_order(result.at_risk, sheet) and rules.are_in_order(result.still_lost, sheet)
+  claim rules.lists_every_loss(result, sheet, bank)
+  claim rules.spends_no_safe_credit(result, sheet, bank)
+  claim rules.gives_up_last(result.days_off, sheet, bank)
+
+  days = forecast(sheet, bank)
+  decisions = decide(days)
   var advice = Advice { at_risk: [], days_off: [], still_lost: [] }
-  for at, decision in decide(days) {
+  for at, decision in decisions {
+    invariant rules.takes_only_free_time(advice, sheet)
+    invariant every day in advice.days_off { rules.days_ahead(sheet, day.date) <= at }
+    invariant rules.are_in_order(advice.at_risk, sheet)
+      and rules.are_in_order(advice.still_lost, sheet)
+    invariant every loss in advice.at_risk { rules.days_ahead(sheet, loss.date) <= at }
+    invariant every loss in advice.still_lost { rules.days_ahead(sheet, loss.date) <= at }
+    invariant lists_days(advice, sheet, days, decisions, at)
+
     Prospect { date, target, lost, .. } = days[at]
     if lost > 0 { advice.at_risk.push(Loss { date, minutes: lost }) }
     if decision.still_lost > 0 {
@@ -48,6 +80,7 @@ pub fn suggest(sheet: Timesheet) -> Advice {
     }
   }
 
+  proof decisions_keep_the_rules(advice, sheet, bank, days, decisions)
   advice
 }
 
@@ -125,6 +158,15 @@ fn booked_minutes(day: Workday) -> DayMinutes {
   min(minutes_within(whole_day, day.off), day.target)
 }
 
+// The time off in the first `count` days that goes toward losses after them.
+spec fn in_hand(days: [Prospect], decisions: [Decision], count: Int) -> Int {
+  opaque
+
+  if not (0 <= count <= min(days.size, decisions.size)) { return 0 }
+  decisions[..count].sum(decision => decision.off + decision.still_lost)
+    - days[..count].sum(day => day.lost)
+}
+
 // Time off draws on the credit that expires soonest, so a minute off saves a minute of the first
 // loss on or after that day. The earliest free days therefore save all that can be saved.
 fn decide(days: [Prospect]) -> List<Decision> {
@@ -142,6 +184,16 @@ fn decide(days: [Prospect]) -> List<Decision> {
     }
   }
 
+  // No time is taken off beyond what's still to be lost, so none comes after the last loss.
+  claim every at in 0..=days.size {
+    0 <= in_hand(days, result, at) <= days[at..].sum(day => day.lost)
+  }
+
+  // A day loses what the time off so far hasn't saved.
+  claim every at in 0..days.size {
+    result[at].still_lost == max(days[at].lost - in_hand(days, result, at) - result[at].off, 0)
+  }
+
   var decisions = List<Decision>()
   var lost_later = days.sum(day => day.lost), unsaved = lost_later
   for at, day in days {
@@ -149,6 +201,16 @@ fn decide(days: [Prospect]) -> List<Decision> {
     invariant lost_later == days[at..].sum(later => later.lost)
     invariant decisions.sum(decision => decision.off + decision.still_lost) + unsaved
       == days.sum(each => each.lost)
+    invariant in_hand(days, decisions, at) == lost_later - unsaved
+    invariant every done in 0..=at {
+      0 <= in_hand(days, decisions, done) <= days[done..].sum(later => later.lost)
+    }
+
+    invariant every done in 0..at {
+      decisions[done].still_lost
+        == max(days[done].lost - in_hand(days, decisions, done) - decisions[done].off, 0)
+    }
+
     invariant unsaved == 0 or every done in 0..at { decisions[done].off == days[done].free }
 
     off = min(day.free, unsaved)
@@ -159,41 +221,4 @@ fn decide(days: [Prospect]) -> List<Decision> {
   }
 
   decisions
-}
-
-// Whatever the deadline, `bank` has at risk what `start` had, less what's gone since.
-spec fn is_left_after(bank: Bank, sheet: Timesheet, start: Bank, ahead: Int) -> Bool {
-  cap = sheet.policy.carryover_cap
-  next = rules.date_at(sheet, ahead + 1)
-  every deadline: Date {
-    if next <= deadline {
-      at_risk(bank, next, cap, deadline) == max(
-        at_risk(start, rules.date_at(sheet, 1), cap, deadline)
-          - rules.gone_by(sheet, start, [], ahead),
-        0,
-      )
-    }
-  }
-}
-
-proof fn dates_are_in_order(sheet: Timesheet, sooner: Int, later: Int) {
-  require sooner <= later
-  claim rules.date_at(sheet, sooner) <= rules.date_at(sheet, later)
-
-  time.date_round_trip_from_day(epoch_day(sheet.through) + sooner)
-  time.date_round_trip_from_day(epoch_day(sheet.through) + later)
-  time.epoch_day_is_monotonic(rules.date_at(sheet, later), rules.date_at(sheet, sooner))
-}
-
-proof fn next_day(sheet: Timesheet, ahead: Int) {
-  spec today = rules.date_at(sheet, ahead)
-  spec tomorrow = rules.date_at(sheet, ahead + 1)
-  claim today <= tomorrow
-  claim today == month_end(today) or month_end(tomorrow) == month_end(today)
-
-  dates_are_in_order(sheet, ahead, ahead + 1)
-  time.date_round_trip_from_day(epoch_day(sheet.through) + ahead)
-  time.date_round_trip_from_day(epoch_day(sheet.through) + ahead + 1)
-  time.epoch_day_is_monotonic(today, month_end(today))
-  time.epoch_day_is_monotonic(month_end(today), tomorrow)
 }

@@ -7,6 +7,8 @@ import ./span { covered_count }
 import ./timesheet { Timesheet, duty_on, off_on, paid_on }
 
 pub spec fn date_at(sheet: Timesheet, ahead: Int) -> Date {
+  opaque
+
   time.date_of_epoch_day(epoch_day(sheet.through) + ahead)
 }
 
@@ -20,6 +22,8 @@ pub spec fn booked_on(sheet: Timesheet, date: Date) -> Int {
 
 // What the tester would otherwise work on a date that isn't a crunch date.
 pub spec fn free_on(sheet: Timesheet, date: Date) -> Int {
+  opaque
+
   if sheet.crunch_dates.has(date) {
     0
   } else {
@@ -28,12 +32,16 @@ pub spec fn free_on(sheet: Timesheet, date: Date) -> Int {
 }
 
 pub spec fn taken_off(sheet: Timesheet, days_off: [DayOff], ahead: Int) -> Int {
+  opaque
+
   claim result >= 0
 
   days_off.sum(day => if days_ahead(sheet, day.date) == ahead { day.minutes } else { 0 })
 }
 
 pub spec fn listed_loss(sheet: Timesheet, losses: [Loss], ahead: Int) -> Int {
+  opaque
+
   losses.sum(loss => if days_ahead(sheet, loss.date) == ahead { loss.minutes } else { 0 })
 }
 
@@ -69,4 +77,53 @@ pub spec fn lost_on(sheet: Timesheet, bank: Bank, days_off: [DayOff], ahead: Int
   if ahead <= 0 { return 0 }
   spent = planned(sheet, ahead) + taken_off(sheet, days_off, ahead)
   gone_by(sheet, bank, days_off, ahead) - gone_by(sheet, bank, days_off, ahead - 1) - spent
+}
+
+// Each day off is on a later date than the last, and is time that would otherwise be worked.
+pub spec fn takes_only_free_time(advice: Advice, sheet: Timesheet) -> Bool {
+  days_off = advice.days_off
+  (every at in 1..days_off.size {
+    days_ahead(sheet, days_off[at - 1].date) < days_ahead(sheet, days_off[at].date)
+  })
+    and every day in days_off {
+      days_ahead(sheet, day.date) > 0
+        and 0 < day.minutes <= free_on(sheet, day.date)
+        and day.is_whole_day == (day.minutes == duty_on(sheet, day.date).target)
+    }
+}
+
+// Each loss has some minutes, and is on a later date than the last.
+pub spec fn are_in_order(losses: [Loss], sheet: Timesheet) -> Bool {
+  (every loss in losses { loss.minutes > 0 }) and every at in 1..losses.size {
+    days_ahead(sheet, losses[at - 1].date) < days_ahead(sheet, losses[at].date)
+  }
+}
+
+// The two lists have every loss, however far ahead, without the days off and with them.
+pub spec fn lists_every_loss(advice: Advice, sheet: Timesheet, bank: Bank) -> Bool {
+  every ahead: Int {
+    listed_loss(sheet, advice.at_risk, ahead) == lost_on(sheet, bank, [], ahead)
+      and listed_loss(sheet, advice.still_lost, ahead)
+        == lost_on(sheet, bank, advice.days_off, ahead)
+  }
+}
+
+// Once the last loss is past, the balance is the same whether or not the days were taken off.
+pub spec fn spends_no_safe_credit(advice: Advice, sheet: Timesheet, bank: Bank) -> Bool {
+  every ahead: Int {
+    if every loss in advice.at_risk { days_ahead(sheet, loss.date) <= ahead } {
+      gone_by(sheet, bank, advice.days_off, ahead) == gone_by(sheet, bank, [], ahead)
+    }
+  }
+}
+
+// Nothing is lost unless all the free time up to that day is taken off.
+pub spec fn gives_up_last(days_off: [DayOff], sheet: Timesheet, bank: Bank) -> Bool {
+  every ahead: Int {
+    if lost_on(sheet, bank, days_off, ahead) > 0 {
+      every sooner in 1..=ahead {
+        taken_off(sheet, days_off, sooner) == free_on(sheet, date_at(sheet, sooner))
+      }
+    }
+  }
 }
