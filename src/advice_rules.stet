@@ -127,3 +127,39 @@ pub spec fn gives_up_last(days_off: [DayOff], sheet: Timesheet, bank: Bank) -> B
     }
   }
 }
+
+pub spec fn lost_by(sheet: Timesheet, bank: Bank, days_off: [DayOff], ahead: Int) -> Int {
+  decreases max(ahead, 0)
+
+  if ahead <= 0 { return 0 }
+  lost_by(sheet, bank, days_off, ahead - 1) + lost_on(sheet, bank, days_off, ahead)
+}
+
+// Days off that give up last, as the suggested ones do, save all that can be saved: by any day, no
+// other choice of free time has lost less.
+pub proof fn no_plan_loses_less(
+  sheet: Timesheet,
+  bank: Bank,
+  days_off: [DayOff],
+  other: [DayOff],
+  ahead: Size,
+) {
+  require gives_up_last(days_off, sheet, bank)
+  require every day in 1..=ahead {
+    taken_off(sheet, other, day) <= free_on(sheet, date_at(sheet, day))
+  }
+
+  claim lost_by(sheet, bank, days_off, ahead) <= lost_by(sheet, bank, other, ahead)
+
+  // For the induction: while they take all the free time, they've spent at least as much.
+  claim if every day in 1..=ahead {
+    taken_off(sheet, days_off, day) == free_on(sheet, date_at(sheet, day))
+  } {
+    gone_by(sheet, bank, days_off, ahead) - lost_by(sheet, bank, days_off, ahead)
+      >= gone_by(sheet, bank, other, ahead) - lost_by(sheet, bank, other, ahead)
+  }
+
+  decreases ahead
+
+  if ahead > 0 { no_plan_loses_less(sheet, bank, days_off, other, ahead - 1) }
+}
