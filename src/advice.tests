@@ -1,5 +1,7 @@
-import ./bank { Lot, SignedMinutes }
+import ./bank { Lot, Overdrawn, SignedMinutes }
 import ./helpers { lot_of, on, sheet_for, spans_of, work_weekdays }
+import ./statement { Line }
+import ./story { Story, after }
 import ./timesheet { Duty, Entry, Opening }
 
 // Ends on Sunday, March 7, with this balance.
@@ -75,4 +77,40 @@ test "the forecast can reach the calendar's last day" {
 
   work_weekdays(edit sheet, "09:00-17:00")
   expect suggest(sheet).at_risk.sum(lost => lost.minutes) == if eve == last { 0 } else { 105 }
+}
+
+// The statements' lines for the next three months, if all that's used is the time that's booked and
+// these days off.
+fn lines_ahead(sheet: Timesheet, days_off: [DayOff]) -> List<Line> {
+  var lived = Timesheet { ..sheet, through: after(sheet.through, 92) }
+  for date in after(sheet.through, 1).through(lived.through) {
+    day = sheet.workday(date)
+    booked = minutes_within(whole_day, day.off)
+    suggested = days_off.sum(off => if off.date == date { off.minutes } else { 0 })
+
+    // Nothing is worked on these days, so each uses its whole target.
+    edit entry = lived.days.get_or_insert(date, Entry {})
+    entry.duty = Duty { target: min(booked, day.target) + suggested }
+  }
+
+  statements(lived).flat_map(month => month.lines).filter(line => line.date > sheet.through)
+}
+
+fn losses_in(lines: [Line]) -> List<Loss> {
+  lines
+    .map(line => Loss { date: line.date, minutes: line.forfeit.expired + line.forfeit.over_cap })
+    .filter(lost => lost.minutes > 0)
+}
+
+test "later statements bear the advice out, and following it gets no payout refused" (
+  story: Story,
+) {
+  sheet = story.sheet()
+  ignored = lines_ahead(sheet, []) catch Overdrawn { .. } { return }
+  advice = suggest(sheet)
+  followed = lines_ahead(sheet, advice.days_off)
+  expect losses_in(ignored) == advice.at_risk
+  expect losses_in(followed) == advice.still_lost
+  expect followed.last()?.balance == ignored.last()?.balance
+  for at, line in followed { expect line.balance >= min(ignored[at].balance, 0) }
 }
