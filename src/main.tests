@@ -32,6 +32,8 @@ test "--month chooses one of the statements" with scenarios {
     expect run_command("statement -", input: longer).stdout == "{march}\n{april}"
     expect run_command("statement mina.json --month 2027-04")
       == refused("the timesheet doesn't cover 2027-04")
+    expect run_command("statement mina.json --month 2028-03")
+      == refused("the timesheet doesn't cover 2028-03")
   })
 }
 
@@ -58,6 +60,17 @@ test "--json prints all that the library returns" with scenarios {
     months = run_command("statement mina.json --json").stdout
     expect json.decode<List<Statement>>(months) == statements(sheet)
     expect json.decode<Advice>(run_command("suggest mina.json --json").stdout) == suggest(sheet)
+  })
+}
+
+test "--json prints every month, or the one that's chosen" with scenarios {
+  longer = mina.replace(`"through": "2027-03-17"`, `"through": "2027-05-01"`)
+  months = statements(Timesheet.from_json(longer))
+  with_tool(() => {
+    all = run_command("statement - --json", input: longer).stdout
+    expect months.size == 3 and json.decode<List<Statement>>(all) == months
+    april = run_command("statement - --month 2027-04 --json", input: longer).stdout
+    expect json.decode<List<Statement>>(april) == [months[1]]
   })
 }
 
@@ -97,7 +110,8 @@ test "a wrong command line or a missing file exits with 2" with scenarios {
 
 test "a tester's name can't send commands to the terminal" with scenarios {
   with_tool(() => {
-    printed = run_command("statement -", input: mina.replace("Mina", `\u001b[2J`))
+    printed =
+      run_command(each("statement -", "suggest -"), input: mina.replace("Mina", `\u001b[2J`))
     expect printed.exit_code == 0 and not printed.stdout.has(27)
   })
 }
