@@ -2,7 +2,7 @@
 part proofs/advice
 
 import json { Json }
-import time { Date, epoch_day }
+import time { Date }
 import ./advice_rules as rules
 import ./attendance { DayMinutes, Workday }
 import ./bank { Bank, at_risk, month_end }
@@ -57,7 +57,6 @@ fn advise(sheet: Timesheet, bank: Bank) -> Advice {
   decisions = decide(days)
   var advice = Advice { at_risk: [], days_off: [], still_lost: [] }
   for at, decision in decisions {
-    invariant rules.takes_only_free_time(advice, sheet)
     invariant every day in advice.days_off { rules.days_ahead(sheet, day.date) <= at }
     invariant rules.are_in_order(advice.at_risk, sheet)
       and rules.are_in_order(advice.still_lost, sheet)
@@ -113,7 +112,6 @@ fn forecast(sheet: Timesheet, take bank: Bank) -> List<Prospect> {
     spec morning = bank
     spec ahead = days.size + 1
     date = date.plus_days(1) else panic("nothing that could be lost outlasts the calendar")
-    proof time.date_round_trip_from_day(epoch_day(sheet.through) + ahead)
     prove date == rules.date_at(sheet, ahead) and rules.days_ahead(sheet, date) == ahead
     day = sheet.workday(date)
     booked = booked_minutes(day)

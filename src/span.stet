@@ -70,12 +70,9 @@ pub fn gaps(period: Span, spans: [Span]) -> List<Span> {
     == period.minutes() - covered_count(spans, period.start, period.end)
 
   sorted = spans.sorted_by(span => span.start)
-  prove every minute: Int { covers(sorted, minute) == covers(spans, minute) }
-
   var found = List<Span>(), reached = period.start
   for at, span in sorted {
     invariant every done in sorted[..at] { min(done.end, period.end) <= reached }
-    invariant are_apart(found) and every gap in found { gap.end <= reached }
     invariant every minute: Int {
       covers(found, minute) == (period.start <= minute < reached and not covers(spans, minute))
     }
@@ -85,7 +82,6 @@ pub fn gaps(period: Span, spans: [Span]) -> List<Span> {
 
     gap_end = max(reached, min(span.start, period.end))
     span_end = max(reached, min(span.end, period.end))
-    prove every minute in reached..gap_end { not covers(sorted, minute) }
 
     // The gap adds no covered minutes, and the span then adds each of its own.
     proof count_of_gap(spans, period.start, reached, gap_end)

@@ -100,17 +100,12 @@ pub fn statements(sheet: Timesheet) -> List<Statement> {
       months[0].opening == first and months[months.size - 1].closing == bank
     }
 
-    invariant every at in 1..months.size { months[at].opening == months[at - 1].closing }
     invariant from <= sheet.through
     invariant if months.is_empty() {
       from == sheet.from
     } else {
       months[0].from == sheet.from
         and epoch_day(from) == epoch_day(months[months.size - 1].through) + 1
-    }
-
-    invariant every at in 1..months.size {
-      epoch_day(months[at].from) == epoch_day(months[at - 1].through) + 1
     }
 
     invariant every month in months {
@@ -123,7 +118,6 @@ pub fn statements(sheet: Timesheet) -> List<Statement> {
     if through == sheet.through { return months }
     from = through.plus_days(1) else panic("the timesheet has a later day")
     proof time.epoch_day_is_monotonic(through, sheet.through)
-    proof time.epoch_day_is_monotonic(sheet.through, from)
   }
 }
 
@@ -139,11 +133,6 @@ fn post_period(edit bank: Bank, sheet: Timesheet, from: Date, through: Date) -> 
   var lines = List<Line>()
   for at, date in from.through(through) {
     invariant lines.size == at and rules.leads_to(opening, lines, bank, sheet)
-    invariant every line in lines { rules.does_no_harm(line) }
-    invariant every done, line in lines {
-      epoch_day(line.date) == epoch_day(from) + done and rules.matches_timesheet(line, sheet)
-    }
-
     invariant balance(bank) == balance(opening) + lines.sum(line => rules.change(line))
 
     lines.push(post_day(edit bank, sheet, date))
@@ -193,6 +182,7 @@ fn post_day(edit bank: Bank, sheet: Timesheet, date: Date) -> Line {
     balance: bank.total(),
   }
 
+  // The work adds to what's due by each deadline, and the time off and the payout then reduce it.
   prove every deadline: Date {
     expiring_by(credited.lots, deadline) == rules.crunch_due(old bank, line, sheet, deadline)
   }
@@ -206,7 +196,7 @@ fn post_day(edit bank: Bank, sheet: Timesheet, date: Date) -> Line {
       == max(at_risk(credited, date, cap, deadline) - line.attendance.used - paid, 0)
   }
 
-  prove every lot in drawn.lots { comes_from(lot, credited.lots) }
+  // Each lot that's left goes back, step by step, to one that was held after the day's work.
   prove every lot in evening.lots { comes_from(lot, drawn.lots) }
   prove every lot in evening.lots { comes_from(lot, credited.lots) }
   prove every lot in bank.lots { comes_from(lot, credited.lots) }

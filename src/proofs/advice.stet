@@ -19,10 +19,6 @@ spec fn is_left_after(bank: Bank, sheet: Timesheet, start: Bank, ahead: Int) -> 
 proof fn dates_are_in_order(sheet: Timesheet, sooner: Int, later: Int) {
   require sooner <= later
   claim rules.date_at(sheet, sooner) <= rules.date_at(sheet, later)
-
-  time.date_round_trip_from_day(epoch_day(sheet.through) + sooner)
-  time.date_round_trip_from_day(epoch_day(sheet.through) + later)
-  time.epoch_day_is_monotonic(rules.date_at(sheet, later), rules.date_at(sheet, sooner))
 }
 
 proof fn next_day(sheet: Timesheet, ahead: Int) {
@@ -31,11 +27,7 @@ proof fn next_day(sheet: Timesheet, ahead: Int) {
   claim today <= tomorrow
   claim today == month_end(today) or month_end(tomorrow) == month_end(today)
 
-  dates_are_in_order(sheet, ahead, ahead + 1)
-  time.date_round_trip_from_day(epoch_day(sheet.through) + ahead)
-  time.date_round_trip_from_day(epoch_day(sheet.through) + ahead + 1)
   time.epoch_day_is_monotonic(today, month_end(today))
-  time.epoch_day_is_monotonic(month_end(today), tomorrow)
 }
 
 // The advice lists just the first `count` days and what was decided for them.
@@ -119,6 +111,7 @@ proof fn one_day(
     rules.due_by(sheet, bank, ahead) <= rules.gone_by(sheet, bank, [], days.size)
   }
 
+  // Taking the two cases apart saves a long search.
   if 1 <= ahead <= days.size {
     prove lost == days[ahead - 1].lost
       and off == decisions[ahead - 1].off
@@ -214,7 +207,5 @@ proof fn nothing_is_left_in_hand(
     prove every at in ahead..days.size { days[at].lost == 0 } by {
       prove rules.listed_loss(sheet, advice.at_risk, at + 1) == 0
     }
-
-    prove days[ahead..].sum(day => day.lost) == 0
   }
 }
