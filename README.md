@@ -73,19 +73,35 @@ Beneath those, `attendance.assess` judges one day, and `bank.Bank` holds the cre
 
 ## What's proved, and what's only tested
 
-These are proved, for every call that returns:
+The proofs start from a `Timesheet` record and end at the records that `statements` and `suggest` return. They cover every call that returns. src/statement_rules.stet and src/advice_rules.stet say exactly what's claimed.
 
-- In every statement, the opening balance plus the minutes earned, less those used, paid and forfeited, is the closing balance. The first opens with the timesheet's balance, and each later one with the closing balance before it.
-- When the bank gives time off, it draws first on the credit that expires soonest. That includes ordinary credit above the cap, which expires with the month.
-- A minute of core hours is missed exactly when it's neither worked nor approved as time off. Work at any other time doesn't change that.
-- Each minute worked within the outer hours is credited once, and no other is. What's above the target is crunch credit on a crunch date, and ordinary credit on any other.
-- When the bank closes a day, it forfeits just the lots whose last day has come, and at a month's end the ordinary credit above the cap. Nobody loses credit while they owe time.
-- The bank refuses a payout exactly when it's more than the balance.
+**Proved of the statements:**
 
-These are only tested, by examples and against a model that moves one minute at a time:
+- In every statement, the opening balance plus the minutes earned, less those used, paid and forfeited, is the closing balance. Each of those totals is the sum of the statement's lines. The first opens with the timesheet's balance, and each later one with the closing balance before it.
+- There's a statement for each calendar month, and exactly one line for each date from `from` to `through`, in order. A line has that date's target, crunch approval and payout, and a date's own `duty` replaces its weekday's.
+- A minute of that date's core hours is missed exactly when it's neither worked nor approved as time off, and it's listed once. Work at any other time doesn't change that.
+- Each minute worked within that date's outer hours is credited once, and any other worked minute is shown as uncredited. What's above the target is crunch credit on a crunch date, and ordinary credit on any other.
+- Time off, payouts and an opening balance that owes time all draw first on the credit that expires soonest. That includes ordinary credit above the cap, which expires with the month.
+- A new lot expires `crunch_lasts_days` after the day it's earned, and no lot's dates change. What's forfeited is just what's left of the lots whose last day has come, and at a month's end the ordinary credit above the cap.
+- Nobody who ends a day owing time lost credit or was paid that day.
+- A day is refused exactly when its payout is more than the balance, or its lot would expire after the year 9999. A timesheet is refused if an entry or an opening lot has a date that wouldn't be counted. One with no such date, no payout and no such lot is accepted.
 
-- Finding each date's target, hours and entry, passing them to the bank, and giving each lot its expiry date.
-- That a payout draws in the same order as time off.
-- That suggested days off fall on free working days, cost only credit that would be lost, and save all that can be saved.
+**Proved of the advice,** if each future target is met exactly, apart from booked time off:
 
-Reading JSON, each separate total of a statement, and the printed reports are tested by examples alone. The ranges of a timesheet's numbers are checked as it's read, and sums are checked for overflow at run time.
+- A suggested day off is after `through`, isn't a crunch date, and takes no more of that day's target than is still unbooked.
+- The two lists have every loss, on its date: without the days off, and with them.
+- The days off cost only credit that would be lost. Once the last loss is past, the balance is the same whether or not they were taken.
+- No other choice of free time loses less.
+
+Those claims work out the future by a short formula, `gone_by`. The bank is proved to follow it when no extra time is taken off. That it also does with the days off is only tested, by running later statements with and without them.
+
+**Only tested,** on generated timesheets and by examples:
+
+- Which of two lots that expire on the same day is drawn first. A model that moves one minute at a time checks that, along with the rest of each statement and the advice.
+- That a whole timesheet is accepted when its payouts are all covered, and the figures in a refusal.
+- That following the advice gets no planned payout refused.
+- The printed reports. They're read back, to check that they show each figure and that a statement adds up.
+
+Reading and writing JSON, `--month` and the exit codes are tested by examples alone.
+
+**Checked at run time:** the ranges of a timesheet's numbers as it's read, and that sums don't overflow. It isn't proved that the program never panics, though it's tested on damaged input.
