@@ -57,11 +57,9 @@ fn advise(sheet: Timesheet, bank: Bank) -> Advice {
   decisions = decide(days)
   var advice = Advice { at_risk: [], days_off: [], still_lost: [] }
   for at, decision in decisions {
-    invariant every day in advice.days_off { rules.days_ahead(sheet, day.date) <= at }
     invariant rules.are_in_order(advice.at_risk, sheet)
       and rules.are_in_order(advice.still_lost, sheet)
-    invariant every loss in advice.at_risk { rules.days_ahead(sheet, loss.date) <= at }
-    invariant every loss in advice.still_lost { rules.days_ahead(sheet, loss.date) <= at }
+    invariant lists_only(advice, sheet, at)
     invariant lists_days(advice, sheet, days, decisions, at)
 
     Prospect { date, target, lost, .. } = days[at]

@@ -51,6 +51,32 @@ spec fn lists_days(
   }
 }
 
+spec fn lists_only(advice: Advice, sheet: Timesheet, count: Int) -> Bool {
+  (every loss in advice.at_risk { 1 <= rules.days_ahead(sheet, loss.date) <= count })
+    and (every day in advice.days_off { 1 <= rules.days_ahead(sheet, day.date) <= count })
+    and every loss in advice.still_lost { 1 <= rules.days_ahead(sheet, loss.date) <= count }
+}
+
+proof fn unlisted_day(advice: Advice, sheet: Timesheet, count: Int, ahead: Int) {
+  require lists_only(advice, sheet, count), ahead < 1 or ahead > count
+  claim rules.listed_loss(sheet, advice.at_risk, ahead) == 0
+  claim rules.taken_off(sheet, advice.days_off, ahead) == 0
+  claim rules.listed_loss(sheet, advice.still_lost, ahead) == 0
+}
+
+spec fn nothing_due_after(sheet: Timesheet, bank: Bank, count: Int) -> Bool {
+  every ahead: Int {
+    if ahead > count {
+      rules.due_by(sheet, bank, ahead) <= rules.gone_by(sheet, bank, [], count)
+    }
+  }
+}
+
+proof fn day_past_the_forecast(sheet: Timesheet, bank: Bank, count: Int, ahead: Int) {
+  require nothing_due_after(sheet, bank, count), 0 <= count < ahead <= Int.max_value()
+  claim rules.due_by(sheet, bank, ahead) <= rules.gone_by(sheet, bank, [], count)
+}
+
 // All that `forecast`, `decide` and the loop in `advise` establish.
 spec fn is_plan(
   advice: Advice,
@@ -68,12 +94,9 @@ spec fn is_plan(
       }
     })
     and lists_days(advice, sheet, days, decisions, days.size)
+    and lists_only(advice, sheet, days.size)
     and (every at, day in days { is_prospect(day, sheet, bank, at + 1) })
-    and (every ahead: Int {
-      if ahead > days.size {
-        rules.due_by(sheet, bank, ahead) <= rules.gone_by(sheet, bank, [], days.size)
-      }
-    })
+    and nothing_due_after(sheet, bank, days.size)
     and (every at in 0..=days.size {
       0 <= in_hand(days, decisions, at) <= days[at..].sum(day => day.lost)
     })
@@ -120,7 +143,8 @@ proof fn one_day(
     prove held >= 0 and still_lost == max(lost - held - off, 0)
     in_hand_step(days, decisions, ahead - 1)
   } else {
-    prove lost == 0 and off == 0 and still_lost == 0
+    unlisted_day(advice, sheet, days.size, ahead)
+    if ahead > days.size { day_past_the_forecast(sheet, bank, days.size, ahead) }
     prove in_hand(days, decisions, days.size) == 0
     prove held == 0 and in_hand(days, decisions, ahead) == 0
   }
