@@ -31,6 +31,7 @@ data Decision { off: DayMinutes, still_lost: Int }
 // Looks ahead from the timesheet's last day. It assumes that the tester meets each target exactly,
 // apart from the time off that's booked.
 pub fn suggest(sheet: Timesheet) -> Advice {
+  claim if statements(sheet) fails { fails }
   claim if statements(sheet) returns months {
     bank = months[months.size - 1].closing
     succeeds

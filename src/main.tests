@@ -87,13 +87,14 @@ test "a closing balance in JSON can open the next timesheet" {
   expect statements(Timesheet.from_json(next))[0].opening == closing
 }
 
-test "a wrong timesheet exits with 1, and prints no statement" with scenarios {
+test "a wrong timesheet exits with 1, and prints no statement or advice" with scenarios {
+  command = each("statement -", "suggest -")
   with_tool(() => {
-    expect run_command("statement -", input: mina.replace(`"paid": 120`, `"paid": 1551`))
+    expect run_command(command, input: mina.replace(`"paid": 120`, `"paid": 1551`))
       == refused("can't pay 1551 minutes on 2027-03-17, when the balance is 1550")
-    expect run_command("statement -", input: mina.replace(`"2027-03-17",`, `"2027-03-16",`))
+    expect run_command(command, input: mina.replace(`"2027-03-17",`, `"2027-03-16",`))
       == refused("2027-03-17 has worked spans, but is after `through`")
-    expect run_command("statement -", input: mina.replace("13:00-24:00", "13:00-02:00")) == refused(
+    expect run_command(command, input: mina.replace("13:00-24:00", "13:00-02:00")) == refused(
       `"days.*.worked[1], line 32": must be a span within one day, such as 09:00-17:30 or 22:00-24:00`
     )
   })
