@@ -46,7 +46,7 @@ A timesheet is one tester's JSON file, such as [examples/mina.json](examples/min
 | In an entry | Meaning |
 |-|-|
 | `worked` | The spans that were worked, without breaks. |
-| `off`, `day_off` | Approved time off, as spans or as `true` for the whole day. It excuses core hours. |
+| `off`, `day_off` | Approved time off, as spans or as `true` for the whole day. It excuses core hours. In a plan, give just the time that would have been worked, since `suggest` counts all of it as used. |
 | `duty` | A `target` and `core` in place of the weekday's. For a holiday or a sick day, write `{"target": 0}`. |
 | `paid` | Credit to pay out that day. |
 
@@ -84,22 +84,24 @@ The proofs start from a `Timesheet` record and end at the records that `statemen
 - Time off, payouts and an opening balance that owes time all draw first on the credit that expires soonest. That includes ordinary credit above the cap, which expires with the month.
 - A new lot expires `crunch_lasts_days` after the day it's earned, and no lot's dates change. What's forfeited is just what's left of the lots whose last day has come, and at a month's end the ordinary credit above the cap.
 - Nobody who ends a day owing time lost credit or was paid that day.
-- A day is refused exactly when its payout is more than the balance, or its lot would expire after the year 9999. A timesheet is refused if an entry or an opening lot has a date that wouldn't be counted. One with no such date, no payout and no such lot is accepted.
+- A day is refused exactly when its payout is more than the balance, or its lot would expire after the year 9999.
+- A timesheet is refused if it has an entry before `from`, work after `through`, or an opening lot that expired before `from` or wasn't earned before it. Otherwise it's accepted, if it has no payouts and no lot that would expire after 9999.
 
-**Proved of the advice,** if each future target is met exactly, apart from booked time off:
+**Proved of the advice.** It assumes that booked time off uses its whole length, up to the day's target, that the rest of each future target is worked exactly, and that every planned payout is made in full. If less is spent, or more is earned, credit can be lost that the advice didn't list.
 
+- There's advice for just the timesheets that have statements.
 - A suggested day off is after `through`, isn't a crunch date, and takes no more of that day's target than is still unbooked.
 - The two lists have every loss, on its date: without the days off, and with them.
 - The days off cost only credit that would be lost. Once the last loss is past, the balance is the same whether or not they were taken.
 - No other choice of free time loses less.
 
-Those claims work out the future by a short formula, `gone_by`. The bank is proved to follow it when no extra time is taken off. That it also does with the days off is only tested, by running later statements with and without them.
+Those claims work out the future by a short formula, `gone_by`. The bank is proved to follow it when no extra time is taken off. That later statements bear the advice out, with the days off and without them, is only tested.
 
 **Only tested,** on generated timesheets and by examples:
 
 - Which of two lots that expire on the same day is drawn first. A model that moves one minute at a time checks that, along with the rest of each statement and the advice.
 - That a whole timesheet is accepted when its payouts are all covered, and the figures in a refusal.
-- That following the advice gets no planned payout refused.
+- That the suggested days are the earliest free ones, and that taking them gets no planned payout refused.
 - The printed reports. They're read back, to check that they show each figure and that a statement adds up.
 
 Reading and writing JSON, `--month` and the exit codes are tested by examples alone.
