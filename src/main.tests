@@ -1,7 +1,8 @@
 // These tests run the real main on a simulated machine.
 import tasks
 import server/scenarios { CommandResult, run_command, start_command }
-import ./advice { Advice }
+import ./advice { Advice, Loss }
+import ./helpers { on }
 import ./statement { Statement }
 
 const mina: Str = embed "../examples/mina.json"
@@ -15,6 +16,9 @@ fn with_tool(scene: fn()) {
 fn refused(message: Str) -> CommandResult {
   CommandResult { exit_code: 1, stderr: "hours: {message}\n" }
 }
+
+// Mina's timesheet, with these entries ahead of her own.
+fn mina_with(entries: Str) -> Text { mina.replace(`"days": {`, `"days": {` + entries + ",") }
 
 test "a statement is printed from a file or from standard input" with scenarios {
   with_tool(() => {
@@ -52,6 +56,24 @@ test "advice says when nothing is at risk, and when credit can't be saved" with 
     expect run_command("suggest -", input: tight).stdout
       .ends_with("\nCan't be taken off in time: 5:00\n  Sun 2027-03-21  5:00\n")
   })
+}
+
+test "time off that's booked outside the outer hours gets no advice" with scenarios {
+  off = each("12:00-24:00", "16:00-20:01", "06:59-09:00")
+  input = mina_with(`"2027-03-23": {"off": ["SPAN"]}`.replace("SPAN", off))
+  with_tool(() => {
+    expect run_command(each("suggest -", "suggest - --json"), input: input) == refused(
+      "2027-03-23 has time off outside its outer hours, 07:00-20:00; "
+        + "give just the time that would have been worked"
+    )
+    expect run_command("statement -", input: input) == CommandResult { stdout: mina_statement }
+  })
+}
+
+test "time off that's booked within that date's outer hours counts in full" {
+  entry = each(`"2027-03-23": {"off": ["16:00-20:00"]}`, `"2027-03-22": {"off": ["20:00-24:00"]}`)
+  expect suggest(Timesheet.from_json(mina_with(entry))).at_risk
+    == [Loss { date: on("04-10"), minutes: 230 }, Loss { date: on("04-12"), minutes: 360 }]
 }
 
 test "--json prints all that the library returns" with scenarios {
