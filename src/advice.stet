@@ -32,10 +32,10 @@ data Decision { off: DayMinutes, still_lost: Int }
 // apart from the time off that's booked.
 pub fn suggest(sheet: Timesheet) -> Advice {
   claim if statements(sheet) fails { fails }
-  claim if statements(sheet) returns months {
+  claim if statements(sheet) returns _ { succeeds == rules.has_clear_bookings(sheet) }
+  claim if succeeds and statements(sheet) returns months {
     bank = months[months.size - 1].closing
-    succeeds
-      and rules.takes_only_free_time(result, sheet)
+    rules.takes_only_free_time(result, sheet)
       and rules.are_in_order(result.at_risk, sheet)
       and rules.are_in_order(result.still_lost, sheet)
       and rules.lists_every_loss(result, sheet, bank)

@@ -3,8 +3,8 @@
 import time { Date, epoch_day }
 import ./advice { Advice, DayOff, Loss }
 import ./bank { Bank, at_risk }
-import ./span { covered_count }
-import ./timesheet { Timesheet, duty_on, off_on, paid_on }
+import ./span { covered_count, covers }
+import ./timesheet { Timesheet, duty_on, off_on, outer_hours_for, paid_on }
 
 pub spec fn date_at(sheet: Timesheet, ahead: Int) -> Date {
   opaque
@@ -18,6 +18,19 @@ pub spec fn days_ahead(sheet: Timesheet, date: Date) -> Int {
 
 pub spec fn booked_on(sheet: Timesheet, date: Date) -> Int {
   min(covered_count(off_on(sheet, date), 0, 24 * 60), duty_on(sheet, date).target)
+}
+
+// Part of a day to come is booked off, and it includes a minute in which work would earn nothing.
+pub spec fn is_unclear_booking(sheet: Timesheet, date: Date) -> Bool {
+  entry = sheet.days.get(date) else return false
+  hours = outer_hours_for(sheet, date)
+  date > sheet.through and not entry.day_off and any minute: Int {
+    covers(entry.off, minute) and not (hours.start <= minute < hours.end)
+  }
+}
+
+pub spec fn has_clear_bookings(sheet: Timesheet) -> Bool {
+  every date: Date { not is_unclear_booking(sheet, date) }
 }
 
 // What the tester would otherwise work on a date that isn't a crunch date.

@@ -102,11 +102,15 @@ fn duty_on(sheet: Timesheet, date: Date) -> Duty {
 
 fn target_on(sheet: Timesheet, date: Date) -> Int { duty_on(sheet, date).target }
 
+fn outer_hours_on(sheet: Timesheet, date: Date) -> Span {
+  usual = sheet.policy.outer_hours
+  if sheet.crunch_dates.has(date) { sheet.policy.crunch_outer_hours else usual } else { usual }
+}
+
 fn Model.live(edit self, sheet: Timesheet, date: Date) -> Outcome {
   entry = sheet.days.get(date) else Entry {}
   is_crunch = sheet.crunch_dates.has(date)
-  usual_hours = sheet.policy.outer_hours
-  outer = if is_crunch { sheet.policy.crunch_outer_hours else usual_hours } else { usual_hours }
+  outer = outer_hours_on(sheet, date)
   Duty { target, core } = duty_on(sheet, date)
   var day = Outcome { date, target, is_crunch, used: target, paid: entry.paid }
   for minute in 0..1440 {
@@ -275,4 +279,31 @@ test "suggested days off save all that can be saved, and cost nothing else" (sto
   expect advice.still_lost.map(loss => (loss.date, loss.minutes)) == followed.losses
   expect followed.balance == ignored.balance
   expect followed.lost() == never_working.lost()
+}
+
+fn first_unclear_booking(sheet: Timesheet) -> Date? {
+  for date in after(sheet.through, 1).through(after(sheet.through, 92)) {
+    entry = sheet.days.get(date) else continue
+    outer = outer_hours_on(sheet, date)
+    is_outside = minutes_of(entry.off).any(minute => not has_minute([outer], minute))
+    if is_outside and not entry.day_off { return date }
+  }
+
+  none
+}
+
+test "advice is refused for the first booking with a minute outside the outer hours" (
+  story: Story,
+) {
+  sheet = story.sheet()
+  _ = statements(sheet) catch Overdrawn { .. } { return }
+  expected = first_unclear_booking(sheet)
+  _ = suggest(sheet) catch refusal {
+    date = expected else panic("every booking is clear, but {refusal}")
+    expect "{refusal}".starts_with("{date} ")
+    expect "{refusal}".contains("{outer_hours_on(sheet, date)}")
+    return
+  }
+
+  expect expected is none
 }
