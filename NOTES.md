@@ -6,7 +6,6 @@
 3. **Does a missed core period cost credit?** We say no. It stays on the statement however long the day was, and what follows from it is up to the manager. Only a shortfall against the day's target costs credit.
 4. **When are minutes paid?** Only when the manager records a payout. Expired lots and credit above the cap are forfeited, and never paid by themselves.
 5. **What is a working day with no record?** We say an absence: it uses the day's target, and its core hours are missed.
-6. **How much credit will booked time off use?** We say its whole length, up to the day's target, even outside the outer hours. That can hide a loss. With 8:00 expiring on an eight-hour day, an afternoon booked as `12:00-24:00` gives "No credit is at risk", but a tester who works 09:00-12:00 then loses 3:00. The alternative is for the manager to give the minutes that a booking uses.
 7. **Should the advice warn of a planned payout that the balance won't cover?** We say no, since credit may yet be earned. It counts as spent in full, and isn't refused until its day is within the timesheet. So 12000 typed for 120 gives "No credit is at risk". The alternative is a warning, or a refusal.
 8. **Is an opening lot that's listed twice a mistake?** We say no, so a line that's pasted twice doubles that credit. The alternative is to refuse two lots earned on one date, which the bank itself never holds unless it was opened with them.
 9. **Is a crunch date before `from` a mistake?** We say no, so that one list can serve many timesheets. It's ignored, so with a mistyped year the intended day earns only ordinary credit, within the usual outer hours and under the cap. The alternative is to refuse it, like an entry before `from`.
@@ -32,3 +31,4 @@
 - A printed statement leaves out the days that have no target and on which nothing happened.
 - Suggestions assume that each future target is met exactly, apart from booked time off, so they count on no more credit being earned.
 - Suggestions take the earliest working days after `through` that aren't crunch dates. The last may be part of a day, so that no safe credit is spent.
+- `suggest` refuses a booking outside the outer hours however far ahead it is, even on a day with no target. If the statements are refused too, their reason is given first.

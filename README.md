@@ -46,9 +46,11 @@ A timesheet is one tester's JSON file, such as [examples/mina.json](examples/min
 | In an entry | Meaning |
 |-|-|
 | `worked` | The spans that were worked, without breaks. |
-| `off`, `day_off` | Approved time off, as spans or as `true` for the whole day. It excuses core hours. In a plan, give just the time that would have been worked, since `suggest` counts all of it as used. |
+| `off`, `day_off` | Approved time off, as spans or as `true` for the whole day. It excuses core hours. In a plan, give just the time that would have been worked. |
 | `duty` | A `target` and `core` in place of the weekday's. For a holiday or a sick day, write `{"target": 0}`. |
 | `paid` | Credit to pay out that day. |
+
+`suggest` refuses a timesheet if an entry after `through` has an `off` span with any minute outside that date's outer hours, unless the entry has `"day_off": true`. It names the earliest such date. A booking within the outer hours still counts in full, up to the day's target. So `12:00-20:00` counts as 8:00, and if you work that morning you use less, and can lose credit that the advice didn't list.
 
 [NOTES.md](NOTES.md) has the finer rules, and the questions that the spec leaves open.
 
@@ -89,7 +91,7 @@ The proofs start from a `Timesheet` record and end at the records that `statemen
 
 **Proved of the advice.** It assumes that booked time off uses its whole length, up to the day's target, that the rest of each future target is worked exactly, and that every planned payout is made in full. If less is spent, or more is earned, credit can be lost that the advice didn't list.
 
-- There's advice for just the timesheets that have statements.
+- There's advice for just the timesheets that have statements and book no part of a day outside its outer hours.
 - A suggested day off is after `through`, isn't a crunch date, and takes no more of that day's target than is still unbooked.
 - The two lists have every loss, on its date: without the days off, and with them.
 - The days off cost only credit that would be lost. Once the last loss is past, the balance is the same whether or not they were taken.
@@ -100,7 +102,7 @@ Those claims work out the future by a short formula, `gone_by`. The bank is prov
 **Only tested,** on generated timesheets and by examples:
 
 - Which of two lots that expire on the same day is drawn first. A model that moves one minute at a time checks that, along with the rest of each statement and the advice.
-- That a whole timesheet is accepted when its payouts are all covered, and the figures in a refusal.
+- That a whole timesheet is accepted when its payouts are all covered, and the dates and figures in a refusal.
 - That the suggested days are the earliest free ones, and that taking them gets no planned payout refused.
 - The printed reports. They're read back, to check that they show each figure and that a statement adds up.
 

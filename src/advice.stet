@@ -6,7 +6,7 @@ import time { Date }
 import ./advice_rules as rules
 import ./attendance { DayMinutes, Workday }
 import ./bank { Bank, at_risk, month_end }
-import ./span { minutes_within, whole_day }
+import ./span { Span, all_within, minutes_within, whole_day }
 import ./statement { statements }
 import ./timesheet { Timesheet, duty_on }
 
@@ -22,6 +22,16 @@ pub data Loss { date: Date, minutes: Int }
 
 // `minutes` is on top of any time off that's already booked for that date.
 pub data DayOff { date: Date, minutes: DayMinutes, is_whole_day: Bool }
+
+// Time off that's booked outside the outer hours doesn't say how much would have been worked.
+pub data UnclearBooking { date: Date, outer_hours: Span }
+
+pub UnclearBooking is Shown {
+  fn text(self) -> Text {
+    "{@date} has time off outside its outer hours, {@outer_hours}; "
+      + "give just the time that would have been worked"
+  }
+}
 
 // A day to come. `free` is the part of its target that could still be taken off.
 data Prospect { date: Date, target: DayMinutes, free: DayMinutes, lost: Size }
@@ -44,7 +54,24 @@ pub fn suggest(sheet: Timesheet) -> Advice {
   }
 
   months = statements(sheet)
+  check_bookings(sheet)
   advise(sheet, months[months.size - 1].closing)
+}
+
+fn check_bookings(sheet: Timesheet) {
+  claim succeeds == rules.has_clear_bookings(sheet)
+
+  dates = sheet.planned_dates()
+  for at, date in dates {
+    invariant every done in dates[..at] { not rules.is_unclear_booking(sheet, done) }
+
+    entry = sheet.days[date]
+    outer_hours = sheet.workday(date).outer_hours
+    if not entry.day_off and not all_within(outer_hours, entry.off) {
+      prove rules.is_unclear_booking(sheet, date)
+      fail UnclearBooking { date, outer_hours }
+    }
+  }
 }
 
 fn advise(sheet: Timesheet, bank: Bank) -> Advice {

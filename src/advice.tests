@@ -1,5 +1,5 @@
 import ./bank { Lot, Overdrawn, SignedMinutes }
-import ./helpers { lot_of, on, sheet_for, spans_of, work_weekdays }
+import ./helpers { lot_of, on, sheet_for, span_of, spans_of, work_weekdays }
 import ./statement { Line }
 import ./story { Story, after }
 import ./timesheet { Duty, Entry, Opening }
@@ -47,6 +47,22 @@ test "booked time off that overlaps is counted once" {
     days_off: [part("03-08", 240)],
     still_lost: [loss("03-08", 120)],
   }
+}
+
+test "the earliest unclear booking is named, and past days and whole days off are exempt" {
+  var sheet = sheet_with(0, [])
+  late = Entry { off: spans_of("09:00-10:00 12:00-24:00") }
+  sheet.days[on("03-07")] = late
+  sheet.days[on("03-08")] = Entry { ..late, day_off: true }
+  sheet.days[on("03-09")] = Entry { off: spans_of("07:00-20:00") }
+  _ = suggest(sheet)
+
+  sheet.policy.crunch_outer_hours = span_of("07:00-23:00")
+  sheet.crunch_dates.add(on("03-13"))
+  sheet.days[on("12-01")] = late
+  sheet.days[on("03-13")] = late
+  expect suggest(sheet) fails UnclearBooking(refusal)
+    and refusal == UnclearBooking { date: on("03-13"), outer_hours: span_of("07:00-23:00") }
 }
 
 test "credit that can't be used in time is reported, and later lots are still saved" {
@@ -105,7 +121,7 @@ fn losses_in(lines: [Line]) -> List<Loss> {
 test "later statements bear the advice out, and following it gets no payout refused" (
   story: Story,
 ) {
-  sheet = story.sheet()
+  sheet = story.sheet_with_clear_bookings()
   ignored = lines_ahead(sheet, []) catch Overdrawn { .. } { return }
   advice = suggest(sheet)
   followed = lines_ahead(sheet, advice.days_off)

@@ -1,6 +1,6 @@
 // Compares the library with a slow model of the rules, which moves one minute at a time.
 import time { Date }
-import ./advice { suggest }
+import ./advice { UnclearBooking, suggest }
 import ./bank { Lot, Overdrawn }
 import ./span { Span }
 import ./statement { Line, Statement, Totals, statements }
@@ -258,7 +258,7 @@ fn future(take model: Model, sheet: Timesheet, extra_off: fn(Date) -> Int) -> Fu
 }
 
 test "suggested days off save all that can be saved, and cost nothing else" (story: Story) {
-  sheet = story.sheet()
+  sheet = story.sheet_with_clear_bookings()
   var model = Model.open(sheet)
   _ = model.months(sheet) catch _ {
     expect suggest(sheet) fails Overdrawn { .. }
@@ -297,13 +297,10 @@ test "advice is refused for the first booking with a minute outside the outer ho
 ) {
   sheet = story.sheet()
   _ = statements(sheet) catch Overdrawn { .. } { return }
-  expected = first_unclear_booking(sheet)
-  _ = suggest(sheet) catch refusal {
-    date = expected else panic("every booking is clear, but {refusal}")
-    expect "{refusal}".starts_with("{date} ")
-    expect "{refusal}".contains("{outer_hours_on(sheet, date)}")
-    return
+  if first_unclear_booking(sheet) is some(date) {
+    expect suggest(sheet) fails UnclearBooking(refusal)
+      and refusal == UnclearBooking { date, outer_hours: outer_hours_on(sheet, date) }
+  } else {
+    _ = suggest(sheet)
   }
-
-  expect expected is none
 }

@@ -159,7 +159,7 @@ fn expected_losses(title: Str, losses: [Loss]) -> List<Text> {
 }
 
 test "printed advice has every loss and every day off" (story: Story) {
-  sheet = story.sheet()
+  sheet = story.sheet_with_clear_bookings()
   advice = suggest(sheet) catch Overdrawn { .. } { return }
   var expected: List<List<Text>> = [["Mina: looking ahead from {sheet.through}"]]
   if advice.at_risk.is_empty() {

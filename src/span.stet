@@ -102,6 +102,15 @@ pub fn minutes_within(period: Span, spans: [Span]) -> Int {
   period.minutes() - gaps(period, spans).sum(gap => gap.minutes())
 }
 
+pub fn all_within(period: Span, spans: [Span]) -> Bool {
+  claim result == every minute: Int {
+    if covers(spans, minute) { period.start <= minute < period.end }
+  }
+
+  prove every span in spans { covers(spans, span.start) and covers(spans, span.end - 1) }
+  spans.all(span => period.start <= span.start and span.end <= period.end)
+}
+
 proof fn count_of_gap(spans: [Span], start: Int, middle: Int, end: Int) {
   require start <= middle <= end, every minute in middle..end { not covers(spans, minute) }
   claim covered_count(spans, start, end) == covered_count(spans, start, middle)

@@ -132,6 +132,26 @@ pub fn Story.sheet(self) -> Timesheet {
   sheet
 }
 
+// The same timesheet, with the time off that's planned cut down to each date's outer hours.
+pub fn Story.sheet_with_clear_bookings(self) -> Timesheet {
+  var sheet = @sheet()
+  for date in sheet.planned_dates() {
+    outer_hours = sheet.workday(date).outer_hours
+    edit entry = sheet.days[date]
+    if not entry.day_off {
+      entry.off = entry.off.filter_map(span => overlap(span, outer_hours))
+    }
+  }
+
+  sheet
+}
+
+fn overlap(first: Span, second: Span) -> Span? {
+  start = max(first.start, second.start)
+  end = min(first.end, second.end)
+  if start < end { Span { start, end } } else { none }
+}
+
 fn Event.apply(self, edit sheet: Timesheet, date: Date) {
   var entry = sheet.days.swap_remove(date) else Entry {}
   match self {

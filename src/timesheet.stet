@@ -129,6 +129,16 @@ pub fn Timesheet.entry(self, date: Date) -> Entry {
   @days.get(date) else Entry {}
 }
 
+// The dates after `through` that have an entry, in order.
+pub fn Timesheet.planned_dates(self) -> List<Date> {
+  claim every date: Date { result.has(date) == (date > @through and @days.has(date)) }
+  claim every later in 0..result.size {
+    every sooner in 0..later { result[sooner] < result[later] }
+  }
+
+  @days.keys().filter(date => date > @through).sorted()
+}
+
 pub fn Timesheet.workday(self, date: Date) -> Workday {
   claim result.is_crunch == @crunch_dates.has(date)
   claim result.target == duty_on(self, date).target and result.core == duty_on(self, date).core
