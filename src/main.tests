@@ -76,6 +76,28 @@ test "time off that's booked within that date's outer hours counts in full" {
     == [Loss { date: on("04-10"), minutes: 230 }, Loss { date: on("04-12"), minutes: 360 }]
 }
 
+test "a payout that can't be made is printed first, as a warning" with scenarios {
+  input = mina_with(`"2027-03-25": {"paid": 12000}`)
+  stdout = """
+    Mina: looking ahead from 2027-03-17
+
+    Payouts above the balance, counted below as paid: 200:00
+      Thu 2027-03-25  200:00  the balance would be 23:50
+
+    No credit is at risk.
+
+    """
+  with_tool(() => {
+    expect run_command("suggest -", input: input) == CommandResult { stdout }
+    expect uncovered_in_json(input) == `[{"date":"2027-03-25","minutes":12000,"balance":1430}]`
+    expect uncovered_in_json(mina) == "[]"
+  })
+}
+
+fn uncovered_in_json(input: Str) -> Text {
+  json.parse(run_command("suggest - --json", input: input).stdout).at("uncovered_payouts").json()
+}
+
 test "--json prints all that the library returns" with scenarios {
   sheet = Timesheet.from_json(mina)
   with_tool(() => {
