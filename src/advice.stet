@@ -5,18 +5,22 @@ import json { Json }
 import time { Date }
 import ./advice_rules as rules
 import ./attendance { DayMinutes, Workday }
-import ./bank { Bank, at_risk, month_end }
+import ./bank { Bank, Minutes, at_risk, month_end }
 import ./span { Span, all_within, minutes_within, whole_day }
 import ./statement { statements }
 import ./timesheet { Timesheet, duty_on }
 
 pub data Advice {
-  at_risk: List<Loss>,  // What would be forfeited without the days off.
+  uncovered_payouts: List<UncoveredPayout>,  // The rest of the advice counts these as paid.
+  at_risk: List<Loss>,                       // What would be forfeited without the days off.
   days_off: List<DayOff>,
   still_lost: List<Loss>,  // What would be forfeited even with them.
 }
 
 pub Advice is Json
+
+// A planned payout that's more than the balance it would meet, if no more credit is earned.
+pub data UncoveredPayout { date: Date, minutes: Minutes, balance: Int }
 
 pub data Loss { date: Date, minutes: Int }
 
@@ -51,6 +55,8 @@ pub fn suggest(sheet: Timesheet) -> Advice {
       and rules.lists_every_loss(result, sheet, bank)
       and rules.spends_no_safe_credit(result, sheet, bank)
       and rules.gives_up_last(result.days_off, sheet, bank)
+      and rules.lists_uncovered(result.uncovered_payouts, sheet, bank)
+      and rules.costs_no_payout(result.days_off, sheet, bank)
   }
 
   months = statements(sheet)
@@ -80,10 +86,12 @@ fn advise(sheet: Timesheet, bank: Bank) -> Advice {
   claim rules.lists_every_loss(result, sheet, bank)
   claim rules.spends_no_safe_credit(result, sheet, bank)
   claim rules.gives_up_last(result.days_off, sheet, bank)
+  claim rules.lists_uncovered(result.uncovered_payouts, sheet, bank)
+  claim rules.costs_no_payout(result.days_off, sheet, bank)
 
   days = forecast(sheet, bank)
   decisions = decide(days)
-  var advice = Advice { at_risk: [], days_off: [], still_lost: [] }
+  var advice = Advice { uncovered_payouts: [], at_risk: [], days_off: [], still_lost: [] }
   for at, decision in decisions {
     invariant rules.are_in_order(advice.at_risk, sheet)
       and rules.are_in_order(advice.still_lost, sheet)

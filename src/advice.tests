@@ -1,7 +1,7 @@
 import ./bank { Lot, Overdrawn, SignedMinutes }
 import ./helpers { lot_of, on, sheet_for, span_of, spans_of, work_weekdays }
 import ./statement { Line }
-import ./story { Story, after }
+import ./story { Plan, Story, after }
 import ./timesheet { Duty, Entry, Opening }
 
 // Ends on Sunday, March 7, with this balance.
@@ -19,11 +19,12 @@ fn loss(date: Str, minutes: Int) -> Loss { Loss { date: on(date), minutes } }
 
 test "credit that carries over needs no day off" {
   expect suggest(sheet_with(each(-100, 0, 600), []))
-    == Advice { at_risk: [], days_off: [], still_lost: [] }
+    == Advice { uncovered_payouts: [], at_risk: [], days_off: [], still_lost: [] }
 }
 
 test "days off use the lots and the credit above the cap, and nothing else" {
   expect suggest(sheet_with(700, [lot_of(500, "03-20"), lot_of(400, "05-01")])) == Advice {
+    uncovered_payouts: [],
     at_risk: [loss("03-20", 500), loss("03-31", 100), loss("05-01", 400)],
     days_off: [whole("03-08"), whole("03-09"), part("03-10", 40)],
     still_lost: [],
@@ -43,6 +44,7 @@ test "booked time off that overlaps is counted once" {
   var sheet = sheet_with(0, [lot_of(600, "03-08")])
   sheet.days[on("03-08")] = Entry { off: spans_of("09:00-12:00 11:00-13:00 09:00-10:00") }
   expect suggest(sheet) == Advice {
+    uncovered_payouts: [],
     at_risk: [loss("03-08", 360)],
     days_off: [part("03-08", 240)],
     still_lost: [loss("03-08", 120)],
@@ -67,6 +69,7 @@ test "the earliest unclear booking is named, and past days and whole days off ar
 
 test "credit that can't be used in time is reported, and later lots are still saved" {
   expect suggest(sheet_with(0, [lot_of(1000, "03-09"), lot_of(60, "03-10")])) == Advice {
+    uncovered_payouts: [],
     at_risk: [loss("03-09", 1000), loss("03-10", 60)],
     days_off: [whole("03-08"), whole("03-09"), part("03-10", 60)],
     still_lost: [loss("03-09", 40)],
@@ -129,4 +132,20 @@ test "later statements bear the advice out, and following it gets no payout refu
   expect losses_in(followed) == advice.still_lost
   expect followed.last()?.balance == ignored.last()?.balance
   for at, line in followed { expect line.balance >= min(ignored[at].balance, 0) }
+}
+
+test "the first payout that's warned of is the first refused, with or without the days off" (
+  story: Story,
+  plans: List<Plan>,
+) {
+  sheet = story.sheet_with_plans(plans)
+  advice = suggest(sheet) catch Overdrawn { .. } { return }
+  for days_off in [[], advice.days_off] {
+    if advice.uncovered_payouts.first() is some(UncoveredPayout { date, minutes, balance }) {
+      expect lines_ahead(sheet, days_off) fails Overdrawn(refusal)
+        and refusal == Overdrawn { date, requested: minutes, balance }
+    } else {
+      _ = lines_ahead(sheet, days_off)
+    }
+  }
 }

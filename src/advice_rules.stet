@@ -1,8 +1,8 @@
 // What correct advice says. Only claims use these, and they're kept apart from the code that they
 // judge. A day to come is given as the number of days that it's `ahead` of the timesheet's last.
 import time { Date, epoch_day }
-import ./advice { Advice, DayOff, Loss }
-import ./bank { Bank, at_risk }
+import ./advice { Advice, DayOff, Loss, UncoveredPayout }
+import ./bank { Bank, at_risk, balance }
 import ./span { covered_count, covers }
 import ./timesheet { Timesheet, duty_on, off_on, outer_hours_for, paid_on }
 
@@ -138,6 +138,36 @@ pub spec fn gives_up_last(days_off: [DayOff], sheet: Timesheet, bank: Bank) -> B
         taken_off(sheet, days_off, sooner) == free_on(sheet, date_at(sheet, sooner))
       }
     }
+  }
+}
+
+// The balance that a date's payout meets: after that day's time off, and before its forfeits.
+pub spec fn balance_met(sheet: Timesheet, bank: Bank, days_off: [DayOff], date: Date) -> Int {
+  ahead = days_ahead(sheet, date)
+  off = booked_on(sheet, date) + taken_off(sheet, days_off, ahead)
+  balance(bank) - gone_by(sheet, bank, days_off, ahead - 1) - off
+}
+
+pub spec fn is_uncovered(sheet: Timesheet, bank: Bank, days_off: [DayOff], date: Date) -> Bool {
+  date > sheet.through and paid_on(sheet, date) > max(balance_met(sheet, bank, days_off, date), 0)
+}
+
+// The list has just the payouts that the balance won't cover, however far ahead, in order.
+pub spec fn lists_uncovered(payouts: [UncoveredPayout], sheet: Timesheet, bank: Bank) -> Bool {
+  (every at in 1..payouts.size { payouts[at - 1].date < payouts[at].date })
+    and (every payout in payouts {
+      payout.minutes == paid_on(sheet, payout.date)
+        and payout.balance == balance_met(sheet, bank, [], payout.date)
+    })
+    and every date: Date {
+      payouts.any(payout => payout.date == date) == is_uncovered(sheet, bank, [], date)
+    }
+}
+
+// Taking the days off never costs a tester a payout.
+pub spec fn costs_no_payout(days_off: [DayOff], sheet: Timesheet, bank: Bank) -> Bool {
+  every date: Date {
+    is_uncovered(sheet, bank, days_off, date) == is_uncovered(sheet, bank, [], date)
   }
 }
 

@@ -1,10 +1,10 @@
 // Compares the library with a slow model of the rules, which moves one minute at a time.
 import time { Date }
-import ./advice { UnclearBooking, suggest }
+import ./advice { UnclearBooking, UncoveredPayout, suggest }
 import ./bank { Lot, Overdrawn }
 import ./span { Span }
 import ./statement { Line, Statement, Totals, statements }
-import ./story { Story, after, weekday_duty }
+import ./story { Plan, Story, after, weekday_duty }
 import ./timesheet { Duty, Entry, Opening, Timesheet }
 
 // One minute of crunch credit. Lots are numbered in the order that they reach the bank.
@@ -231,7 +231,7 @@ test "statements agree with the model" (story: Story) {
 }
 
 // How the next three months go.
-data Future { losses: List<(Date, Int)> = [], balance: Int = 0 }
+data Future { losses: List<(Date, Int)>, uncovered: List<UncoveredPayout>, balance: Int }
 
 fn Future.lost(self) -> Int { @losses.sum(((_, minutes)) => minutes) }
 
@@ -246,15 +246,21 @@ fn free_on(sheet: Timesheet, date: Date) -> Int {
 }
 
 fn future(take model: Model, sheet: Timesheet, extra_off: fn(Date) -> Int) -> Future {
-  var losses = List<(Date, Int)>()
+  var losses = List<(Date, Int)>(), uncovered = List<UncoveredPayout>()
   for date in after(sheet.through, 1).through(after(sheet.through, 92)) {
     paid = sheet.days.get(date)?.paid else 0
-    model.spend(booked_on(sheet, date) + extra_off(date) + paid, date)
+    model.spend(booked_on(sheet, date) + extra_off(date), date)
+    balance = model.ordinary + model.crunch.size
+    if paid > 0 and paid > balance {
+      uncovered.push(UncoveredPayout { date, minutes: paid, balance })
+    }
+
+    model.spend(paid, date)
     (expired, over_cap) = model.midnight(date)
     if expired + over_cap > 0 { losses.push((date, expired + over_cap)) }
   }
 
-  Future { losses, balance: model.ordinary + model.crunch.size }
+  Future { losses, uncovered, balance: model.ordinary + model.crunch.size }
 }
 
 test "suggested days off save all that can be saved, and cost nothing else" (story: Story) {
@@ -279,6 +285,13 @@ test "suggested days off save all that can be saved, and cost nothing else" (sto
   expect advice.still_lost.map(loss => (loss.date, loss.minutes)) == followed.losses
   expect followed.balance == ignored.balance
   expect followed.lost() == never_working.lost()
+}
+
+test "the advice lists each payout that the model can't cover" (story: Story, plans: List<Plan>) {
+  sheet = story.sheet_with_plans(plans)
+  var model = Model.open(sheet)
+  _ = model.months(sheet) catch _ { return }
+  expect suggest(sheet).uncovered_payouts == future(model, sheet, _ => 0).uncovered
 }
 
 fn first_unclear_booking(sheet: Timesheet) -> Date? {

@@ -7,6 +7,7 @@ import ./span { Span }
 import ./timesheet { Duty, Entry, Opening, Timesheet, Week }
 
 type Days = Int where 0 <= it <= 45
+type DaysAhead = Int where 1 <= it <= 92
 type Period = Int where 2 <= it <= 20
 type Amount = Int where 1 <= it <= 1500
 type Ordinary = Int where -600 <= it <= 1500
@@ -44,6 +45,9 @@ pub type Story {
   events: List<(Days, Event)>,
   period: Period,  // Events other than payouts come again after this many days.
 }
+
+// A payout or a day off in the three months after the last day.
+pub type Plan = pay(DaysAhead, Amount) | day_off(DaysAhead)
 
 pub fn after(date: Date, days: Int) -> Date { date.plus_days(days) else panic("that's a date") }
 
@@ -140,6 +144,21 @@ pub fn Story.sheet_with_clear_bookings(self) -> Timesheet {
     edit entry = sheet.days[date]
     if not entry.day_off {
       entry.off = entry.off.filter_map(span => overlap(span, outer_hours))
+    }
+  }
+
+  sheet
+}
+
+// The same again, with more plans. Their payouts are often more than the balance.
+pub fn Story.sheet_with_plans(self, plans: [Plan]) -> Timesheet {
+  var sheet = @sheet_with_clear_bookings()
+  for plan in plans {
+    :pay(days, _) | :day_off(days) = plan
+    edit entry = sheet.days.get_or_insert(after(sheet.through, days), Entry {})
+    match plan {
+      :pay(_, minutes) => entry.paid = minutes
+      :day_off(_) => entry.day_off = true
     }
   }
 
