@@ -6,7 +6,6 @@
 3. **Does a missed core period cost credit?** We say no. It stays on the statement however long the day was, and what follows from it is up to the manager. Only a shortfall against the day's target costs credit.
 4. **When are minutes paid?** Only when the manager records a payout. Expired lots and credit above the cap are forfeited, and never paid by themselves.
 5. **What is a working day with no record?** We say an absence: it uses the day's target, and its core hours are missed.
-7. **Should the advice warn of a planned payout that the balance won't cover?** We say no, since credit may yet be earned. It counts as spent in full, and isn't refused until its day is within the timesheet. So 12000 typed for 120 gives "No credit is at risk". The alternative is a warning, or a refusal.
 8. **Is an opening lot that's listed twice a mistake?** We say no, so a line that's pasted twice doubles that credit. The alternative is to refuse two lots earned on one date, which the bank itself never holds unless it was opened with them.
 9. **Is a crunch date before `from` a mistake?** We say no, so that one list can serve many timesheets. It's ignored, so with a mistyped year the intended day earns only ordinary credit, within the usual outer hours and under the cap. The alternative is to refuse it, like an entry before `from`.
 10. **Does crunch approval run past midnight?** We say no. Work after midnight belongs to the next date, with that date's target, outer hours and crunch approval. So if the outer hours begin at 07:00, a crunch night's work from 00:00 to 03:00 is shown but earns nothing. The alternative is to count it with the evening before.
@@ -19,6 +18,7 @@
 5. I lose only crunch credit whose last day has ended, and ordinary credit above the cap when a month ends. I never lose credit while I owe time.
 6. I'm never paid for credit that I don't have.
 7. A suggested day off is one that I'd otherwise work, and it costs me only credit that I'd otherwise lose.
+8. If I work as the advice assumes, the first payout that it warns of is the first to be refused. If it warns of none, none is refused, with or without the suggested time off.
 
 ## Other rules
 - Overlapping worked spans count once. Times are by the wall clock, with no allowance for clock changes.

@@ -24,6 +24,13 @@ The first command builds it. [This is the statement](examples/mina-statement.txt
 
     With this time off, nothing is lost.
 
+If a planned payout is more than the balance that it would meet, the advice begins with a warning, such as this one for 12000 typed in place of 120:
+
+    Payouts above the balance, counted below as paid: 200:00
+      Thu 2027-03-25  200:00  the balance would be 23:50
+
+That balance comes after the day's booked time off and before its forfeits. It assumes no more credit earned, no suggested time off, and every earlier payout made in full, so it can be negative. Credit may yet be earned, so the exit code is still 0. The library's advice and the JSON always have `uncovered_payouts`, a list of `date`, `minutes` and `balance`.
+
 Give `-` for a timesheet on standard input. The exit code is 1 if the timesheet is refused or doesn't cover `--month`, 2 for a wrong command line or a file that can't be read, and 3 if output was lost.
 
 ## The timesheet
@@ -96,14 +103,16 @@ The proofs start from a `Timesheet` record and end at the records that `statemen
 - The two lists have every loss, on its date: without the days off, and with them.
 - The days off cost only credit that would be lost. Once the last loss is past, the balance is the same whether or not they were taken.
 - No other choice of free time loses less.
+- The warnings are just the planned payouts above zero that are more than the balance they'd meet, however far ahead. They're in order of date, each with its amount and that balance.
+- The same payouts are covered whether or not the days off are taken.
 
-Those claims work out the future by a short formula, `gone_by`. The bank is proved to follow it when no extra time is taken off. That later statements bear the advice out, with the days off and without them, is only tested.
+Those claims work out the future by a short formula, `gone_by`. The bank is proved to follow it when no extra time is taken off. That later statements bear the advice out, with the days off and without them, is only tested. That includes their refusing first the first payout that's warned of, and none if there's no warning.
 
 **Only tested,** on generated timesheets and by examples:
 
 - Which of two lots that expire on the same day is drawn first. A model that moves one minute at a time checks that, along with the rest of each statement and the advice.
 - That a whole timesheet is accepted when its payouts are all covered, and the dates and figures in a refusal.
-- That the suggested days are the earliest free ones, and that taking them gets no planned payout refused.
+- That the suggested days are the earliest free ones.
 - The printed reports. They're read back, to check that they show each figure and that a statement adds up.
 
 Reading and writing JSON, `--month` and the exit codes are tested by examples alone.

@@ -1,14 +1,14 @@
 // Suggests days off that would use credit before it's lost.
-part proofs/advice
+part proofs/advice, proofs/payouts
 
 import json { Json }
 import time { Date }
 import ./advice_rules as rules
 import ./attendance { DayMinutes, Workday }
-import ./bank { Bank, Minutes, at_risk, month_end }
+import ./bank { Bank, Minutes, at_risk, balance, month_end }
 import ./span { Span, all_within, minutes_within, whole_day }
 import ./statement { statements }
-import ./timesheet { Timesheet, duty_on }
+import ./timesheet { Timesheet, duty_on, paid_on }
 
 pub data Advice {
   uncovered_payouts: List<UncoveredPayout>,  // The rest of the advice counts these as paid.
@@ -114,7 +114,36 @@ fn advise(sheet: Timesheet, bank: Bank) -> Advice {
   }
 
   proof decisions_keep_the_rules(advice, sheet, bank, days, decisions)
-  advice
+  proof decisions_keep_the_payouts(advice, sheet, bank, days, decisions)
+  Advice { ..advice, uncovered_payouts: uncovered_payouts(sheet, bank, days.sum(day => day.lost)) }
+}
+
+// `lost` is all that's at risk. It can be deducted at the start, since a payout that comes before a
+// loss is covered without that credit. So only the days that have a plan need to be visited.
+fn uncovered_payouts(sheet: Timesheet, bank: Bank, lost: Int) -> List<UncoveredPayout> {
+  proved require can_deduct_first(lost, sheet, bank)
+  claim rules.lists_uncovered(result, sheet, bank)
+
+  dates = sheet.planned_dates()
+  var payouts = List<UncoveredPayout>(), left = bank.total() - lost
+  for at, date in dates {
+    invariant left == balance(bank) - lost - planned_by(sheet, last_visited(sheet, dates, at))
+    invariant lists_visited(payouts, sheet, bank, last_visited(sheet, dates, at))
+
+    proof next_plan(sheet, dates, at)
+    left -= booked_minutes(sheet.workday(date))
+    paid = sheet.entry(date).paid
+    prove rules.is_uncovered(sheet, bank, [], date) == (paid > max(left, 0))
+    prove if paid > max(left, 0) { left == rules.balance_met(sheet, bank, [], date) }
+    if paid > max(left, 0) {
+      payouts.push(UncoveredPayout { date, minutes: paid, balance: left })
+    }
+
+    left -= paid
+  }
+
+  proof no_later_plan(sheet, dates)
+  payouts
 }
 
 spec fn is_prospect(day: Prospect, sheet: Timesheet, bank: Bank, ahead: Int) -> Bool {

@@ -98,6 +98,15 @@ test "the forecast can reach the calendar's last day" {
   expect suggest(sheet).at_risk.sum(lost => lost.minutes) == if eve == last { 0 } else { 105 }
 }
 
+test "a payout is checked however far ahead it is, even with nothing at risk" {
+  last = Date { year: 9999, month: 12, day: 31 }
+  var sheet = sheet_with(600, [])
+  sheet.days[last] = Entry { paid: 121 }
+  sheet.days[on("12-01")] = Entry { day_off: true }
+  expect suggest(sheet).uncovered_payouts
+    == [UncoveredPayout { date: last, minutes: 121, balance: 120 }]
+}
+
 // The statements' lines for the next three months, if all that's used is the time that's booked and
 // these days off.
 fn lines_ahead(sheet: Timesheet, days_off: [DayOff]) -> List<Line> {

@@ -1,7 +1,7 @@
 // These tests run the real main on a simulated machine.
 import tasks
 import server/scenarios { CommandResult, run_command, start_command }
-import ./advice { Advice, Loss }
+import ./advice { Advice, Loss, UncoveredPayout }
 import ./helpers { on }
 import ./statement { Statement }
 
@@ -19,6 +19,8 @@ fn refused(message: Str) -> CommandResult {
 
 // Mina's timesheet, with these entries ahead of her own.
 fn mina_with(entries: Str) -> Text { mina.replace(`"days": {`, `"days": {` + entries + ",") }
+
+fn advice_with(entries: Str) -> Advice { suggest(Timesheet.from_json(mina_with(entries))) }
 
 test "a statement is printed from a file or from standard input" with scenarios {
   with_tool(() => {
@@ -72,7 +74,7 @@ test "time off that's booked outside the outer hours gets no advice" with scenar
 
 test "time off that's booked within that date's outer hours counts in full" {
   entry = each(`"2027-03-23": {"off": ["16:00-20:00"]}`, `"2027-03-22": {"off": ["20:00-24:00"]}`)
-  expect suggest(Timesheet.from_json(mina_with(entry))).at_risk
+  expect advice_with(entry).at_risk
     == [Loss { date: on("04-10"), minutes: 230 }, Loss { date: on("04-12"), minutes: 360 }]
 }
 
@@ -96,6 +98,28 @@ test "a payout that can't be made is printed first, as a warning" with scenarios
 
 fn uncovered_in_json(input: Str) -> Text {
   json.parse(run_command("suggest - --json", input: input).stdout).at("uncovered_payouts").json()
+}
+
+test "a payout meets the balance after that day's time off, and before its forfeits" {
+  expect advice_with(`"2027-03-25": {"day_off": true, "paid": 950}`).uncovered_payouts.is_empty()
+  expect advice_with(`"2027-03-25": {"day_off": true, "paid": 951}`).uncovered_payouts
+    == [UncoveredPayout { date: on("03-25"), minutes: 951, balance: 950 }]
+
+  advice = advice_with(`"2027-04-12": {"paid": 960}`)
+  expect advice.uncovered_payouts.is_empty()
+  expect advice.at_risk
+    == [Loss { date: on("04-09"), minutes: 80 }, Loss { date: on("04-10"), minutes: 390 }]
+}
+
+test "payouts after the last loss are listed by date, and the rest of the advice is the same" {
+  entries = `"2027-06-02": {"paid": 60}, "2027-06-03": {"paid": 0}, "2027-06-01": {"paid": 601}`
+  expect advice_with(entries) == Advice {
+    ..suggest(Timesheet.from_json(mina)),
+    uncovered_payouts: [
+      UncoveredPayout { date: on("06-01"), minutes: 601, balance: 600 },
+      UncoveredPayout { date: on("06-02"), minutes: 60, balance: -1 },
+    ],
+  }
 }
 
 test "--json prints all that the library returns" with scenarios {

@@ -2,7 +2,7 @@
 import printf
 import time { Date }
 import unicode
-import ./advice { Advice, Loss }
+import ./advice { Advice, Loss, UncoveredPayout }
 import ./bank { Bank }
 import ./statement { Line, Statement }
 
@@ -78,6 +78,7 @@ fn closing_rows(bank: Bank) -> List<List<Text>> {
 
 pub fn advice_text(tester: Str, as_of: Date, advice: Advice) -> Text {
   var text = "{printf.replace_control_chars(tester)}: looking ahead from {as_of}\n"
+  if not advice.uncovered_payouts.is_empty() { text.add(payouts_text(advice.uncovered_payouts)) }
   if advice.at_risk.is_empty() { return "{text}\nNo credit is at risk.\n" }
 
   text.add(losses_text("At risk", advice.at_risk))
@@ -91,6 +92,15 @@ pub fn advice_text(tester: Str, as_of: Date, advice: Advice) -> Text {
 
   if advice.still_lost.is_empty() { return "{text}\nWith this time off, nothing is lost.\n" }
   text + losses_text("Can't be taken off in time", advice.still_lost)
+}
+
+fn payouts_text(payouts: [UncoveredPayout]) -> Text {
+  rows = payouts.map(
+    payout => dated_row(payout.date, payout.minutes)
+      + ["the balance would be {hours(payout.balance)}"]
+  )
+  total = payouts.sum(payout => payout.minutes)
+  section("Payouts above the balance, counted below as paid", total, rows)
 }
 
 fn losses_text(title: Str, losses: [Loss]) -> Text {

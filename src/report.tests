@@ -3,8 +3,8 @@ import ./advice { suggest }
 import ./bank { Overdrawn }
 import ./helpers { lot_of, on, sheet_for, spans_of }
 import ./statement { Totals, statements }
-import ./story { Story }
-import ./timesheet { Duty, Entry, Opening }
+import ./story { Plan, Story }
+import ./timesheet { Duty, Entry, Opening, Timesheet }
 
 // The lines of each paragraph, with a single space between words.
 fn paragraphs(text: Str) -> List<List<Text>> {
@@ -158,10 +158,28 @@ fn expected_losses(title: Str, losses: [Loss]) -> List<Text> {
   rows
 }
 
-test "printed advice has every loss and every day off" (story: Story) {
-  sheet = story.sheet_with_clear_bookings()
+fn expected_payouts(payouts: [UncoveredPayout]) -> List<Text> {
+  total = payouts.sum(payout => payout.minutes)
+  var rows: List<Text> = ["Payouts above the balance, counted below as paid: {hours(total)}"]
+  for UncoveredPayout { date, minutes, balance } in payouts {
+    rows.push("{named_day(date)} {hours(minutes)} the balance would be {hours(balance)}")
+  }
+
+  rows
+}
+
+test "printed advice has every warning, loss and day off" (story: Story, plans: List<Plan>) {
+  expect_printed_advice(story.sheet_with_clear_bookings())
+  expect_printed_advice(story.sheet_with_plans(plans))
+}
+
+fn expect_printed_advice(sheet: Timesheet) {
   advice = suggest(sheet) catch Overdrawn { .. } { return }
   var expected: List<List<Text>> = [["Mina: looking ahead from {sheet.through}"]]
+  if not advice.uncovered_payouts.is_empty() {
+    expected.push(expected_payouts(advice.uncovered_payouts))
+  }
+
   if advice.at_risk.is_empty() {
     expected.push(["No credit is at risk."])
   } else {

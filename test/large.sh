@@ -28,3 +28,11 @@ grep -q '^Closing balance  *32559:00$' out
 
 "$PROGRAM" suggest career.json > out
 grep -q '^At risk: 32559:00$' out
+
+# The same career with its last 47 years as plans. The first year leaves 677:00, so an hour's payout
+# on each of the other 17,167 days is covered just 677 times.
+sed -e 's/"through": "2048/"through": "2001/' \
+  -e '/"2001-/!s/"worked": [^}]*/"paid": 60/' career.json > plans.json
+"$PROGRAM" suggest plans.json > out
+grep -q '^Payouts above the balance, counted below as paid: 16490:00$' out
+grep -q '2048-12-31  1:00  the balance would be -16489:00$' out

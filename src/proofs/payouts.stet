@@ -1,0 +1,227 @@
+// The lemmas behind advice.stet's claims about payouts.
+part of advice
+
+// The booked time off and the payouts, up to and including a day.
+spec fn planned_by(sheet: Timesheet, ahead: Int) -> Int {
+  decreases max(ahead, 0)
+
+  if ahead <= 0 { return 0 }
+  planned_by(sheet, ahead - 1) + rules.planned(sheet, ahead)
+}
+
+// Deducting `lost` at the start gives the true balance after each payout, or else a lower one that
+// still isn't negative.
+spec fn can_deduct_first(lost: Int, sheet: Timesheet, bank: Bank) -> Bool {
+  every date: Date {
+    if date > sheet.through {
+      short = balance(bank) - lost - planned_by(sheet, rules.days_ahead(sheet, date))
+      exact = rules.balance_met(sheet, bank, [], date) - paid_on(sheet, date)
+      short == exact or 0 <= short <= exact
+    }
+  }
+}
+
+proof fn dates_ahead(sheet: Timesheet, date: Date) {
+  claim (date > sheet.through) == (rules.days_ahead(sheet, date) > 0)
+  claim rules.date_at(sheet, rules.days_ahead(sheet, date)) == date
+
+  time.epoch_day_is_monotonic(sheet.through, date)
+}
+
+proof fn only_credit_falls_due(sheet: Timesheet, bank: Bank, ahead: Int) {
+  claim rules.due_by(sheet, bank, ahead) <= max(balance(bank), 0)
+}
+
+proof fn spent_or_lost(sheet: Timesheet, bank: Bank, ahead: Int) {
+  claim rules.gone_by(sheet, bank, [], ahead)
+    == planned_by(sheet, ahead) + rules.lost_by(sheet, bank, [], ahead)
+  decreases max(ahead, 0)
+
+  if ahead > 0 { spent_or_lost(sheet, bank, ahead - 1) }
+}
+
+// If anything is lost from the day `first` to the day `last`, then there's credit for all that's
+// lost by then, and for all that's planned by the first.
+proof fn loss_leaves_enough(sheet: Timesheet, bank: Bank, first: Int, last: Int) {
+  require 0 <= first - 1 <= last
+
+  spec lost = rules.lost_by(sheet, bank, [], last)
+  claim lost == rules.lost_by(sheet, bank, [], first - 1)
+    or planned_by(sheet, first) + lost <= balance(bank)
+  claim last < first or planned_by(sheet, first) <= planned_by(sheet, last)
+
+  decreases last
+
+  if first <= last {
+    loss_leaves_enough(sheet, bank, first, last - 1)
+    spent_or_lost(sheet, bank, last)
+    only_credit_falls_due(sheet, bank, last)
+  }
+}
+
+proof fn forecast_has_every_loss(
+  advice: Advice,
+  sheet: Timesheet,
+  bank: Bank,
+  days: [Prospect],
+  decisions: [Decision],
+  ahead: Int,
+) {
+  require is_plan(advice, sheet, bank, days, decisions), 0 <= ahead <= Int.max_value()
+  claim rules.lost_by(sheet, bank, [], ahead) == days[..min(ahead, days.size)].sum(day => day.lost)
+  decreases ahead
+
+  if ahead > 0 {
+    forecast_has_every_loss(advice, sheet, bank, days, decisions, ahead - 1)
+    follows_the_plan(advice, sheet, bank, days, decisions, ahead)
+    one_day(advice, sheet, bank, days, decisions, ahead)
+  }
+}
+
+// The time that's taken off up to a day is no more than what would be lost from that day on.
+proof fn off_is_lost_later(
+  advice: Advice,
+  sheet: Timesheet,
+  bank: Bank,
+  days: [Prospect],
+  decisions: [Decision],
+  ahead: Int,
+) {
+  require is_plan(advice, sheet, bank, days, decisions), 0 < ahead <= Int.max_value()
+  claim 0
+    <= in_hand(days, decisions, ahead - 1) + rules.taken_off(sheet, advice.days_off, ahead)
+    <= days.sum(day => day.lost) - rules.lost_by(sheet, bank, [], ahead - 1)
+
+  one_day(advice, sheet, bank, days, decisions, ahead)
+  forecast_has_every_loss(advice, sheet, bank, days, decisions, ahead)
+  if ahead <= days.size {
+    prove in_hand(days, decisions, ahead) <= days[ahead..].sum(day => day.lost)
+  } else {
+    follows_the_plan(advice, sheet, bank, days, decisions, ahead)
+  }
+}
+
+proof fn one_payout(
+  advice: Advice,
+  sheet: Timesheet,
+  bank: Bank,
+  days: [Prospect],
+  decisions: [Decision],
+  date: Date,
+) {
+  require is_plan(advice, sheet, bank, days, decisions), date > sheet.through
+
+  spec ahead = rules.days_ahead(sheet, date)
+  spec short = balance(bank) - days.sum(day => day.lost) - planned_by(sheet, ahead)
+  spec exact = rules.balance_met(sheet, bank, [], date) - paid_on(sheet, date)
+  spec with_off = rules.balance_met(sheet, bank, advice.days_off, date) - paid_on(sheet, date)
+  claim short <= with_off <= exact and (short == exact or short >= 0)
+
+  dates_ahead(sheet, date)
+  prove rules.planned(sheet, ahead) == rules.booked_on(sheet, date) + paid_on(sheet, date)
+  spent_or_lost(sheet, bank, ahead - 1)
+  follows_the_plan(advice, sheet, bank, days, decisions, ahead - 1)
+  off_is_lost_later(advice, sheet, bank, days, decisions, ahead)
+  forecast_has_every_loss(advice, sheet, bank, days, decisions, max(ahead, days.size))
+  loss_leaves_enough(sheet, bank, ahead, max(ahead, days.size))
+}
+
+proof fn decisions_keep_the_payouts(
+  advice: Advice,
+  sheet: Timesheet,
+  bank: Bank,
+  days: [Prospect],
+  decisions: [Decision],
+) {
+  require is_plan(advice, sheet, bank, days, decisions)
+  claim can_deduct_first(days.sum(day => day.lost), sheet, bank)
+  claim rules.costs_no_payout(advice.days_off, sheet, bank)
+
+  prove every date: Date {
+    if date > sheet.through {
+      short =
+        balance(bank) - days.sum(day => day.lost) - planned_by(sheet, rules.days_ahead(sheet, date))
+      exact = rules.balance_met(sheet, bank, [], date) - paid_on(sheet, date)
+      with_off = rules.balance_met(sheet, bank, advice.days_off, date) - paid_on(sheet, date)
+      short <= with_off <= exact and (short == exact or short >= 0)
+    }
+  } by {
+    one_payout(advice, sheet, bank, days, decisions, date)
+  }
+}
+
+// How far ahead the first `count` of these dates reach.
+spec fn last_visited(sheet: Timesheet, dates: [Date], count: Int) -> Int {
+  if 0 < count <= dates.size { rules.days_ahead(sheet, dates[count - 1]) } else { 0 }
+}
+
+// The list has just the uncovered payouts up to a day.
+spec fn lists_visited(
+  payouts: [UncoveredPayout],
+  sheet: Timesheet,
+  bank: Bank,
+  ahead: Int,
+) -> Bool {
+  (every at in 1..payouts.size { payouts[at - 1].date < payouts[at].date })
+    and (every payout in payouts {
+      rules.days_ahead(sheet, payout.date) <= ahead
+        and payout.minutes == paid_on(sheet, payout.date)
+        and payout.balance == rules.balance_met(sheet, bank, [], payout.date)
+    })
+    and every date: Date {
+      payouts.any(payout => payout.date == date)
+        == (rules.days_ahead(sheet, date) <= ahead and rules.is_uncovered(sheet, bank, [], date))
+    }
+}
+
+spec fn are_planned_dates(dates: [Date], sheet: Timesheet) -> Bool {
+  (every date: Date {
+    dates.has(date) == (date > sheet.through and sheet.days.has(date))
+  })
+    and every later in 0..dates.size {
+      every sooner in 0..later { dates[sooner] < dates[later] }
+    }
+}
+
+spec fn has_no_entry_between(sheet: Timesheet, sooner: Int, later: Int) -> Bool {
+  every date: Date {
+    if sooner < rules.days_ahead(sheet, date) < later { not sheet.days.has(date) }
+  }
+}
+
+proof fn days_without_plans(sheet: Timesheet, sooner: Int, date: Date, ahead: Int) {
+  require has_no_entry_between(sheet, sooner, rules.days_ahead(sheet, date))
+  require 0 <= sooner <= ahead < rules.days_ahead(sheet, date)
+  claim planned_by(sheet, ahead) == planned_by(sheet, sooner)
+  decreases ahead
+
+  if sooner < ahead {
+    days_without_plans(sheet, sooner, date, ahead - 1)
+    prove rules.days_ahead(sheet, rules.date_at(sheet, ahead)) == ahead
+    prove rules.planned(sheet, ahead) == 0
+  }
+}
+
+proof fn next_plan(sheet: Timesheet, dates: [Date], at: Int) {
+  require are_planned_dates(dates, sheet), 0 <= at < dates.size
+
+  spec date = dates[at]
+  spec last = last_visited(sheet, dates, at)
+  spec ahead = rules.days_ahead(sheet, date)
+  claim 0 <= last < ahead and has_no_entry_between(sheet, last, ahead)
+  claim planned_by(sheet, ahead)
+    == planned_by(sheet, last) + rules.booked_on(sheet, date) + paid_on(sheet, date)
+
+  dates_ahead(sheet, date)
+  prove 0 <= last < ahead and has_no_entry_between(sheet, last, ahead)
+  days_without_plans(sheet, last, date, ahead - 1)
+}
+
+proof fn no_later_plan(sheet: Timesheet, dates: [Date]) {
+  require are_planned_dates(dates, sheet)
+  claim every date: Date {
+    if rules.days_ahead(sheet, date) > last_visited(sheet, dates, dates.size) {
+      not sheet.days.has(date)
+    }
+  }
+}
