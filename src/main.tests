@@ -168,6 +168,17 @@ test "a wrong timesheet exits with 1, and prints no statement or advice" with sc
   })
 }
 
+test "two opening lots that were earned on one date are refused" with scenarios {
+  second = `45}, {"earned": "2027-02-03", "expires": "2027-03-31", "minutes": 60}]`
+  pasted = mina.replace(`45}]`, second)
+  redated = mina.replace(`45}]`, second.replace("02-03", "02-04"))
+  expect statements(Timesheet.from_json(redated))[0].opening.total() == 10 * 60 + 45
+  with_tool(() => {
+    expect run_command(each("statement -", "suggest -"), input: pasted)
+      == refused("two opening lots were earned on 2027-02-03, but a date earns one at most")
+  })
+}
+
 test "a wrong command line or a missing file exits with 2" with scenarios {
   with_tool(() => {
     expect run_command("statement x")
