@@ -49,6 +49,8 @@ pub spec fn expiring_by(lots: [Lot], deadline: Date) -> Int {
   lots.sum(lot => if lot.expires <= deadline { lot.minutes } else { 0 })
 }
 
+pub spec fn count_earned(lots: [Lot], date: Date) -> Int { lots.count(lot => lot.earned == date) }
+
 // The credit that would be gone by the end of `deadline`, if nothing were earned or used.
 pub spec fn at_risk(bank: Bank, today: Date, cap: Int, deadline: Date) -> Int {
   over_cap = if month_end(today) <= deadline { max(bank.ordinary - cap, 0) } else { 0 }

@@ -1,6 +1,7 @@
 import ./bank { Overdrawn }
 import ./helpers { lot_of, on, sheet_for, spans_of, work_weekdays }
-import ./timesheet { Entry, Opening }
+import ./story { Story, after }
+import ./timesheet { Entry, Mistake, Opening }
 
 test "a release month and the month after it" {
   var sheet = sheet_for("03-01", "04-09")
@@ -71,4 +72,37 @@ test "the calendar's last day has a statement, but a lot can't outlast it" {
   expect statements(sheet)[0].closing.total() == 60
   sheet.crunch_dates.add(last)
   expect statements(sheet) fails ExpiryOutOfRange { .. }
+}
+
+test "opening lots are refused just when two share a date, whatever their amounts and expiry" (
+  lots: List<(u8, u8, u8)>,
+  ordinary: i16,
+) {
+  var sheet = sheet_for("03-01", "03-01")
+  sheet.opening.ordinary = ordinary
+  sheet.opening.lots = lots.map(((age, days_left, minutes)) => Lot {
+    earned: after(sheet.from, -1 - Int(age) % 20),
+    expires: after(sheet.from, days_left),
+    minutes: Int(minutes) + 1,
+  })
+
+  dates = sheet.opening.lots.map(lot => lot.earned)
+  repeated = dates.filter(date => dates.count(other => other == date) > 1)
+  _ = statements(sheet) catch Mistake(mistake) {
+    expect repeated.any(date => "{mistake}".contains("{date}"))
+    return
+  }
+
+  expect repeated.is_empty()
+}
+
+test "each closing balance can open the next timesheet" (story: Story) {
+  sheet = story.sheet()
+  months = statements(sheet) catch Overdrawn { .. } { return }
+  for month in months {
+    from = after(month.through, 1)
+    opening = Opening { ordinary: month.closing.ordinary, lots: month.closing.lots }
+    next = Timesheet { ..sheet, from, through: from, opening, days: Map(), crunch_dates: Set() }
+    expect statements(next)[0].opening == month.closing
+  }
 }

@@ -2,7 +2,7 @@
 import json { Json }
 import time { Date }
 import ./attendance { DayMinutes, Workday }
-import ./bank { Lot, Minutes, SignedMinutes }
+import ./bank { Lot, Minutes, SignedMinutes, count_earned }
 import ./span { Span, whole_day }
 
 pub data Timesheet {
@@ -72,7 +72,13 @@ pub fn Timesheet.from_json(source: [u8]) -> Timesheet { json.decode_strict<Times
 pub spec fn has_sound_dates(sheet: Timesheet) -> Bool {
   (every date, entry in sheet.days {
     sheet.from <= date and (date <= sheet.through or entry.worked.is_empty())
-  }) and every lot in sheet.opening.lots { lot.earned < sheet.from <= lot.expires }
+  }) and can_open_on(sheet.from, sheet.opening.lots)
+}
+
+// Each lot was earned before that day, on a date of its own, and lasts until then.
+pub spec fn can_open_on(from: Date, lots: [Lot]) -> Bool {
+  (every lot in lots { lot.earned < from <= lot.expires })
+    and every date: Date { count_earned(lots, date) <= 1 }
 }
 
 pub fn Timesheet.check_dates(self) {
