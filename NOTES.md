@@ -6,7 +6,6 @@
 3. **Does a missed core period cost credit?** We say no. It stays on the statement however long the day was, and what follows from it is up to the manager. Only a shortfall against the day's target costs credit.
 4. **When are minutes paid?** Only when the manager records a payout. Expired lots and credit above the cap are forfeited, and never paid by themselves.
 5. **What is a working day with no record?** We say an absence: it uses the day's target, and its core hours are missed.
-8. **Is an opening lot that's listed twice a mistake?** We say no, so a line that's pasted twice doubles that credit. The alternative is to refuse two lots earned on one date, which the bank itself never holds unless it was opened with them.
 9. **Is a crunch date before `from` a mistake?** We say no, so that one list can serve many timesheets. It's ignored, so with a mistyped year the intended day earns only ordinary credit, within the usual outer hours and under the cap. The alternative is to refuse it, like an entry before `from`.
 10. **Does crunch approval run past midnight?** We say no. Work after midnight belongs to the next date, with that date's target, outer hours and crunch approval. So if the outer hours begin at 07:00, a crunch night's work from 00:00 to 03:00 is shown but earns nothing. The alternative is to count it with the evening before.
 
@@ -19,6 +18,7 @@
 6. I'm never paid for credit that I don't have.
 7. A suggested day off is one that I'd otherwise work, and it costs me only credit that I'd otherwise lose.
 8. If I work as the advice assumes, the first payout that it warns of is the first to be refused. If it warns of none, none is refused, with or without the suggested time off.
+9. A date earns one lot at most, and a statement's closing balance can open the next timesheet.
 
 ## Other rules
 - Overlapping worked spans count once. Times are by the wall clock, with no allowance for clock changes.
@@ -27,7 +27,7 @@
 - A day's work is posted first, then its payout, and last what's forfeited. Of lots that expire together, the one that the bank has held longer is drawn first, and opening lots in the order given.
 - The cap doesn't count crunch lots. It isn't applied to a statement that ends before its month does, or to the opening balance until the first month ends.
 - An opening balance that both owes time and has lots is netted before the first statement, soonest lot first.
-- A timesheet is refused whole if it has an unknown field, two entries for a date, an entry before `from`, work after `through`, or an opening lot that expired before `from` or wasn't earned before it. So is one with a payout above that day's balance, or a lot that would expire after the year 9999.
+- A timesheet is refused whole if it has an unknown field, two entries for a date, an entry before `from`, work after `through`, two opening lots earned on one date, or an opening lot that expired before `from` or wasn't earned before it. So is one with a payout above that day's balance, or a lot that would expire after the year 9999.
 - A printed statement leaves out the days that have no target and on which nothing happened.
 - Suggestions assume that each future target is met exactly, apart from booked time off, so they count on no more credit being earned.
 - Suggestions take the earliest working days after `through` that aren't crunch dates. The last may be part of a day, so that no safe credit is spent.

@@ -46,7 +46,7 @@ A timesheet is one tester's JSON file, such as [examples/mina.json](examples/min
 | `policy.crunch_outer_hours` | Optional. Replaces that span on crunch dates. |
 | `policy.carryover_cap` | The most ordinary credit that's kept when a month ends. |
 | `policy.crunch_lasts_days` | A lot can be used through this many days after the day it's earned. |
-| `opening` | Optional. The `ordinary` balance and the `lots` to start with. A statement's `closing` has the same form. |
+| `opening` | Optional. The `ordinary` balance and the `lots` to start with, each earned on a different date. A statement's `closing` has the same form. |
 | `crunch_dates` | The approved crunch dates. |
 | `days` | An entry for each date, with any of the fields below. A working day with no entry is an absence. |
 
@@ -94,7 +94,7 @@ The proofs start from a `Timesheet` record and end at the records that `statemen
 - A new lot expires `crunch_lasts_days` after the day it's earned, and no lot's dates change. What's forfeited is just what's left of the lots whose last day has come, and at a month's end the ordinary credit above the cap.
 - Nobody who ends a day owing time lost credit or was paid that day.
 - A day is refused exactly when its payout is more than the balance, or its lot would expire after the year 9999.
-- A timesheet is refused if it has an entry before `from`, work after `through`, or an opening lot that expired before `from` or wasn't earned before it. Otherwise it's accepted, if it has no payouts and no lot that would expire after 9999.
+- A timesheet is refused if it has an entry before `from`, work after `through`, two opening lots earned on one date, or an opening lot that expired before `from` or wasn't earned before it. Otherwise it's accepted, if it has no payouts and no lot that would expire after 9999.
 
 **Proved of the advice.** It assumes that booked time off uses its whole length, up to the day's target, that the rest of each future target is worked exactly, and that every planned payout is made in full. If less is spent, or more is earned, credit can be lost that the advice didn't list.
 

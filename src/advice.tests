@@ -4,9 +4,10 @@ import ./statement { Line }
 import ./story { Plan, Story, after }
 import ./timesheet { Duty, Entry, Opening }
 
-// Ends on Sunday, March 7, with this balance.
+// Ends on Sunday, March 7, with this balance. Each lot is given its own day of January.
 fn sheet_with(ordinary: SignedMinutes, lots: [Lot]) -> Timesheet {
-  Timesheet { ..sheet_for("03-07", "03-07"), opening: Opening { ordinary, lots } }
+  dated = List.filled_by(lots.size, at => Lot { ..lots[at], earned: after(on("01-01"), at) })
+  Timesheet { ..sheet_for("03-07", "03-07"), opening: Opening { ordinary, lots: dated } }
 }
 
 fn whole(date: Str) -> DayOff { DayOff { date: on(date), minutes: 480, is_whole_day: true } }

@@ -108,11 +108,12 @@ fn Story.timeline(self) -> List<(Int, Event)> {
 
 pub fn Story.sheet(self) -> Timesheet {
   from = after(Date { year: 2028, month: 1, day: 25 }, @start)
-  lots = @lots.map(((age, days, minutes)) => Lot {
-    earned: after(from, -1 - age),
-    expires: after(from, days),
-    minutes,
-  })
+  var lots = List<Lot>()
+  for (age, days, minutes) in @lots {
+    var earned = after(from, -1 - age)
+    while lots.any(lot => lot.earned == earned) { earned = after(earned, -1) }
+    lots.push(Lot { earned, expires: after(from, days), minutes })
+  }
 
   var sheet = Timesheet {
     ..sheet_for("01-01", "01-01"),

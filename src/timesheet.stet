@@ -52,6 +52,7 @@ pub Timesheet is Json
 pub type Mistake =
   | entry_before_start(Date)
   | work_after_end(Date)
+  | opening_lot_repeated(Date)
   | opening_lot_expired(Lot)
   | opening_lot_too_new(Lot)
 
@@ -60,6 +61,8 @@ pub Mistake is Shown {
     match self {
       :entry_before_start(date) => "{date} has an entry, but is before `from`"
       :work_after_end(date) => "{date} has worked spans, but is after `through`"
+      :opening_lot_repeated(date) =>
+        "two opening lots were earned on {date}, but a date earns one at most"
       :opening_lot_expired(lot) => "an opening lot expired on {lot.expires}, before `from`"
       :opening_lot_too_new(lot) => "an opening lot was earned on {lot.earned}, not before `from`"
     }
@@ -87,6 +90,20 @@ pub fn Timesheet.check_dates(self) {
   for date, entry in @days {
     if date < @from { fail Mistake.entry_before_start(date) }
     if date > @through and not entry.worked.is_empty() { fail Mistake.work_after_end(date) }
+  }
+
+  var earned = Set<Date>()
+  for at, lot in @opening.lots {
+    invariant every date: Date {
+      count_earned(@opening.lots[..at], date) == Int(earned.has(date))
+    }
+
+    if earned.has(lot.earned) {
+      prove count_earned(@opening.lots, lot.earned) > 1
+      fail Mistake.opening_lot_repeated(lot.earned)
+    }
+
+    earned.add(lot.earned)
   }
 
   for lot in @opening.lots {

@@ -99,3 +99,9 @@ test "an opening lot was earned before the first day, and lasts until then" {
   sheet.opening.lots = [Lot { earned: on("03-01"), expires: on("04-01"), minutes: 5 }]
   expect sheet.check_dates() fails :opening_lot_too_new(_)
 }
+
+test "a repeated opening lot is named as that, even if it has expired" {
+  var sheet = sheet_for("03-01", "03-07")
+  sheet.opening.lots = [lot_of(5, "02-28"), lot_of(6, "03-01")]
+  expect sheet.check_dates() fails :opening_lot_repeated(date) and date == on("01-01")
+}
