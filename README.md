@@ -92,6 +92,7 @@ The proofs start from a `Timesheet` record and end at the records that `statemen
 - Each minute worked within that date's outer hours is credited once, and any other worked minute is shown as uncredited. What's above the target is crunch credit on a crunch date, and ordinary credit on any other.
 - Time off, payouts and an opening balance that owes time all draw first on the credit that expires soonest. That includes ordinary credit above the cap, which expires with the month.
 - A new lot expires `crunch_lasts_days` after the day it's earned, and no lot's dates change. What's forfeited is just what's left of the lots whose last day has come, and at a month's end the ordinary credit above the cap.
+- The lots in a closing balance are ones that the next day's timesheet accepts as its opening lots. No two were earned on the same date.
 - Nobody who ends a day owing time lost credit or was paid that day.
 - A day is refused exactly when its payout is more than the balance, or its lot would expire after the year 9999.
 - A timesheet is refused if it has an entry before `from`, work after `through`, two opening lots earned on one date, or an opening lot that expired before `from` or wasn't earned before it. Otherwise it's accepted, if it has no payouts and no lot that would expire after 9999.

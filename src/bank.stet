@@ -51,6 +51,10 @@ pub spec fn expiring_by(lots: [Lot], deadline: Date) -> Int {
 
 pub spec fn count_earned(lots: [Lot], date: Date) -> Int { lots.count(lot => lot.earned == date) }
 
+spec fn adds_no_lot(before: [Lot], after: [Lot]) -> Bool {
+  every date: Date { count_earned(after, date) <= count_earned(before, date) }
+}
+
 // The credit that would be gone by the end of `deadline`, if nothing were earned or used.
 pub spec fn at_risk(bank: Bank, today: Date, cap: Int, deadline: Date) -> Int {
   over_cap = if month_end(today) <= deadline { max(bank.ordinary - cap, 0) } else { 0 }
@@ -92,6 +96,7 @@ pub fn Bank.new(ordinary: SignedMinutes, lots: [Lot]) -> Bank {
 
   claim if ordinary < 0 { result.ordinary == min(balance(result), 0) }
   claim every held in result.lots { comes_from(held, lots) }
+  claim adds_no_lot(lots, result.lots)
   claim every deadline: Date {
     expiring_by(result.lots, deadline) == max(expiring_by(lots, deadline) - max(-ordinary, 0), 0)
   }
@@ -131,6 +136,10 @@ pub fn Bank.earn_crunch(edit self, lot: Lot) {
     expiring_by(@lots, deadline) == expiring_by(old @lots, deadline) + kept
   }
 
+  claim every date: Date {
+    count_earned(@lots, date) <= count_earned(old @lots, date) + Int(date == lot.earned)
+  }
+
   made_up = min(max(-@ordinary, 0), lot.minutes)
   @ordinary += made_up
   if made_up == lot.minutes { return }
@@ -151,7 +160,7 @@ pub fn Bank.draw(edit self, minutes: Minutes, today: Date, cap: Minutes) {
   // A lot that expires with the month goes before the credit above the cap.
   claim expiring_by(@lots, month_end(today))
     == max(expiring_by(old @lots, month_end(today)) - minutes, 0)
-  claim is_rest_of(@lots, old @lots)
+  claim is_rest_of(@lots, old @lots) and adds_no_lot(old @lots, @lots)
 
   // Ordinary credit above the cap is lost when this month ends, so its turn comes after the lots
   // that expire by then, and before the others.
@@ -183,7 +192,7 @@ pub fn Bank.pay(edit self, minutes: Minutes, today: Date, cap: Minutes) {
       == max(expiring_by(old @lots, month_end(today)) - minutes, 0)
   }
 
-  claim is_rest_of(@lots, old @lots)
+  claim is_rest_of(@lots, old @lots) and adds_no_lot(old @lots, @lots)
 
   if minutes == 0 { return }
   if minutes > @total() {
@@ -196,7 +205,7 @@ pub fn Bank.pay(edit self, minutes: Minutes, today: Date, cap: Minutes) {
 // Forfeits what can't be carried into tomorrow.
 pub fn Bank.close_day(edit self, today: Date, cap: Minutes) -> Forfeit {
   claim result.expired == expiring_by(old @lots, today)
-  claim @lots == (old @lots).filter(lot => lot.expires > today)
+  claim @lots == (old @lots).filter(lot => lot.expires > today) and adds_no_lot(old @lots, @lots)
   claim @ordinary == if today == month_end(today) { min(old @ordinary, cap) } else { old @ordinary }
   claim result.over_cap == old @ordinary - @ordinary
   claim balance(self) == balance(old self) - result.expired - result.over_cap
@@ -223,7 +232,7 @@ pub fn Bank.close_day(edit self, today: Date, cap: Minutes) -> Forfeit {
 // Takes the minutes from the front of the list, and drops the lots that are used up.
 fn draw_on_lots(edit lots: List<Lot>, minutes: Int) {
   proved require is_soonest_first(lots), 0 <= minutes <= lots.sum(lot => lot.minutes)
-  claim is_soonest_first(lots) and is_rest_of(lots, old lots)
+  claim is_soonest_first(lots) and is_rest_of(lots, old lots) and adds_no_lot(old lots, lots)
   claim lots.sum(lot => lot.minutes) == (old lots).sum(lot => lot.minutes) - minutes
   claim every deadline: Date {
     expiring_by(lots, deadline) == max(expiring_by(old lots, deadline) - minutes, 0)

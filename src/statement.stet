@@ -2,9 +2,11 @@
 import json { Json }
 import time { Date, epoch_day }
 import ./attendance { Attendance, DayMinutes, assess }
-import ./bank { Bank, Forfeit, Lot, Minutes, at_risk, balance, comes_from, expiring_by, month_end }
+import ./bank {
+  Bank, Forfeit, Lot, Minutes, at_risk, balance, comes_from, count_earned, expiring_by, month_end,
+}
 import ./statement_rules as rules
-import ./timesheet { Timesheet, has_sound_dates }
+import ./timesheet { Timesheet, can_open_on, has_sound_dates }
 
 pub data Line {
   date: Date,
@@ -89,6 +91,15 @@ pub fn statements(sheet: Timesheet) -> List<Statement> {
     }
   }
 
+  // Each closing balance has lots that the next day's timesheet may open with.
+  claim if succeeds {
+    every month in result {
+      every next: Date {
+        if epoch_day(next) == epoch_day(month.through) + 1 { can_open_on(next, month.closing.lots) }
+      }
+    }
+  }
+
   sheet.check_dates()
   var months = List<Statement>()
   var bank = Bank(sheet.opening.ordinary, sheet.opening.lots), from = sheet.from
@@ -101,6 +112,11 @@ pub fn statements(sheet: Timesheet) -> List<Statement> {
     }
 
     invariant from <= sheet.through
+    invariant rules.can_carry_past(epoch_day(from) - 1, bank)
+    invariant every month in months {
+      rules.can_carry_past(epoch_day(month.through), month.closing)
+    }
+
     invariant if months.is_empty() {
       from == sheet.from
     } else {
@@ -129,11 +145,18 @@ fn post_period(edit bank: Bank, sheet: Timesheet, from: Date, through: Date) -> 
     result.from == from and result.through == through and rules.is_statement_of(result, sheet)
   }
 
+  claim if succeeds and rules.can_carry_past(epoch_day(from) - 1, old bank) {
+    rules.can_carry_past(epoch_day(through), bank)
+  }
+
   opening = bank
   var lines = List<Line>()
   for at, date in from.through(through) {
     invariant lines.size == at and rules.leads_to(opening, lines, bank, sheet)
     invariant balance(bank) == balance(opening) + lines.sum(line => rules.change(line))
+    invariant if rules.can_carry_past(epoch_day(from) - 1, opening) {
+      rules.can_carry_past(epoch_day(from) + at - 1, bank)
+    }
 
     lines.push(post_day(edit bank, sheet, date))
   }
@@ -154,6 +177,9 @@ fn post_day(edit bank: Bank, sheet: Timesheet, date: Date) -> Line {
   claim if succeeds { rules.draws_soonest_first(old bank, result, bank, sheet) }
   claim if succeeds { rules.keeps_true_lots(old bank, result, bank, sheet) }
   claim if succeeds { rules.does_no_harm(result) }
+  claim if succeeds and rules.can_carry_past(epoch_day(date) - 1, old bank) {
+    rules.can_carry_past(epoch_day(date), bank)
+  }
 
   cap = sheet.policy.carryover_cap
   day = sheet.workday(date)
@@ -200,6 +226,14 @@ fn post_day(edit bank: Bank, sheet: Timesheet, date: Date) -> Line {
   prove every lot in evening.lots { comes_from(lot, drawn.lots) }
   prove every lot in evening.lots { comes_from(lot, credited.lots) }
   prove every lot in bank.lots { comes_from(lot, credited.lots) }
+  prove every other: Date {
+    count_earned(bank.lots, other) <= count_earned((old bank).lots, other) + Int(other == date)
+  }
+
+  prove if rules.can_carry_past(epoch_day(date) - 1, old bank) {
+    count_earned((old bank).lots, date) == 0
+  }
+
   line
 }
 

@@ -1,7 +1,7 @@
 // What a correct statement says. Only claims use these, and they're kept apart from the code that
 // they judge.
 import time { Date, epoch_day }
-import ./bank { Bank, Forfeit, at_risk, balance, comes_from, expiring_by, month_end }
+import ./bank { Bank, Forfeit, at_risk, balance, comes_from, count_earned, expiring_by, month_end }
 import ./span { are_apart, covered_count, covers }
 import ./statement { Line, Statement, Totals }
 import ./timesheet { Timesheet, duty_on, off_on, outer_hours_for, paid_on, worked_on }
@@ -73,6 +73,12 @@ pub spec fn keeps_true_lots(before: Bank, line: Line, after: Bank, sheet: Timesh
       and epoch_day(lot.expires) == epoch_day(line.date) + sheet.policy.crunch_lasts_days
     line.date < lot.expires and (is_new or comes_from(lot, before.lots))
   }
+}
+
+// Each lot was earned by that day, on a date of its own, and outlasts it. A day is an `epoch_day`.
+pub spec fn can_carry_past(day: Int, bank: Bank) -> Bool {
+  (every lot in bank.lots { epoch_day(lot.earned) <= day < epoch_day(lot.expires) })
+    and every date: Date { count_earned(bank.lots, date) <= 1 }
 }
 
 pub spec fn is_posting(before: Bank, line: Line, after: Bank, sheet: Timesheet) -> Bool {
