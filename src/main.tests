@@ -168,6 +168,24 @@ test "a wrong timesheet exits with 1, and prints no statement or advice" with sc
   })
 }
 
+test "an error in an entry names its date, even in JSON that's on one line" with scenarios {
+  (entry, message) = each(
+    (
+      `"worked": ["13:00-12:00"]`,
+      `"days.2027-03-11.worked[0]": must be a span within one day, such as 09:00-17:30 or 22:00-24:00`,
+    ),
+    (
+      `"wroked": []`,
+      `"days.2027-03-11.wroked": line 1: wroked isn't allowed here. Did you mean worked?`,
+    ),
+    (`"paid": -1`, `"days.2027-03-11.paid": must be 0 to 5259492000`),
+  )
+  input = mina.replace(`"worked": ["09:00-12:30", "13:00-24:00"]`, entry).replace("\n", "")
+  with_tool(() => {
+    expect run_command(each("statement -", "suggest -"), input: input) == refused(message)
+  })
+}
+
 test "two opening lots that were earned on one date are refused" with scenarios {
   second = `45}, {"earned": "2027-02-03", "expires": "2027-03-31", "minutes": 60}]`
   pasted = mina.replace(`45}]`, second)
