@@ -105,3 +105,37 @@ test "a repeated opening lot is named as that, even if it has expired" {
   sheet.opening.lots = [lot_of(5, "02-28"), lot_of(6, "03-01")]
   expect sheet.check_dates() fails :opening_lot_repeated(date) and date == on("01-01")
 }
+
+const wrong_entries: List<Text> = [
+  `null`,
+  `{"wroked": []}`,
+  `{"worked": ["09:00-10:00", "13:00-12:00"]}`,
+  `{"worked": ["\ud800"]}`,
+  `{"off": "09:00-10:00"}`,
+  `{"day_off": 1}`,
+  `{"duty": {}}`,
+  `{"duty": {"target": 1441}}`,
+  `{"duty": {"target": 0, "core": ["noon"]}}`,
+  `{"duty": {"target": 0, "croe": []}}`,
+  `{"paid": -1}`,
+  `{"paid": 1, "paid": 1}`,
+]
+
+test "whatever is wrong in an entry, the error has that date, no other, and the reason" (
+  date: Date,
+  others: Set<Date>,
+  position: u8,
+  is_on_one_line: Bool,
+) {
+  sound = others.filter(other => other != date).keys()
+  for wrong in wrong_entries {
+    var entries = sound.map(other => "\"{other}\": \{}")
+    entries.insert(Int(position) % (entries.size + 1), "\"{date}\": {wrong}")
+    lines = "{source.cut_text(`"days"`).0}\"days\": \{{entries.join(",\n")}}}"
+    text = if is_on_one_line { lines.replace("\n", " ") } else { lines }
+    expect Timesheet.from_json(text) fails json.Error(e)
+      and "{e}".contains("{date}")
+      and not sound.any(other => "{e}".contains("{other}"))
+      and "{e}".ends_with(e.reason)
+  }
+}
