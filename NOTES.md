@@ -28,6 +28,7 @@
 - The cap doesn't count crunch lots. It isn't applied to a statement that ends before its month does, or to the opening balance until the first month ends.
 - An opening balance that both owes time and has lots is netted before the first statement, soonest lot first.
 - A timesheet is refused whole if it has an unknown field, two entries for a date, an entry before `from`, work after `through`, two opening lots earned on one date, or an opening lot that expired before `from` or wasn't earned before it. So is one with a payout above that day's balance, or a lot that would expire after the year 9999.
+- An error inside an entry names the entry's date, as it's written. Text that isn't JSON at all has no entries, so a syntax error gives its line and column, or its byte in a one-line file.
 - A printed statement leaves out the days that have no target and on which nothing happened.
 - Suggestions assume that each future target is met exactly, apart from booked time off, so they count on no more credit being earned.
 - Suggestions take the earliest working days after `through` that aren't crunch dates. The last may be part of a day, so that no safe credit is spent.

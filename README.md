@@ -116,6 +116,6 @@ Those claims work out the future by a short formula, `gone_by`. The bank is prov
 - That the suggested days are the earliest free ones.
 - The printed reports. They're read back, to check that they show each figure and that a statement adds up.
 
-Reading and writing JSON, `--month` and the exit codes are tested by examples alone.
+That an error in an entry names its date is tested on generated files. The rest of reading and writing JSON, `--month` and the exit codes are tested by examples alone.
 
 **Checked at run time:** the ranges of a timesheet's numbers as it's read, and that sums don't overflow. It isn't proved that the program never panics, though it's tested on damaged input.

@@ -163,7 +163,7 @@ test "a wrong timesheet exits with 1, and prints no statement or advice" with sc
     expect run_command(command, input: mina.replace(`"2027-03-17",`, `"2027-03-16",`))
       == refused("2027-03-17 has worked spans, but is after `through`")
     expect run_command(command, input: mina.replace("13:00-24:00", "13:00-02:00")) == refused(
-      `"days.*.worked[1], line 32": must be a span within one day, such as 09:00-17:30 or 22:00-24:00`
+      `"days.2027-03-11.worked[1], line 32": must be a span within one day, such as 09:00-17:30 or 22:00-24:00`
     )
   })
 }
@@ -211,6 +211,14 @@ test "a tester's name can't send commands to the terminal" with scenarios {
     printed =
       run_command(each("statement -", "suggest -"), input: mina.replace("Mina", `\u001b[2J`))
     expect printed.exit_code == 0 and not printed.stdout.has(27)
+  })
+}
+
+test "nor can a name that's quoted in an error" with scenarios {
+  input = mina_with("\"2027-03-23\": \{\"\u{9b}2J\": 1}")
+  with_tool(() => {
+    printed = run_command("statement -", input: input)
+    expect printed.stderr.contains("2027-03-23") and printed.stderr.is_ascii()
   })
 }
 

@@ -1,5 +1,6 @@
 // All that a manager supplies about one tester.
 import json { Json }
+import system
 import time { Date }
 import ./attendance { DayMinutes, Workday }
 import ./bank { Lot, Minutes, SignedMinutes, count_earned }
@@ -70,7 +71,17 @@ pub Mistake is Shown {
 }
 
 // A misspelled field is refused, since skipping it could lose a day's work.
-pub fn Timesheet.from_json(source: [u8]) -> Timesheet { json.decode_strict<Timesheet>(source) }
+pub fn Timesheet.from_json(source: [u8]) -> Timesheet {
+  json.decode_strict<Timesheet>(source) catch e { fail with_entry_date(e) }
+}
+
+// A JSON error's message has * in place of a Map's key, which in `days` is the entry's date.
+fn with_entry_date(take error: json.Error) -> json.Error {
+  if not error.path.starts_with("days.") { return error }
+  (_, line) = error.logged_path().cut_text(", line ")
+  place = if line is some(number) { "{error.path}, line {number}" } else { error.path }
+  error.with_logged_path(system.unquoted_line(place))
+}
 
 pub spec fn has_sound_dates(sheet: Timesheet) -> Bool {
   (every date, entry in sheet.days {
