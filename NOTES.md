@@ -1,13 +1,7 @@
 # Notes
 
 ## Open questions about the spec
-1. **Is ordinary credit above the cap "credit that expires"?** We say yes, since it's lost when the month ends. So time off draws on lots that expire by the month's last day, then on ordinary credit above the cap, then on later lots, and last on the ordinary credit that carries over.
-2. **Can a tester owe time?** We say yes, without limit, since a short day has to be recorded whatever the balance is. Time owed is time off taken early, so any credit makes it up first, even crunch time. Otherwise a tester could forfeit a lot and still owe time.
-3. **Does a missed core period cost credit?** We say no. It stays on the statement however long the day was, and what follows from it is up to the manager. Only a shortfall against the day's target costs credit.
-4. **When are minutes paid?** Only when the manager records a payout. Expired lots and credit above the cap are forfeited, and never paid by themselves.
-5. **What is a working day with no record?** We say an absence: it uses the day's target, and its core hours are missed.
-9. **Is a crunch date before `from` a mistake?** We say no, so that one list can serve many timesheets. It's ignored, so with a mistyped year the intended day earns only ordinary credit, within the usual outer hours and under the cap. The alternative is to refuse it, like an entry before `from`.
-10. **Does crunch approval run past midnight?** We say no. Work after midnight belongs to the next date, with that date's target, outer hours and crunch approval. So if the outer hours begin at 07:00, a crunch night's work from 00:00 to 03:00 is shown but earns nothing. The alternative is to count it with the evening before.
+None.
 
 ## Rules that must always hold
 1. My opening balance plus the minutes I earned, less those used, paid and forfeited, is exactly my closing balance.
@@ -21,6 +15,13 @@
 9. A date earns one lot at most, and a statement's closing balance can open the next timesheet.
 
 ## Other rules
+- Ordinary credit above the cap counts as credit that expires, since it's lost when the month ends. So time off draws on lots that expire by the month's last day, then on ordinary credit above the cap, then on later lots, and last on the ordinary credit that carries over.
+- A tester can owe time, without limit. Any credit makes it up first, even crunch time.
+- A missed core period costs no credit, and stays on the statement however long the day was. Only a shortfall against the day's target costs credit.
+- Minutes are paid only when the manager records a payout. Expired lots and credit above the cap are forfeited, and never paid by themselves.
+- A working day with no record is an absence: it uses the day's target, and its core hours are missed.
+- A crunch date before `from` is ignored, so that one list can serve many timesheets.
+- Crunch approval doesn't run past midnight. Work after midnight belongs to the next date, with that date's target, outer hours and crunch approval.
 - Overlapping worked spans count once. Times are by the wall clock, with no allowance for clock changes.
 - Any shortfall against the target is "used", whether or not the time off was approved. Approved time off that's made up on the same day uses nothing.
 - Work outside the outer hours earns nothing, but the statement shows it. It still counts as attending any core hours there.

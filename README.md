@@ -59,7 +59,7 @@ A timesheet is one tester's JSON file, such as [examples/mina.json](examples/min
 
 `suggest` refuses a timesheet if an entry after `through` has an `off` span with any minute outside that date's outer hours, unless the entry has `"day_off": true`. It names the earliest such date. A booking within the outer hours still counts in full, up to the day's target. So `12:00-20:00` counts as 8:00, and if you work that morning you use less, and can lose credit that the advice didn't list.
 
-[NOTES.md](NOTES.md) has the finer rules, and the questions that the spec leaves open.
+[NOTES.md](NOTES.md) has the finer rules.
 
 ## The library
 
