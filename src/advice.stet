@@ -74,7 +74,6 @@ fn check_bookings(sheet: Timesheet) {
     entry = sheet.days[date]
     outer_hours = sheet.workday(date).outer_hours
     if not entry.day_off and not all_within(outer_hours, entry.off) {
-      prove rules.is_unclear_booking(sheet, date)
       fail UnclearBooking { date, outer_hours }
     }
   }

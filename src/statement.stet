@@ -217,6 +217,7 @@ fn post_day(edit bank: Bank, sheet: Timesheet, date: Date) -> Line {
     at_risk(credited, date, cap, deadline) == rules.credit_due(old bank, line, sheet, deadline)
   }
 
+  // The time off and the payout draw in the same order, so they act as one draw.
   prove every deadline: Date {
     at_risk(evening, date, cap, deadline)
       == max(at_risk(credited, date, cap, deadline) - line.attendance.used - paid, 0)
@@ -226,6 +227,8 @@ fn post_day(edit bank: Bank, sheet: Timesheet, date: Date) -> Line {
   prove every lot in evening.lots { comes_from(lot, drawn.lots) }
   prove every lot in evening.lots { comes_from(lot, credited.lots) }
   prove every lot in bank.lots { comes_from(lot, credited.lots) }
+
+  // Only this date can have gained a lot, and it had none.
   prove every other: Date {
     count_earned(bank.lots, other) <= count_earned((old bank).lots, other) + Int(other == date)
   }

@@ -109,11 +109,7 @@ pub fn Timesheet.check_dates(self) {
       count_earned(@opening.lots[..at], date) == Int(earned.has(date))
     }
 
-    if earned.has(lot.earned) {
-      prove count_earned(@opening.lots, lot.earned) > 1
-      fail Mistake.opening_lot_repeated(lot.earned)
-    }
-
+    if earned.has(lot.earned) { fail Mistake.opening_lot_repeated(lot.earned) }
     earned.add(lot.earned)
   }
 

@@ -24,12 +24,6 @@ spec fn can_deduct_first(lost: Int, sheet: Timesheet, bank: Bank) -> Bool {
 proof fn dates_ahead(sheet: Timesheet, date: Date) {
   claim (date > sheet.through) == (rules.days_ahead(sheet, date) > 0)
   claim rules.date_at(sheet, rules.days_ahead(sheet, date)) == date
-
-  time.epoch_day_is_monotonic(sheet.through, date)
-}
-
-proof fn only_credit_falls_due(sheet: Timesheet, bank: Bank, ahead: Int) {
-  claim rules.due_by(sheet, bank, ahead) <= max(balance(bank), 0)
 }
 
 proof fn spent_or_lost(sheet: Timesheet, bank: Bank, ahead: Int) {
@@ -55,7 +49,6 @@ proof fn loss_leaves_enough(sheet: Timesheet, bank: Bank, first: Int, last: Int)
   if first <= last {
     loss_leaves_enough(sheet, bank, first, last - 1)
     spent_or_lost(sheet, bank, last)
-    only_credit_falls_due(sheet, bank, last)
   }
 }
 
@@ -74,7 +67,6 @@ proof fn forecast_has_every_loss(
   if ahead > 0 {
     forecast_has_every_loss(advice, sheet, bank, days, decisions, ahead - 1)
     follows_the_plan(advice, sheet, bank, days, decisions, ahead)
-    one_day(advice, sheet, bank, days, decisions, ahead)
   }
 }
 
@@ -94,11 +86,6 @@ proof fn off_is_lost_later(
 
   one_day(advice, sheet, bank, days, decisions, ahead)
   forecast_has_every_loss(advice, sheet, bank, days, decisions, ahead)
-  if ahead <= days.size {
-    prove in_hand(days, decisions, ahead) <= days[ahead..].sum(day => day.lost)
-  } else {
-    follows_the_plan(advice, sheet, bank, days, decisions, ahead)
-  }
 }
 
 proof fn one_payout(
@@ -198,7 +185,6 @@ proof fn days_without_plans(sheet: Timesheet, sooner: Int, date: Date, ahead: In
   if sooner < ahead {
     days_without_plans(sheet, sooner, date, ahead - 1)
     prove rules.days_ahead(sheet, rules.date_at(sheet, ahead)) == ahead
-    prove rules.planned(sheet, ahead) == 0
   }
 }
 
@@ -213,7 +199,6 @@ proof fn next_plan(sheet: Timesheet, dates: [Date], at: Int) {
     == planned_by(sheet, last) + rules.booked_on(sheet, date) + paid_on(sheet, date)
 
   dates_ahead(sheet, date)
-  prove 0 <= last < ahead and has_no_entry_between(sheet, last, ahead)
   days_without_plans(sheet, last, date, ahead - 1)
 }
 
