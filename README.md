@@ -99,7 +99,7 @@ The proofs start from a `Timesheet` record and end at the records that `statemen
 
 **Proved of the advice.** It assumes that booked time off uses its whole length, up to the day's target, that the rest of each future target is worked exactly, and that every planned payout is made in full. If less is spent, or more is earned, credit can be lost that the advice didn't list.
 
-- There's advice for just the timesheets that have statements and book no part of a day outside its outer hours.
+- There's advice for just the timesheets that have statements and no `off` span after `through` with a minute outside that date's outer hours, apart from entries with `day_off`. That the refusal names the earliest such date is only tested.
 - A suggested day off is after `through`, isn't a crunch date, and takes no more of that day's target than is still unbooked.
 - The two lists have every loss, on its date: without the days off, and with them.
 - The days off cost only credit that would be lost. Once the last loss is past, the balance is the same whether or not they were taken.
