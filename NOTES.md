@@ -13,6 +13,9 @@ None.
 7. A suggested day off is one that I'd otherwise work, and it costs me only credit that I'd otherwise lose.
 8. If I work as the advice assumes, the first payout that it warns of is the first to be refused. If it warns of none, none is refused, with or without the suggested time off.
 9. A date earns one lot at most, and a statement's closing balance can open the next timesheet.
+10. In a team's plan, every date with suggested time off still has its cover at work. Rules 7 and 8 hold of my advice there too.
+11. In a team's plan, I lose credit only if no free time of mine up to then could be spared. None can be on a short date, even if I'm already away for part of it.
+12. With no cover needed, my advice in a team's plan is just what `suggest` gives.
 
 ## Other rules
 - Ordinary credit above the cap counts as credit that expires, since it's lost when the month ends. So time off draws on lots that expire by the month's last day, then on ordinary credit above the cap, then on later lots, and last on the ordinary credit that carries over.
@@ -34,3 +37,8 @@ None.
 - Suggestions assume that each future target is met exactly, apart from booked time off, so they count on no more credit being earned.
 - Suggestions take the earliest working days after `through` that aren't crunch dates. The last may be part of a day, so that no safe credit is spent.
 - `suggest` refuses a booking outside the outer hours however far ahead it is, even on a day with no target. If the statements are refused too, their reason is given first.
+- A tester counts as at work on a crunch date if they have a target, and goes on counting after their own credit is safe. A date's cover applies to weekends and holidays too.
+- The roster's "who's off" is the suggested time off alone. Booked time off only lowers the number at work.
+- If `team` has several things to refuse, a wrong command line comes first, then the first unreadable file, then the first timesheet that `suggest` would refuse. Last comes the first file that clashes with an earlier one, by `through` and then by `tester`.
+- Two testers are the same only if their names are spelled exactly alike.
+- A repeated `--cover-on` date is refused even if the numbers agree, or the date is outside the roster's range. If `--cover` is repeated, the last one counts.
