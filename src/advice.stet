@@ -40,7 +40,8 @@ pub UnclearBooking is Shown {
 // A day to come. `free` is the part of its target that could still be taken off.
 data Prospect { date: Date, target: DayMinutes, free: DayMinutes, lost: Size }
 
-data Decision { off: DayMinutes, still_lost: Int }
+// `is_denied` means that the tester wanted time off, and had to work.
+data Decision { off: DayMinutes, still_lost: Int, is_denied: Bool }
 
 // Looks ahead from the timesheet's last day. It assumes that the tester meets each target exactly,
 // apart from the time off that's booked.
@@ -61,7 +62,9 @@ pub fn suggest(sheet: Timesheet) -> Advice {
 
   months = statements(sheet)
   check_bookings(sheet)
-  advise(sheet, months[months.size - 1].closing)
+  bank = months[months.size - 1].closing
+  days = forecast(sheet, bank)
+  advise(sheet, bank, days, decide(days))
 }
 
 fn check_bookings(sheet: Timesheet) {
@@ -79,17 +82,20 @@ fn check_bookings(sheet: Timesheet) {
   }
 }
 
-fn advise(sheet: Timesheet, bank: Bank) -> Advice {
+fn advise(sheet: Timesheet, bank: Bank, days: [Prospect], decisions: [Decision]) -> Advice {
+  proved require is_forecast(days, sheet, bank)
+  proved require decisions.size == days.size and are_sound(decisions, days)
   claim rules.takes_only_free_time(result, sheet)
   claim rules.are_in_order(result.at_risk, sheet) and rules.are_in_order(result.still_lost, sheet)
   claim rules.lists_every_loss(result, sheet, bank)
   claim rules.spends_no_safe_credit(result, sheet, bank)
-  claim rules.gives_up_last(result.days_off, sheet, bank)
+  claim if decisions.all(decision => not decision.is_denied) {
+    rules.gives_up_last(result.days_off, sheet, bank)
+  }
+
   claim rules.lists_uncovered(result.uncovered_payouts, sheet, bank)
   claim rules.costs_no_payout(result.days_off, sheet, bank)
 
-  days = forecast(sheet, bank)
-  decisions = decide(days)
   var advice = Advice { uncovered_payouts: [], at_risk: [], days_off: [], still_lost: [] }
   for at, decision in decisions {
     invariant rules.are_in_order(advice.at_risk, sheet)
@@ -153,16 +159,15 @@ spec fn is_prospect(day: Prospect, sheet: Timesheet, bank: Bank, ahead: Int) -> 
     and day.lost == rules.lost_on(sheet, bank, [], ahead)
 }
 
+// Nothing is left to lose after the last of these days.
+spec fn is_forecast(days: [Prospect], sheet: Timesheet, bank: Bank) -> Bool {
+  (every at, day in days { is_prospect(day, sheet, bank, at + 1) })
+    and nothing_due_after(sheet, bank, days.size)
+}
+
 // Runs the bank on until it holds nothing that could be lost.
 fn forecast(sheet: Timesheet, take bank: Bank) -> List<Prospect> {
-  claim every at, day in result { is_prospect(day, sheet, old bank, at + 1) }
-
-  // Nothing is left to lose after the last of these days.
-  claim every ahead: Int {
-    if ahead > result.size {
-      rules.due_by(sheet, old bank, ahead) <= rules.gone_by(sheet, old bank, [], result.size)
-    }
-  }
+  claim is_forecast(result, sheet, old bank)
 
   cap = sheet.policy.carryover_cap
   var days = List<Prospect>(), date = sheet.through
@@ -227,58 +232,72 @@ spec fn in_hand(days: [Prospect], decisions: [Decision], count: Int) -> Int {
     - days[..count].sum(day => day.lost)
 }
 
-// Time off draws on the credit that expires soonest, so a minute off saves a minute of the first
-// loss on or after that day. The earliest free days therefore save all that can be saved.
-fn decide(days: [Prospect]) -> List<Decision> {
-  claim result.size == days.size
-  claim every at in 0..days.size {
-    result[at].off <= days[at].free and 0 <= result[at].still_lost <= days[at].lost
-  }
+// What holds of the decisions for the first of these days, whichever were denied.
+spec fn are_sound(decisions: [Decision], days: [Prospect]) -> Bool {
+  decisions.size <= days.size
+    and (every at, decision in decisions { decision.off <= days[at].free })
+    // Nothing is given up while an earlier day still has time that could be taken off.
+    and (every loss in 0..decisions.size {
+      every at in 0..=loss {
+        decisions[loss].still_lost == 0
+          or decisions[at].off == days[at].free
+          or decisions[at].is_denied
+      }
+    })
+    // No time is taken off beyond what's still to be lost, so none comes after the last loss.
+    and (every at in 0..=decisions.size {
+      0 <= in_hand(days, decisions, at) <= days[at..].sum(day => day.lost)
+    })
+    // A day loses what the time off so far hasn't saved.
+    and every at, decision in decisions {
+      decision.still_lost == max(days[at].lost - in_hand(days, decisions, at) - decision.off, 0)
+    }
+}
 
+// Decides the days in order. Time off draws on the credit that expires soonest, so a minute off
+// saves a minute of the first loss on or after that day.
+type Planner {
+  days: [Prospect],
+  decisions: List<Decision>,
+  lost_later: Int,  // What the undecided days would lose with no time off at all.
+  unsaved: Int,     // What they'd lose with the time off so far.
+}
+  claim are_sound(@decisions, @days)
+  claim @lost_later == @days[@decisions.size..].sum(day => day.lost)
+  claim in_hand(@days, @decisions, @decisions.size) == @lost_later - @unsaved
+  claim @unsaved == 0
+    or every at, decision in @decisions { decision.off == @days[at].free or decision.is_denied }
+
+fn Planner.new(days: [Prospect]) -> Planner {
+  lost = days.sum(day => day.lost)
+  Planner { days, decisions: [], lost_later: lost, unsaved: lost }
+}
+
+// The time off that's wanted on the next day.
+fn Planner.wanted(self) -> DayMinutes {
+  day = @days.get(@decisions.size) else return 0
+  min(day.free, @unsaved)
+}
+
+// Gives the next day all the time off that's wanted, or none. Past the last, there's nothing to do.
+fn Planner.decide_next(edit self, may_go: Bool) {
+  day = @days.get(@decisions.size) else return
+  wanted = @wanted()
+  off = if may_go { wanted } else { 0 }
+  @lost_later -= day.lost
+  still_lost = max(@unsaved - off - @lost_later, 0)
+  @unsaved -= off + still_lost
+  @decisions.push(Decision { off, still_lost, is_denied: off < wanted })
+}
+
+// Takes the earliest free days, which save all that can be saved.
+fn decide(days: [Prospect]) -> List<Decision> {
+  claim result.size == days.size and are_sound(result, days)
+  claim result.all(decision => not decision.is_denied)
+  claim every at in 0..days.size { 0 <= result[at].still_lost <= days[at].lost }
   claim result.sum(decision => decision.off + decision.still_lost) == days.sum(day => day.lost)
 
-  // Nothing is given up while an earlier day still has time that could be taken off.
-  claim every loss in 0..days.size {
-    every at in 0..=loss {
-      result[loss].still_lost == 0 or result[at].off == days[at].free
-    }
-  }
-
-  // No time is taken off beyond what's still to be lost, so none comes after the last loss.
-  claim every at in 0..=days.size {
-    0 <= in_hand(days, result, at) <= days[at..].sum(day => day.lost)
-  }
-
-  // A day loses what the time off so far hasn't saved.
-  claim every at in 0..days.size {
-    result[at].still_lost == max(days[at].lost - in_hand(days, result, at) - result[at].off, 0)
-  }
-
-  var decisions = List<Decision>()
-  var lost_later = days.sum(day => day.lost), unsaved = lost_later
-  for at, day in days {
-    invariant decisions.size == at and 0 <= unsaved <= lost_later
-    invariant lost_later == days[at..].sum(later => later.lost)
-    invariant decisions.sum(decision => decision.off + decision.still_lost) + unsaved
-      == days.sum(each => each.lost)
-    invariant in_hand(days, decisions, at) == lost_later - unsaved
-    invariant every done in 0..=at {
-      0 <= in_hand(days, decisions, done) <= days[done..].sum(later => later.lost)
-    }
-
-    invariant every done in 0..at {
-      decisions[done].still_lost
-        == max(days[done].lost - in_hand(days, decisions, done) - decisions[done].off, 0)
-    }
-
-    invariant unsaved == 0 or every done in 0..at { decisions[done].off == days[done].free }
-
-    off = min(day.free, unsaved)
-    lost_later -= day.lost
-    still_lost = max(unsaved - off - lost_later, 0)
-    unsaved -= off + still_lost
-    decisions.push(Decision { off, still_lost })
-  }
-
-  decisions
+  var planner = Planner(days)
+  for _ in days { planner.decide_next(true) }
+  planner.decisions
 }

@@ -77,7 +77,7 @@ proof fn day_past_the_forecast(sheet: Timesheet, bank: Bank, count: Int, ahead: 
   claim rules.due_by(sheet, bank, ahead) <= rules.gone_by(sheet, bank, [], count)
 }
 
-// All that `forecast`, `decide` and the loop in `advise` establish.
+// All that `forecast`, a Planner and the loop in `advise` establish.
 spec fn is_plan(
   advice: Advice,
   sheet: Timesheet,
@@ -88,22 +88,10 @@ spec fn is_plan(
   opaque
 
   decisions.size == days.size
-    and (every loss in 0..days.size {
-      every at in 0..=loss {
-        decisions[loss].still_lost == 0 or decisions[at].off == days[at].free
-      }
-    })
+    and is_forecast(days, sheet, bank)
+    and are_sound(decisions, days)
     and lists_days(advice, sheet, days, decisions, days.size)
     and lists_only(advice, sheet, days.size)
-    and (every at, day in days { is_prospect(day, sheet, bank, at + 1) })
-    and nothing_due_after(sheet, bank, days.size)
-    and (every at in 0..=days.size {
-      0 <= in_hand(days, decisions, at) <= days[at..].sum(day => day.lost)
-    })
-    and every at in 0..days.size {
-      decisions[at].still_lost
-        == max(days[at].lost - in_hand(days, decisions, at) - decisions[at].off, 0)
-    }
 }
 
 // What's needed of one day. Within the forecast, it follows the decision for that day. Beyond it,
@@ -194,7 +182,9 @@ proof fn decisions_keep_the_rules(
   require is_plan(advice, sheet, bank, days, decisions)
   claim rules.lists_every_loss(advice, sheet, bank)
   claim rules.spends_no_safe_credit(advice, sheet, bank)
-  claim rules.gives_up_last(advice.days_off, sheet, bank)
+  claim if decisions.all(decision => not decision.is_denied) {
+    rules.gives_up_last(advice.days_off, sheet, bank)
+  }
 
   prove every ahead: Int {
     rules.listed_loss(sheet, advice.at_risk, ahead) == rules.lost_on(sheet, bank, [], ahead)
