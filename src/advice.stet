@@ -38,7 +38,7 @@ pub UnclearBooking is Shown {
 }
 
 // A day to come. `free` is the part of its target that could still be taken off.
-data Prospect { date: Date, target: DayMinutes, free: DayMinutes, lost: Size }
+pub data Prospect { date: Date, target: DayMinutes, free: DayMinutes, lost: Size }
 
 // `is_denied` means that the tester wanted time off, and had to work.
 data Decision { off: DayMinutes, still_lost: Int, is_denied: Bool }
@@ -60,11 +60,39 @@ pub fn suggest(sheet: Timesheet) -> Advice {
       and rules.costs_no_payout(result.days_off, sheet, bank)
   }
 
-  months = statements(sheet)
-  check_bookings(sheet)
-  bank = months[months.size - 1].closing
+  bank = starting_bank(sheet)
   days = forecast(sheet, bank)
   advise(sheet, bank, days, decide(days))
+}
+
+// What lies ahead of a tester, for a plan that may deny them some of their days off.
+pub type Outlook {
+  pub readonly sheet: Timesheet,
+  pub readonly bank: Bank,
+  pub readonly days: List<Prospect>,
+}
+  claim is_forecast(@days, @sheet, @bank)
+
+// Refuses the timesheets that `suggest` does, for the same reasons.
+pub fn Outlook.new(take sheet: Timesheet) -> Outlook {
+  bank = starting_bank(sheet)
+  days = forecast(sheet, bank)
+  Outlook { sheet, bank, days }
+}
+
+// The advice for a planner that has decided all of these days.
+pub fn Outlook.advice(self, planner: Planner) -> Advice {
+  advise(@sheet, @bank, @days, planner.decisions)
+}
+
+// The advice if no day is denied.
+pub fn Outlook.own_advice(self) -> Advice { advise(@sheet, @bank, @days, decide(@days)) }
+
+// The last closing balance, if the timesheet is fit for advice.
+fn starting_bank(sheet: Timesheet) -> Bank {
+  months = statements(sheet)
+  check_bookings(sheet)
+  months[months.size - 1].closing
 }
 
 fn check_bookings(sheet: Timesheet) {
@@ -256,11 +284,13 @@ spec fn are_sound(decisions: [Decision], days: [Prospect]) -> Bool {
 
 // Decides the days in order. Time off draws on the credit that expires soonest, so a minute off
 // saves a minute of the first loss on or after that day.
-type Planner {
+pub type Planner {
   days: [Prospect],
   decisions: List<Decision>,
-  lost_later: Int,  // What the undecided days would lose with no time off at all.
-  unsaved: Int,     // What they'd lose with the time off so far.
+  lost_later: Int,               // What the undecided days would lose with no time off at all.
+  pub readonly unsaved: Int,     // What they'd lose with the time off so far.
+  pub readonly next_loss: Size,  // How many days ahead the first minute of that would be lost.
+  lost_after_next: Int,          // What the days after that one would lose.
 }
   claim are_sound(@decisions, @days)
   claim @lost_later == @days[@decisions.size..].sum(day => day.lost)
@@ -268,19 +298,36 @@ type Planner {
   claim @unsaved == 0
     or every at, decision in @decisions { decision.off == @days[at].free or decision.is_denied }
 
-fn Planner.new(days: [Prospect]) -> Planner {
+pub fn Planner.new(days: [Prospect]) -> Planner {
   lost = days.sum(day => day.lost)
-  Planner { days, decisions: [], lost_later: lost, unsaved: lost }
+  (next_loss, lost_after_next) = find_next_loss(days, lost, 0, lost)
+  Planner { days, decisions: [], lost_later: lost, unsaved: lost, next_loss, lost_after_next }
+}
+
+// What's `unsaved` is the last of the days' losses, so this moves `ahead` on to the day on which it
+// begins. `lost_after` is what the days after `ahead` would lose.
+fn find_next_loss(
+  days: [Prospect],
+  unsaved: Int,
+  take ahead: Size,
+  take lost_after: Int,
+) -> (Size, Int) {
+  while 0 < unsaved <= lost_after {
+    lost_after -= days[ahead].lost
+    ahead += 1
+  }
+
+  (ahead, lost_after)
 }
 
 // The time off that's wanted on the next day.
-fn Planner.wanted(self) -> DayMinutes {
+pub fn Planner.wanted(self) -> DayMinutes {
   day = @days.get(@decisions.size) else return 0
   min(day.free, @unsaved)
 }
 
 // Gives the next day all the time off that's wanted, or none. Past the last, there's nothing to do.
-fn Planner.decide_next(edit self, may_go: Bool) {
+pub fn Planner.decide_next(edit self, may_go: Bool) {
   day = @days.get(@decisions.size) else return
   wanted = @wanted()
   off = if may_go { wanted } else { 0 }
@@ -288,6 +335,7 @@ fn Planner.decide_next(edit self, may_go: Bool) {
   still_lost = max(@unsaved - off - @lost_later, 0)
   @unsaved -= off + still_lost
   @decisions.push(Decision { off, still_lost, is_denied: off < wanted })
+  (@next_loss, @lost_after_next) = find_next_loss(@days, @unsaved, @next_loss, @lost_after_next)
 }
 
 // Takes the earliest free days, which save all that can be saved.

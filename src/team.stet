@@ -1,0 +1,81 @@
+// Plans a team's time off, keeping enough testers at work.
+import json { Json }
+import time { Date }
+import ./advice { Advice, Outlook, Planner }
+import ./timesheet { Timesheet }
+
+pub type Headcount = Int where it >= 0
+
+// How many testers must be at work. `on` replaces `usual` for its dates.
+pub data Cover { usual: Headcount, on: Map<Date, Headcount> = Map() }
+
+pub data TeamPlan { testers: List<TesterAdvice> }
+
+pub TeamPlan is Json
+
+// `lost_to_cover` is how much more the tester loses than with their own `suggest`.
+pub data TesterAdvice { tester: Text, advice: Advice, lost_to_cover: Int }
+
+// What one tester asks of a day. A lower `rank` goes first.
+data Request { is_due_at_work: Bool, wants_off: Bool, rank: (Int, Int) }
+
+// The order of `team` settles ties, and is the order of the testers in the plan.
+pub fn plan_team(team: [Outlook], cover: Cover) -> TeamPlan {
+  planners = decide_days(team, cover)
+  TeamPlan { testers: List.filled_by(team.size, who => advice_for(team[who], planners[who])) }
+}
+
+fn Cover.needed(self, date: Date) -> Headcount { @on.get(date) else @usual }
+
+// Whether the tester would be at work with no suggested time off.
+fn is_due_at_work(sheet: Timesheet, date: Date) -> Bool {
+  day = sheet.workday(date)
+  day.target > 0 and day.off.is_empty()
+}
+
+// Returns a planner for each tester, with all of its days decided.
+fn decide_days(team: [Outlook], cover: Cover) -> List<Planner> {
+  var planners = team.map(outlook => Planner(outlook.days))
+  longest = team.max_by(outlook => outlook.days.size) else return planners
+  for day in longest.days {
+    requests = List.filled_by(team.size, who => request(team[who].sheet, planners[who], day.date))
+    may_go = who_goes(requests, cover.needed(day.date))
+    for who, edit planner in planners { planner.decide_next(may_go[who]) }
+  }
+
+  planners
+}
+
+fn request(sheet: Timesheet, planner: Planner, date: Date) -> Request {
+  Request {
+    is_due_at_work: is_due_at_work(sheet, date),
+    wants_off: planner.wanted() > 0,
+    rank: (planner.next_loss, -planner.unsaved),
+  }
+}
+
+// Says of each request whether it's granted.
+fn who_goes(requests: [Request], needed: Headcount) -> List<Bool> {
+  spare = requests.count(request => request.is_due_at_work) - needed
+  if spare < 0 { return List.filled(requests.size, false) }
+
+  // Someone who's away for part of the day already costs no more cover.
+  var goes = requests.map(request => request.wants_off and not request.is_due_at_work)
+  queue = List
+    .filled_by(requests.size, who => who)
+    .filter(who => requests[who].wants_off and requests[who].is_due_at_work)
+    .sorted_by(who => requests[who].rank)
+  for who in queue.first_items(spare) { goes[who] = true }
+  goes
+}
+
+fn advice_for(outlook: Outlook, planner: Planner) -> TesterAdvice {
+  advice = outlook.advice(planner)
+  TesterAdvice {
+    tester: outlook.sheet.tester,
+    advice,
+    lost_to_cover: minutes_lost(advice) - minutes_lost(outlook.own_advice()),
+  }
+}
+
+fn minutes_lost(advice: Advice) -> Int { advice.still_lost.sum(loss => loss.minutes) }
