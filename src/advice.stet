@@ -326,6 +326,9 @@ pub fn Planner.wanted(self) -> DayMinutes {
   min(day.free, @unsaved)
 }
 
+// The time off that was given on a day, where the first is 0.
+pub fn Planner.off_on(self, at: Size) -> DayMinutes { @decisions.get(at)?.off else 0 }
+
 // Gives the next day all the time off that's wanted, or none. Past the last, there's nothing to do.
 pub fn Planner.decide_next(edit self, may_go: Bool) {
   day = @days.get(@decisions.size) else return

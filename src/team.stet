@@ -2,6 +2,7 @@
 import json { Json }
 import time { Date }
 import ./advice { Advice, Outlook, Planner }
+import ./attendance { DayMinutes }
 import ./timesheet { Timesheet }
 
 pub type Headcount = Int where it >= 0
@@ -9,9 +10,14 @@ pub type Headcount = Int where it >= 0
 // How many testers must be at work. `on` replaces `usual` for its dates.
 pub data Cover { usual: Headcount, on: Map<Date, Headcount> = Map() }
 
-pub data TeamPlan { testers: List<TesterAdvice> }
+pub data TeamPlan { roster: List<RosterDay>, testers: List<TesterAdvice> }
 
 pub TeamPlan is Json
+
+// A date with suggested time off, or a short one. `at_work` counts the suggestions as taken.
+pub data RosterDay { date: Date, at_work: Int, needed: Headcount, off: List<TimeOff> }
+
+pub data TimeOff { tester: Text, minutes: DayMinutes }
 
 // `lost_to_cover` is how much more the tester loses than with their own `suggest`.
 pub data TesterAdvice { tester: Text, advice: Advice, lost_to_cover: Int }
@@ -22,7 +28,8 @@ data Request { is_due_at_work: Bool, wants_off: Bool, rank: (Int, Int) }
 // The order of `team` settles ties, and is the order of the testers in the plan.
 pub fn plan_team(team: [Outlook], cover: Cover) -> TeamPlan {
   planners = decide_days(team, cover)
-  TeamPlan { testers: List.filled_by(team.size, who => advice_for(team[who], planners[who])) }
+  testers = List.filled_by(team.size, who => advice_for(team[who], planners[who]))
+  TeamPlan { roster: roster(team, planners, cover), testers }
 }
 
 fn Cover.needed(self, date: Date) -> Headcount { @on.get(date) else @usual }
@@ -79,3 +86,38 @@ fn advice_for(outlook: Outlook, planner: Planner) -> TesterAdvice {
 }
 
 fn minutes_lost(advice: Advice) -> Int { advice.still_lost.sum(loss => loss.minutes) }
+
+// Runs to the last date on which anyone has credit at risk.
+fn roster(team: [Outlook], planners: [Planner], cover: Cover) -> List<RosterDay> {
+  var rows = List<RosterDay>()
+  latest = team.max_by(outlook => days_at_risk(outlook)) else return rows
+  for at, day in latest.days[..days_at_risk(latest)] {
+    row = roster_day(team, planners.map(planner => planner.off_on(at)), day.date, cover)
+    is_short = row.at_work < row.needed
+    if not row.off.is_empty()
+        or is_short and team.any(outlook => outlook.sheet.workday(day.date).target > 0) {
+      rows.push(row)
+    }
+  }
+
+  rows
+}
+
+// How many days ahead the last loss is, with no time off.
+fn days_at_risk(outlook: Outlook) -> Size {
+  if outlook.days.find_last_where(day => day.lost > 0) is some(last) { last + 1 } else { 0 }
+}
+
+// `minutes_off` has each tester's suggested time off.
+fn roster_day(team: [Outlook], minutes_off: [DayMinutes], date: Date, cover: Cover) -> RosterDay {
+  var row = RosterDay { date, at_work: 0, needed: cover.needed(date), off: [] }
+  for who, outlook in team {
+    if minutes_off[who] > 0 {
+      row.off.push(TimeOff { tester: outlook.sheet.tester, minutes: minutes_off[who] })
+    } else if is_due_at_work(outlook.sheet, date) {
+      row.at_work += 1
+    }
+  }
+
+  row
+}

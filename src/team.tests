@@ -1,6 +1,6 @@
 import ./advice { UncoveredPayout, suggest }
 import ./helpers { on, spans_of }
-import ./timesheet { Entry }
+import ./timesheet { Duty, Entry }
 
 const mina_json: Str = embed "../examples/mina.json"
 
@@ -99,4 +99,61 @@ test "someone with nothing at risk keeps their warnings, and still gives cover" 
   }
 }
 
-test "a team of nobody has an empty plan" { expect plan_for([], 1).testers.is_empty() }
+test "a team of nobody has an empty plan" {
+  expect plan_for([], 1) == TeamPlan { roster: [], testers: [] }
+}
+
+// Each row's date, its number at work and its cover, and who's off.
+fn rows(plan: TeamPlan) -> List<Text> {
+  plan.roster.map(row => {
+    off = row.off.map(each_one => " {each_one.tester} {each_one.minutes}").join(",")
+    "{short_date(row.date)} {row.at_work}/{row.needed}{off}"
+  })
+}
+
+const last_three_rows: List<Text> = ["03-25 2/2 Mina 350", "03-26 2/2 Ben 350", "03-29 2/2 Cho 350"]
+
+test "the roster has each date with time off, and who's off in the team's order" {
+  team = [tester("Mina"), tester("Ben"), tester("Cho")]
+  expect rows(plan_for(team, 2, [("03-18", 3), ("03-23", 1)]))
+    == ["03-23 1/1 Mina 480, Ben 480", "03-24 2/2 Cho 480"] + last_three_rows
+  expect rows(plan_for(team, 0))
+    == ["03-18 0/0 Mina 480, Ben 480, Cho 480", "03-23 0/0 Mina 350, Ben 350, Cho 350"]
+  expect rows(plan_for(team[..2], 2, [("04-12", 1)])) == ["04-12 1/1 Mina 360"]
+  expect rows(plan_for(team[..2], 2)).is_empty()
+}
+
+test "the briefest booking counts as away, and can leave a date short" {
+  team = [tester("Mina"), ben_with("03-18", Entry { off: spans_of("09:00-10:00") }), tester("Cho")]
+  expect rows(plan_for(team, 2))
+    == ["03-18 2/2 Ben 420", "03-23 2/2 Mina 480", "03-24 2/2 Cho 480"] + last_three_rows
+  expect rows(plan_for(team, 2, [("03-18", 3)])) == [
+    "03-18 2/3",
+    "03-23 2/2 Mina 480",
+    "03-24 2/2 Cho 480",
+    "03-25 2/2 Ben 480",
+    "03-26 2/2 Mina 350",
+    "03-29 2/2 Cho 350",
+    "03-30 2/2 Ben 290",
+  ]
+  minute = ben_with("03-18", Entry { off: spans_of("19:59-20:00") })
+  expect rows(plan_for([tester("Mina"), minute], 2)) == ["03-18 1/2"]
+}
+
+test "a short date is listed if anyone has a target, up to the last date with credit at risk" {
+  // Ben's payout comes after Mina's last loss, and uses all the credit that he could lose.
+  var ben = ben_with("03-20", Entry { duty: Duty { target: 60 }, day_off: true })
+  ben.policy.crunch_lasts_days = 90
+  ben.days[on("05-03")] = Entry { paid: 1000 }
+  dates: [(Str, Headcount)] = [
+    ("03-17", 9),
+    ("03-19", 9),
+    ("03-20", 9),
+    ("03-22", 9),
+    ("04-12", 9),
+    ("04-13", 9),
+  ]
+  expect rows(plan_for([tester("Mina"), ben], 1, dates))
+    == ["03-18 1/1 Mina 480", "03-20 0/9", "03-22 2/9", "03-23 1/1 Mina 350", "04-12 2/9"]
+  expect rows(plan_for([ben], 9)).is_empty()
+}
