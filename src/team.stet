@@ -22,14 +22,45 @@ pub data TimeOff { tester: Text, minutes: DayMinutes }
 // `lost_to_cover` is how much more the tester loses than with their own `suggest`.
 pub data TesterAdvice { tester: Text, advice: Advice, lost_to_cover: Int }
 
+// Two timesheets that can't be in one plan, by their positions in the team.
+pub data Clash { first: Size, second: Size, reason: ClashReason }
+
+pub type ClashReason = different_through(Date, Date) | same_tester(Text)
+
+pub ClashReason is Shown {
+  fn text(self) -> Text {
+    match self {
+      :different_through(first, second) => "they differ in `through`, {first} and {second}"
+      :same_tester(tester) => "they have the same `tester`, {tester}"
+    }
+  }
+}
+
 // What one tester asks of a day. A lower `rank` goes first.
 data Request { is_due_at_work: Bool, wants_off: Bool, rank: (Int, Int) }
 
 // The order of `team` settles ties, and is the order of the testers in the plan.
 pub fn plan_team(team: [Outlook], cover: Cover) -> TeamPlan {
+  check_team(team)
   planners = decide_days(team, cover)
   testers = List.filled_by(team.size, who => advice_for(team[who], planners[who]))
   TeamPlan { roster: roster(team, planners, cover), testers }
+}
+
+fn check_team(team: [Outlook]) {
+  var positions = Map<Text, Size>()
+  for second, outlook in team {
+    Timesheet { tester, through, .. } = outlook.sheet
+    if through != team[0].sheet.through {
+      fail Clash { first: 0, second, reason: :different_through(team[0].sheet.through, through) }
+    }
+
+    if positions.get(tester) is some(first) {
+      fail Clash { first, second, reason: :same_tester(tester) }
+    }
+
+    positions[tester] = second
+  }
 }
 
 fn Cover.needed(self, date: Date) -> Headcount { @on.get(date) else @usual }

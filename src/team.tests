@@ -103,6 +103,16 @@ test "a team of nobody has an empty plan" {
   expect plan_for([], 1) == TeamPlan { roster: [], testers: [] }
 }
 
+test "the first timesheet that clashes with an earlier one is refused" {
+  later = Timesheet { ..tester(each("Cho", "Ben")), through: on("03-18") }
+  expect plan_for([tester("Mina"), tester("Ben"), later, tester("Mina")], 1) fails Clash(clash)
+    and clash == Clash { first: 0, second: 2, reason: :different_through(on("03-17"), on("03-18")) }
+  expect plan_for(
+    [tester("Mina"), tester("Ben"), tester("ben"), tester("Ben"), later],
+    1,
+  ) fails Clash(twice) and twice == Clash { first: 1, second: 3, reason: :same_tester("Ben") }
+}
+
 // Each row's date, its number at work and its cover, and who's off.
 fn rows(plan: TeamPlan) -> List<Text> {
   plan.roster.map(row => {
