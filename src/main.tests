@@ -1,6 +1,6 @@
 // These tests run the real main on a simulated machine.
 import tasks
-import server/scenarios { CommandResult, run_command, start_command }
+import server/scenarios { CommandResult, run_command, start_command, write_file }
 import ./advice { Advice, Loss, UncoveredPayout }
 import ./helpers { on }
 import ./statement { Statement }
@@ -233,6 +233,162 @@ test "damaged input doesn't crash or hang the program" (position: u16, new_byte:
     statement_output(Timesheet.from_json(input), Selection { month: none }, false).size catch _ {
       0
     }
+  })
+}
+
+// Runs `team` on copies of Mina's timesheet. Ben's and Cho's are these, with their own names.
+fn run_team(arguments: Str, ben: Str = mina, cho: Str = mina) -> CommandResult {
+  write_file("ben.json", ben.replace("Mina", "Ben"))
+  write_file("cho.json", cho.replace("Mina", "Cho"))
+  run_command("team {arguments}")
+}
+
+const mina_at_risk = """
+  Mina: looking ahead from 2027-03-17
+
+  At risk: 13:50
+    Fri 2027-04-09  1:20
+    Sat 2027-04-10  6:30
+    Mon 2027-04-12  6:00
+
+  """
+
+fn advice_of(tester: Str, whole_day: Str, part_day: Str) -> Text {
+  mina_at_risk.replace("Mina", tester) + """
+
+    Suggested time off: 13:50
+      {whole_day}  8:00  whole day
+      {part_day}  5:50  part of the day
+
+    With this time off, nothing is lost.
+
+    """
+}
+
+test "a team's roster is printed, and then each tester's advice" with scenarios {
+  roster = """
+    Team: looking ahead from 2027-03-17
+
+    Day             At work  Needed  Suggested time off
+    Thu 2027-03-18        2       2  Mina 8:00
+    Tue 2027-03-23        2       2  Ben 8:00
+    Wed 2027-03-24        2       2  Cho 8:00
+    Thu 2027-03-25        2       2  Mina 5:50
+    Fri 2027-03-26        2       2  Ben 5:50
+    Mon 2027-03-29        2       2  Cho 5:50
+
+    """
+  stdout = [
+    roster,
+    advice_of("Mina", "Thu 2027-03-18", "Thu 2027-03-25"),
+    advice_of("Ben", "Tue 2027-03-23", "Fri 2027-03-26"),
+    advice_of("Cho", "Wed 2027-03-24", "Mon 2027-03-29"),
+  ].join("\n")
+  with_tool(() => {
+    expect run_team("--cover 2 mina.json ben.json cho.json") == CommandResult { stdout }
+    expect run_command("team --cover 2 - ben.json cho.json", input: mina)
+      == CommandResult { stdout }
+  })
+}
+
+test "--cover-on can be given for several dates" with scenarios {
+  dates = "--cover-on 2027-03-18=3 --cover-on 2027-03-23=1"
+  with_tool(() => {
+    expect run_team("--cover 2 {dates} mina.json ben.json cho.json").stdout.lines()[3]
+      == "Tue 2027-03-23        1       1  Mina 8:00, Ben 8:00"
+  })
+}
+
+test "a short date is shown, and still exits with 0" with scenarios {
+  ben = mina_with(`"2027-03-18": {"off": ["09:00-10:00"]}`)
+  arguments = "--cover 2 --cover-on 2027-03-18=3 mina.json ben.json cho.json"
+  with_tool(() => {
+    printed = run_team(arguments, ben)
+    expect printed.exit_code == 0
+    expect printed.stdout.lines()[3] == "Thu 2027-03-18        2       3  short by 1"
+    expect json.parse(run_team("{arguments} --json", ben).stdout)
+      .at("roster")
+      .json()
+      .starts_with(`[{"date":"2027-03-18","at_work":2,"needed":3,"off":[]},`)
+  })
+}
+
+test "what's lost to cover is printed after the tester's losses" with scenarios {
+  with_tool(() => {
+    printed = run_team("--cover 2 --cover-on 2027-04-12=1 mina.json ben.json").stdout
+    expect printed.contains("04-10  6:30\n\nOf that, lost to keep cover: 7:50\n\nBen: looking")
+    expect printed.ends_with("04-12  6:00\n\nOf that, lost to keep cover: 13:50\n")
+    expect run_team("--cover 2 mina.json ben.json").stdout
+      .starts_with("Team: looking ahead from 2027-03-17\n\nNo time off is suggested.\n\nMina: ")
+  })
+}
+
+test "a team's JSON has the roster and each tester's advice" with scenarios {
+  sooner = `{"date":"2027-04-09","minutes":80},{"date":"2027-04-10","minutes":390}`
+  expected = `{"roster":[{"date":"2027-04-12","at_work":0,"needed":0,`
+    + `"off":[{"tester":"Mina","minutes":360}]}],`
+    + `"testers":[{"tester":"Mina","advice":{"uncovered_payouts":[],`
+    + `"at_risk":[SOONER,{"date":"2027-04-12","minutes":360}],`
+    + `"days_off":[{"date":"2027-04-12","minutes":360,"is_whole_day":false}],`
+    + `"still_lost":[SOONER]},"lost_to_cover":470}]}`
+  with_tool(() => {
+    printed = run_team("--cover 1 --cover-on 2027-04-12=0 --json mina.json").stdout
+    expect json.parse(printed).json() == expected.replace("SOONER", sooner)
+  })
+}
+
+test "a team is refused for the first file that suggest refuses, with its reason" with scenarios {
+  slips: List<Text> = [
+    mina_with(`"2027-03-23": {"off": ["12:00-24:00"]}`),
+    mina.replace(`"paid": 120`, `"paid": 1551`),
+    mina.replace("13:00-24:00", "13:00-02:00"),
+  ]
+  ben = slips[each(0..3)]
+  cho = each(mina, slips[0], slips[2], mina.replace(`"2027-03-17",`, `"2027-03-18",`))
+  with_tool(() => {
+    reason = run_command("suggest -", input: ben).stderr.trim_prefix("hours: ").trim_end()
+    expect run_team("--cover 1 mina.json ben.json cho.json", ben, cho)
+      == refused("ben.json: {reason}")
+  })
+}
+
+test "two timesheets that clash are both named" with scenarios {
+  later = mina.replace(`"2027-03-17",`, `"2027-03-18",`)
+  with_tool(() => {
+    expect run_team("--cover 1 mina.json ben.json", later)
+      == refused("mina.json and ben.json: they differ in `through`, 2027-03-17 and 2027-03-18")
+    write_file("again.json", mina)
+    expect run_team("--cover 1 ben.json mina.json cho.json again.json")
+      == refused("mina.json and again.json: they have the same `tester`, Mina")
+  })
+}
+
+test "a team's wrong command line or missing file exits with 2, and prints no plan" with scenarios {
+  arguments = each(
+    "--cover 1",
+    "mina.json",
+    "--cover -1 mina.json",
+    "--cover 1.5 mina.json",
+    "--cover 1 --cover-on 2027-03-18=1 --cover-on 2027-03-18=1 mina.json",
+    "--cover 1 --cover-on 2020-01-01=1 --cover-on 2020-01-01=2 mina.json",
+    "--cover 1 --cover-on 2027-02-30=1 mina.json",
+    "--cover 1 --cover-on 2027-03-18=-1 mina.json",
+    "--cover 1 --cover-on 2027-03-18 mina.json",
+    "--cover 1 mina.json ben.json missing.json",
+  )
+  with_tool(() => {
+    printed = run_team(arguments, ben: "not JSON")
+    expect printed.exit_code == 2 and printed.stdout.is_empty()
+  })
+}
+
+test "a name can't send commands to the terminal from a roster or a clash" with scenarios {
+  with_tool(() => {
+    write_file("x.json", mina.replace("Mina", `\u001b[2J`))
+    printed = run_team("--cover 0 x.json")
+    expect printed.stdout.contains("[2J 8:00") and not printed.stdout.has(27)
+    clash = run_team("--cover 0 x.json x.json")
+    expect clash.stderr.contains("[2J") and not clash.stderr.has(27)
   })
 }
 

@@ -5,6 +5,7 @@ import unicode
 import ./advice { Advice, Loss, UncoveredPayout }
 import ./bank { Bank }
 import ./statement { Line, Statement }
+import ./team { RosterDay, TeamPlan }
 
 const weekday_names = ["Mon", "Tue", "Wed", "Thu", "Fri", "Sat", "Sun"]
 
@@ -92,6 +93,34 @@ pub fn advice_text(tester: Str, as_of: Date, advice: Advice) -> Text {
 
   if advice.still_lost.is_empty() { return "{text}\nWith this time off, nothing is lost.\n" }
   text + losses_text("Can't be taken off in time", advice.still_lost)
+}
+
+pub fn team_text(as_of: Date, plan: TeamPlan) -> Text {
+  var text = "Team: looking ahead from {as_of}\n\n{roster_table(plan.roster)}"
+  for member in plan.testers {
+    text.add("\n{advice_text(member.tester, as_of, member.advice)}")
+    if member.lost_to_cover > 0 {
+      text.add("\nOf that, lost to keep cover: {hours(member.lost_to_cover)}\n")
+    }
+  }
+
+  text
+}
+
+fn roster_table(roster: [RosterDay]) -> Text {
+  if roster.is_empty() { return "No time off is suggested.\n" }
+  var rows: List<List<Text>> = [["Day", "At work", "Needed", "Suggested time off"]]
+  for day in roster {
+    note = if day.at_work < day.needed {
+      "short by {day.needed - day.at_work}"
+    } else {
+      day.off.map(off => "{off.tester} {hours(off.minutes)}").join(", ")
+    }
+
+    rows.push([day_text(day.date), "{day.at_work}", "{day.needed}", note])
+  }
+
+  unicode.format_table(rows, [:left, :right, :right])
 }
 
 fn payouts_text(payouts: [UncoveredPayout]) -> Text {
