@@ -1,10 +1,11 @@
 // Compares the library with a slow model of the rules, which moves one minute at a time.
 import time { Date }
-import ./advice { UnclearBooking, UncoveredPayout, suggest }
+import ./advice { Advice, DayOff, Loss, Outlook, UnclearBooking, UncoveredPayout, suggest }
 import ./bank { Lot, Overdrawn }
 import ./span { Span }
 import ./statement { Line, Statement, Totals, statements }
-import ./story { Plan, Story, after, weekday_duty }
+import ./story { Crew, Plan, Story, after, weekday_duty }
+import ./team { Cover, RosterDay, TeamPlan, TesterAdvice, TimeOff, plan_team }
 import ./timesheet { Duty, Entry, Opening, Timesheet }
 
 // One minute of crunch credit. Lots are numbered in the order that they reach the bank.
@@ -316,4 +317,120 @@ test "advice is refused for the first booking with a minute outside the outer ho
   } else {
     _ = suggest(sheet)
   }
+}
+
+// A tester in the model of a team's plan, with the time off that they've been given so far.
+data Mate { sheet: Timesheet, model: Model, off: Map<Date, Int> = Map() }
+
+fn Mate.new(sheet: Timesheet) -> Mate {
+  var model = Model.open(sheet)
+  _ = model.months(sheet)
+  Mate { sheet, model }
+}
+
+fn Mate.losses_from(self, first: Date) -> List<(Date, Int)> {
+  future(@model, @sheet, date => @off.get(date) else 0).losses.filter(((date, _)) => date >= first)
+}
+
+fn Mate.is_at_work(self, date: Date) -> Bool {
+  target_on(@sheet, date) > 0 and booked_on(@sheet, date) == 0 and not @off.has(date)
+}
+
+fn Mate.advice(self) -> TesterAdvice {
+  own = suggest(@sheet)
+  still_lost = @losses_from(@sheet.through).map(((date, minutes)) => Loss { date, minutes })
+  days_off = @off.map((date, minutes) => DayOff {
+    date,
+    minutes,
+    is_whole_day: minutes == target_on(@sheet, date),
+  })
+
+  TesterAdvice {
+    tester: @sheet.tester,
+    advice: Advice { ..own, days_off, still_lost },
+    lost_to_cover: still_lost.sum(loss => loss.minutes) - own.still_lost.sum(loss => loss.minutes),
+  }
+}
+
+// Tries each tester's wish in turn, and takes it back if it breaks the cover.
+fn share_out(edit mates: List<Mate>, date: Date, needed: Int) {
+  var wishes = List<(Date, Int, Int)>()
+  for who, mate in mates {
+    if free_on(mate.sheet, date) == 0 { continue }
+    losses = mate.losses_from(date)
+    if losses.first() is some((next, _)) {
+      wishes.push((next, -losses.sum(((_, minutes)) => minutes), who))
+    }
+  }
+
+  for (_, minus_loss, who) in wishes.sorted() {
+    mates[who].off[date] = min(-minus_loss, free_on(mates[who].sheet, date))
+    if mates.count(mate => mate.is_at_work(date)) < needed { _ = mates[who].off.swap_remove(date) }
+  }
+}
+
+fn model_plan(sheets: [Timesheet], cover: Cover) -> TeamPlan {
+  var mates = sheets.map(sheet => Mate(sheet)), roster = List<RosterDay>()
+  at_risk = mates.flat_map(mate => mate.losses_from(mate.sheet.through))
+  if at_risk.max() is some((last, _)) {
+    for date in after(sheets[0].through, 1).through(last) {
+      needed = cover.on.get(date) else cover.usual
+      is_short = mates.count(mate => mate.is_at_work(date)) < needed
+      if not is_short { share_out(edit mates, date, needed) }
+      off = mates.filter_map(mate => TimeOff {
+        tester: mate.sheet.tester,
+        minutes: try mate.off.get(date),
+      })
+
+      if off.size > 0 or is_short and sheets.any(sheet => target_on(sheet, date) > 0) {
+        at_work = mates.count(mate => mate.is_at_work(date))
+        roster.push(RosterDay { date, at_work, needed, off })
+      }
+    }
+  }
+
+  TeamPlan { roster, testers: mates.map(mate => mate.advice()) }
+}
+
+test "a team's plan agrees with the model" (crew: Crew) {
+  set_time_limit(120s)
+  sheets = crew.sheets()
+  cover = crew.cover(sheets)
+  expect plan_team(sheets.map(sheet => Outlook(sheet)), cover) == model_plan(sheets, cover)
+}
+
+test "a team's plan keeps its cover, costs no safe credit, and wastes no spare time" (crew: Crew) {
+  set_time_limit(120s)
+  sheets = crew.sheets()
+  cover = crew.cover(sheets)
+  plan = plan_team(sheets.map(sheet => Outlook(sheet)), cover)
+  mates = List.filled_by(sheets.size, who => Mate {
+    ..Mate(sheets[who]),
+    off: Map.of(plan.testers[who].advice.days_off, day => (day.date, day.minutes)),
+  })
+
+  for mate in mates {
+    ignored = future(mate.model, mate.sheet, _ => 0)
+    followed = future(mate.model, mate.sheet, date => mate.off.get(date) else 0)
+    expect followed.balance == ignored.balance and followed.uncovered == ignored.uncovered
+    for date in after(mate.sheet.through, 1).through(after(mate.sheet.through, 92)) {
+      needed = cover.on.get(date) else cover.usual
+      others = mates.count(other => other.is_at_work(date)) - Int(mate.is_at_work(date))
+      off = mate.off.get(date) else 0
+      expect off <= free_on(mate.sheet, date) and (off == 0 or others >= needed)
+      if followed.losses.any(((lost, _)) => lost >= date) {
+        expect off == free_on(mate.sheet, date) or others < needed
+      }
+    }
+  }
+}
+
+test "with no cover needed, a team's advice is each tester's own" (crew: Crew) {
+  sheets = crew.sheets()
+  expect plan_team(sheets.map(sheet => Outlook(sheet)), Cover { usual: 0 }).testers
+    == sheets.map(sheet => TesterAdvice {
+      tester: sheet.tester,
+      advice: suggest(sheet),
+      lost_to_cover: 0,
+    })
 }

@@ -1,9 +1,10 @@
 // Reads the printed reports back, as a tester would.
-import ./advice { suggest }
+import ./advice { Outlook, suggest }
 import ./bank { Overdrawn }
 import ./helpers { lot_of, on, sheet_for, spans_of }
 import ./statement { Totals, statements }
-import ./story { Plan, Story }
+import ./story { Crew, Plan, Story }
+import ./team { plan_team }
 import ./timesheet { Duty, Entry, Opening, Timesheet }
 
 // The lines of each paragraph, with a single space between words.
@@ -201,4 +202,34 @@ fn expect_printed_advice(sheet: Timesheet) {
   }
 
   expect paragraphs(advice_text("Mina", sheet.through, advice)) == expected
+}
+
+fn expected_roster(roster: [RosterDay]) -> List<Text> {
+  if roster.is_empty() { return ["No time off is suggested."] }
+  var rows: List<Text> = ["Day At work Needed Suggested time off"]
+  for RosterDay { date, at_work, needed, off } in roster {
+    names = off.map(each_one => "{each_one.tester} {hours(each_one.minutes)}").join(", ")
+    last = if off.is_empty() { "short by {needed - at_work}" } else { names }
+    rows.push("{named_day(date)} {at_work} {needed} {last}")
+  }
+
+  rows
+}
+
+test "a printed team plan has every row, and each tester's advice" (crew: Crew) {
+  sheets = crew.sheets()
+  as_of = sheets.first()?.through else return
+  plan = plan_team(sheets.map(sheet => Outlook(sheet)), crew.cover(sheets))
+  var expected: List<List<Text>> = [
+    ["Team: looking ahead from {as_of}"],
+    expected_roster(plan.roster),
+  ]
+  for member in plan.testers {
+    expected += paragraphs(advice_text(member.tester, as_of, member.advice))
+    if member.lost_to_cover != 0 {
+      expected.push(["Of that, lost to keep cover: {hours(member.lost_to_cover)}"])
+    }
+  }
+
+  expect paragraphs(team_text(as_of, plan)) == expected
 }

@@ -1,9 +1,11 @@
 // Builds timesheets from generated values, so that credit is earned, used, paid and lost in them.
 import time { Date }
 import ./attendance { DayMinutes }
-import ./bank { Lot }
+import ./bank { Lot, Overdrawn }
 import ./helpers { sheet_for, span_of, spans_of }
 import ./span { Span }
+import ./statement { statements }
+import ./team { Cover }
 import ./timesheet { Duty, Entry, Opening, Timesheet, Week }
 
 type Days = Int where 0 <= it <= 45
@@ -164,6 +166,42 @@ pub fn Story.sheet_with_plans(self, plans: [Plan]) -> Timesheet {
   }
 
   sheet
+}
+
+// A twin has the same timesheet as the tester before, apart from some plans, so they often tie.
+type Colleague = other(Story) | twin(List<Plan>)
+type Colleagues = List<Colleague> where it.size <= 5
+type Few = Int where 0 <= it <= 6
+
+// Testers whose timesheets end on the same day. Each cover is given as how many may be away.
+pub type Crew { first: Story, colleagues: Colleagues, away: Few, away_on: List<(Days, Few)> }
+
+// Leaves out anyone whose statements are refused.
+pub fn Crew.sheets(self) -> List<Timesheet> {
+  var sheets = List<Timesheet>(), story = @first
+  for at, colleague in [Colleague.twin([])] + @colleagues {
+    if colleague is :other(own) {
+      story = Story { ..own, start: @first.start, length: @first.length }
+    }
+
+    plans = if colleague is :twin(some_plans) { some_plans } else { [] }
+    sheet = Timesheet { ..story.sheet_with_plans(plans), tester: "Tester{at}" }
+    _ = statements(sheet) catch Overdrawn { .. } { continue }
+    sheets.push(sheet)
+  }
+
+  sheets
+}
+
+// One date's cover can be more than the whole team.
+pub fn Crew.cover(self, sheets: [Timesheet]) -> Cover {
+  var cover = Cover { usual: max(sheets.size - @away, 0) }
+  first = sheets.first() else return cover
+  for (days, away) in @away_on {
+    cover.on[after(first.through, days)] = max(sheets.size + 1 - away, 0)
+  }
+
+  cover
 }
 
 fn overlap(first: Span, second: Span) -> Span? {
