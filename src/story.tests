@@ -168,24 +168,38 @@ pub fn Story.sheet_with_plans(self, plans: [Plan]) -> Timesheet {
   sheet
 }
 
-// A twin has the same timesheet as the tester before, apart from some plans, so they often tie.
-type Colleague = other(Story) | twin(List<Plan>)
-type Colleagues = List<Colleague> where it.size <= 5
-type Few = Int where 0 <= it <= 6
+// A tester with no story of their own shares the last one, so that testers often tie. `backlog` is
+// two more lots, which outlast the timesheet by these days.
+data Colleague { story: Story?, plans: List<Plan>, backlog: [(Days, Amount); 2]? }
+type Few = Int where 0 <= it <= 4
 
 // Testers whose timesheets end on the same day. Each cover is given as how many may be away.
-pub type Crew { first: Story, colleagues: Colleagues, away: Few, away_on: List<(Days, Few)> }
+pub type Crew {
+  story: Story,
+  backlog: [(Days, Amount); 2],
+  colleagues: [Colleague; 4],
+  away: Few,
+  away_on: List<(Days, Few)>,
+}
 
 // Leaves out anyone whose statements are refused.
 pub fn Crew.sheets(self) -> List<Timesheet> {
-  var sheets = List<Timesheet>(), story = @first
-  for at, colleague in [Colleague.twin([])] + @colleagues {
-    if colleague is :other(own) {
-      story = Story { ..own, start: @first.start, length: @first.length }
+  var sheets = List<Timesheet>(), story = @story
+  for who, colleague in @colleagues {
+    if colleague.story is some(own) {
+      story = Story { ..own, start: @story.start, length: @story.length }
     }
 
-    plans = if colleague is :twin(some_plans) { some_plans } else { [] }
-    sheet = Timesheet { ..story.sheet_with_plans(plans), tester: "Tester{at}" }
+    var sheet = Timesheet { ..story.sheet_with_plans(colleague.plans), tester: "Tester{who}" }
+    for at, (days, minutes) in colleague.backlog else @backlog {
+      earned = after(sheet.from, -1000 - at)
+      sheet.opening.lots.push(Lot {
+        earned,
+        expires: after(sheet.through, 1 + days),
+        minutes: minutes + 300,
+      })
+    }
+
     _ = statements(sheet) catch Overdrawn { .. } { continue }
     sheets.push(sheet)
   }
