@@ -36,3 +36,12 @@ sed -e 's/"through": "2048/"through": "2001/' \
 "$PROGRAM" suggest plans.json > out
 grep -q '^Payouts above the balance, counted below as paid: 16490:00$' out
 grep -q '2048-12-31  1:00  the balance would be -16489:00$' out
+
+# Eight such careers, with room for one to be away. Only Mondays are free, and each saves an hour.
+for tester in A B C D E F G H; do sed "s/Mina/$tester/" career.json > "team-$tester.json"; done
+"$PROGRAM" team --cover 7 team-?.json > out
+[ "$(grep -c '^At risk: 32559:00$' out)" = 8 ]
+
+# The last lot expires 20,000 days after a Thursday, which leaves 2,857 Mondays.
+[ "$(grep -c '^Mon [0-9-]*  *7  *7  [A-H] 1:00$' out)" = 2857 ]
+[ "$(grep -c '^[A-Z][a-z][a-z] [0-9]' out)" = 2857 ]
