@@ -41,7 +41,7 @@ pub UnclearBooking is Shown {
 pub data Prospect { date: Date, target: DayMinutes, free: DayMinutes, lost: Size }
 
 // `is_denied` means that the tester wanted time off, and had to work.
-data Decision { off: DayMinutes, still_lost: Int, is_denied: Bool }
+pub data Decision { off: DayMinutes, still_lost: Int, is_denied: Bool }
 
 // Looks ahead from the timesheet's last day. It assumes that the tester meets each target exactly,
 // apart from the time off that's booked.
@@ -75,6 +75,12 @@ pub type Outlook {
 
 // Refuses the timesheets that `suggest` does, for the same reasons.
 pub fn Outlook.new(take sheet: Timesheet) -> Outlook {
+  claim if statements(old sheet) fails { fails }
+  claim if statements(old sheet) returns _ { succeeds == rules.has_clear_bookings(old sheet) }
+  claim if succeeds and statements(old sheet) returns months {
+    identical(result.sheet, old sheet) and result.bank == months[months.size - 1].closing
+  }
+
   bank = starting_bank(sheet)
   days = forecast(sheet, bank)
   Outlook { sheet, bank, days }
@@ -82,11 +88,20 @@ pub fn Outlook.new(take sheet: Timesheet) -> Outlook {
 
 // The advice for a planner that has decided all of these days.
 pub fn Outlook.advice(self, planner: Planner) -> Advice {
+  proved require planner.days == @days, planner.decisions.size == @days.size
+  claim rules.is_sound(result, @sheet, @bank)
+  claim follows(result.days_off, planner.decisions, @sheet, @bank)
+
   advise(@sheet, @bank, @days, planner.decisions)
 }
 
 // The advice if no day is denied.
-pub fn Outlook.own_advice(self) -> Advice { advise(@sheet, @bank, @days, decide(@days)) }
+pub fn Outlook.own_advice(self) -> Advice {
+  claim rules.is_sound(result, @sheet, @bank)
+  claim rules.gives_up_last(result.days_off, @sheet, @bank)
+
+  advise(@sheet, @bank, @days, decide(@days))
+}
 
 // The last closing balance, if the timesheet is fit for advice.
 fn starting_bank(sheet: Timesheet) -> Bank {
@@ -110,6 +125,33 @@ fn check_bookings(sheet: Timesheet) {
   }
 }
 
+// What was decided for a day, where the first is 0. Past the last, nothing is wanted.
+pub spec fn decided(decisions: [Decision], at: Int) -> Decision {
+  decisions.get(at) else Decision { off: 0, still_lost: 0, is_denied: false }
+}
+
+// These are the days off that were decided. Nothing is lost unless all the free time up to that day
+// is taken off, or was denied.
+pub spec fn follows(
+  days_off: [DayOff],
+  decisions: [Decision],
+  sheet: Timesheet,
+  bank: Bank,
+) -> Bool {
+  (every ahead: Int {
+    rules.taken_off(sheet, days_off, ahead) == decided(decisions, ahead - 1).off
+  })
+    and every ahead: Int {
+      if rules.lost_on(sheet, bank, days_off, ahead) > 0 {
+        every sooner in 1..=ahead {
+          rules.taken_off(sheet, days_off, sooner)
+              == rules.free_on(sheet, rules.date_at(sheet, sooner))
+            or decided(decisions, sooner - 1).is_denied
+        }
+      }
+    }
+}
+
 fn advise(sheet: Timesheet, bank: Bank, days: [Prospect], decisions: [Decision]) -> Advice {
   proved require is_forecast(days, sheet, bank)
   proved require decisions.size == days.size and are_sound(decisions, days)
@@ -121,6 +163,7 @@ fn advise(sheet: Timesheet, bank: Bank, days: [Prospect], decisions: [Decision])
     rules.gives_up_last(result.days_off, sheet, bank)
   }
 
+  claim follows(result.days_off, decisions, sheet, bank)
   claim rules.lists_uncovered(result.uncovered_payouts, sheet, bank)
   claim rules.costs_no_payout(result.days_off, sheet, bank)
 
@@ -285,8 +328,8 @@ spec fn are_sound(decisions: [Decision], days: [Prospect]) -> Bool {
 // Decides the days in order. Time off draws on the credit that expires soonest, so a minute off
 // saves a minute of the first loss on or after that day.
 pub type Planner {
-  days: [Prospect],
-  decisions: List<Decision>,
+  pub readonly days: [Prospect],
+  pub readonly decisions: List<Decision>,
   lost_later: Int,               // What the undecided days would lose with no time off at all.
   pub readonly unsaved: Int,     // What they'd lose with the time off so far.
   pub readonly next_loss: Size,  // How many days ahead the first minute of that would be lost.
@@ -297,8 +340,14 @@ pub type Planner {
   claim in_hand(@days, @decisions, @decisions.size) == @lost_later - @unsaved
   claim @unsaved == 0
     or every at, decision in @decisions { decision.off == @days[at].free or decision.is_denied }
+  claim @next_loss <= @days.size and @lost_after_next == @days[@next_loss..].sum(day => day.lost)
+  claim @unsaved == 0
+    or @next_loss > 0
+      and @lost_after_next < @unsaved <= @lost_after_next + @days[@next_loss - 1].lost
 
 pub fn Planner.new(days: [Prospect]) -> Planner {
+  claim result.days == days and result.decisions.is_empty()
+
   lost = days.sum(day => day.lost)
   (next_loss, lost_after_next) = find_next_loss(days, lost, 0, lost)
   Planner { days, decisions: [], lost_later: lost, unsaved: lost, next_loss, lost_after_next }
@@ -312,7 +361,15 @@ fn find_next_loss(
   take ahead: Size,
   take lost_after: Int,
 ) -> (Size, Int) {
+  proved require ahead <= days.size, lost_after == days[ahead..].sum(day => day.lost)
+  claim old ahead <= result.0 <= days.size and result.1 == days[result.0..].sum(day => day.lost)
+  claim unsaved <= 0 or result.1 < unsaved
+  claim result.0 == old ahead or unsaved <= result.1 + days[result.0 - 1].lost
+
   while 0 < unsaved <= lost_after {
+    invariant ahead <= days.size and lost_after == days[ahead..].sum(day => day.lost)
+    invariant ahead == old ahead or unsaved <= lost_after + days[ahead - 1].lost
+
     lost_after -= days[ahead].lost
     ahead += 1
   }
@@ -331,6 +388,12 @@ pub fn Planner.off_on(self, at: Size) -> DayMinutes { @decisions.get(at)?.off el
 
 // Gives the next day all the time off that's wanted, or none. Past the last, there's nothing to do.
 pub fn Planner.decide_next(edit self, may_go: Bool) {
+  spec next = old @decisions.size
+  claim @days == old @days and @decisions.size == min(next + 1, @days.size)
+  claim every at in 0..next { @decisions[at] == (old @decisions)[at] }
+  claim decided(@decisions, next).off == if may_go { (old self).wanted() } else { 0 }
+  claim decided(@decisions, next).is_denied == (not may_go and (old self).wanted() > 0)
+
   day = @days.get(@decisions.size) else return
   wanted = @wanted()
   off = if may_go { wanted } else { 0 }
@@ -349,6 +412,12 @@ fn decide(days: [Prospect]) -> List<Decision> {
   claim result.sum(decision => decision.off + decision.still_lost) == days.sum(day => day.lost)
 
   var planner = Planner(days)
-  for _ in days { planner.decide_next(true) }
+  for at, _ in days {
+    invariant planner.days == days and planner.decisions.size == at
+    invariant planner.decisions.all(decision => not decision.is_denied)
+
+    planner.decide_next(true)
+  }
+
   planner.decisions
 }

@@ -171,6 +171,19 @@ pub spec fn costs_no_payout(days_off: [DayOff], sheet: Timesheet, bank: Bank) ->
   }
 }
 
+// All that holds of advice, even if some of the tester's free time couldn't be spared.
+pub spec fn is_sound(advice: Advice, sheet: Timesheet, bank: Bank) -> Bool {
+  opaque
+
+  takes_only_free_time(advice, sheet)
+    and are_in_order(advice.at_risk, sheet)
+    and are_in_order(advice.still_lost, sheet)
+    and lists_every_loss(advice, sheet, bank)
+    and spends_no_safe_credit(advice, sheet, bank)
+    and lists_uncovered(advice.uncovered_payouts, sheet, bank)
+    and costs_no_payout(advice.days_off, sheet, bank)
+}
+
 pub spec fn lost_by(sheet: Timesheet, bank: Bank, days_off: [DayOff], ahead: Int) -> Int {
   decreases max(ahead, 0)
 

@@ -182,6 +182,7 @@ proof fn decisions_keep_the_rules(
   require is_plan(advice, sheet, bank, days, decisions)
   claim rules.lists_every_loss(advice, sheet, bank)
   claim rules.spends_no_safe_credit(advice, sheet, bank)
+  claim follows(advice.days_off, decisions, sheet, bank)
   claim if decisions.all(decision => not decision.is_denied) {
     rules.gives_up_last(advice.days_off, sheet, bank)
   }
