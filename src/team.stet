@@ -1,8 +1,12 @@
 // Plans a team's time off, keeping enough testers at work.
+part proofs/team
+
 import json { Json }
 import time { Date }
-import ./advice { Advice, Outlook, Planner }
+import ./advice { Advice, Decision, Outlook, Planner, decided, follows }
+import ./advice_rules { date_at, days_ahead, is_sound }
 import ./attendance { DayMinutes }
+import ./team_rules as rules
 import ./timesheet { Timesheet }
 
 pub type Headcount = Int where it >= 0
@@ -41,15 +45,27 @@ data Request { is_due_at_work: Bool, wants_off: Bool, rank: (Int, Int) }
 
 // The order of `team` settles ties, and is the order of the testers in the plan.
 pub fn plan_team(team: [Outlook], cover: Cover) -> TeamPlan {
+  claim succeeds == rules.is_one_team(team)
+  claim if succeeds { rules.advises_each(team, result.testers) }
+  claim if succeeds { rules.keeps_cover(team, result.testers, cover) }
+  claim if succeeds { rules.loses_only_for_cover(team, result.testers, cover) }
+
   check_team(team)
   planners = decide_days(team, cover)
   testers = List.filled_by(team.size, who => advice_for(team[who], planners[who]))
+  proof fair_dates_keep_the_rules(team, planners, testers, cover)
   TeamPlan { roster: roster(team, planners, cover), testers }
 }
 
 fn check_team(team: [Outlook]) {
+  claim succeeds == rules.is_one_team(team)
+
   var positions = Map<Text, Size>()
   for second, outlook in team {
+    invariant rules.is_one_team(team[..second])
+    invariant every done in 0..second { positions.has(team[done].sheet.tester) }
+    invariant every name, done in positions { done < second and team[done].sheet.tester == name }
+
     Timesheet { tester, through, .. } = outlook.sheet
     if through != team[0].sheet.through {
       fail Clash { first: 0, second, reason: :different_through(team[0].sheet.through, through) }
@@ -67,21 +83,71 @@ fn Cover.needed(self, date: Date) -> Headcount { @on.get(date) else @usual }
 
 // Whether the tester would be at work with no suggested time off.
 fn is_due_at_work(sheet: Timesheet, date: Date) -> Bool {
+  claim result == rules.is_due(sheet, date)
+
   day = sheet.workday(date)
   day.target > 0 and day.off.is_empty()
 }
 
 // Returns a planner for each tester, with all of its days decided.
 fn decide_days(team: [Outlook], cover: Cover) -> List<Planner> {
+  proved require rules.is_one_team(team)
+  claim are_finished(team, result)
+  claim every date: Date { is_fair_on(team, result, cover, date) }
+
   var planners = team.map(outlook => Planner(outlook.days))
+  prove every date: Date { is_fair_on(team, planners, cover, date) } by {
+    undecided_date_is_fair(team, planners, cover, date)
+  }
+
   longest = team.max_by(outlook => outlook.days.size) else return planners
-  for day in longest.days {
-    requests = List.filled_by(team.size, who => request(team[who].sheet, planners[who], day.date))
-    may_go = who_goes(requests, cover.needed(day.date))
-    for who, edit planner in planners { planner.decide_next(may_go[who]) }
+  for at, day in longest.days {
+    invariant have_decided(team, planners, at)
+    invariant every date: Date { is_fair_on(team, planners, cover, date) }
+
+    spec before = planners
+    decide_date(team, edit planners, day.date, cover)
+    prove every date: Date { is_fair_on(team, planners, cover, date) } by {
+      if date != day.date { date_stays_fair(team, before, planners, cover, date) }
+    }
   }
 
   planners
+}
+
+// Decides the next day of each planner, which is this date.
+fn decide_date(team: [Outlook], edit planners: List<Planner>, date: Date, cover: Cover) {
+  proved require team.size > 0, all_end_on(team, team[0].sheet.through)
+
+  spec ahead = days_ahead(team[0].sheet, date)
+  proved require ahead > 0, have_decided(team, planners, ahead - 1)
+  claim have_decided(team, planners, ahead) and is_fair_on(team, planners, cover, date)
+  claim every other: Date {
+    every who in 0..team.size {
+      other == date
+        or decision_on(team, planners, who, other) == decision_on(team, old planners, who, other)
+    }
+  }
+
+  requests = List.filled_by(team.size, who => request(team[who].sheet, planners[who], date))
+  may_go = who_goes(requests, cover.needed(date))
+  for who, edit planner in planners { planner.decide_next(may_go[who]) }
+  prove every who in 0..team.size {
+    decision = decision_on(team, planners, who, date)
+    (decision.off > 0) == may_go[who]
+      and decision.is_denied == (requests[who].wants_off and not may_go[who])
+  }
+
+  prove every who in 0..team.size {
+    stays(team, planners, who, date) == is_left(requests, may_go, who)
+  }
+
+  proof count_same(
+    range_list(0, team.size),
+    who => stays(team, planners, who, date),
+    who => is_left(requests, may_go, who),
+  )
+  prove staying(team, planners, date) == left_at_work(requests, may_go)
 }
 
 fn request(sheet: Timesheet, planner: Planner, date: Date) -> Request {
@@ -92,22 +158,61 @@ fn request(sheet: Timesheet, planner: Planner, date: Date) -> Request {
   }
 }
 
+spec fn is_left(requests: [Request], goes: [Bool], who: Int) -> Bool {
+  0 <= who < min(requests.size, goes.size) and requests[who].is_due_at_work and not goes[who]
+}
+
+spec fn left_at_work(requests: [Request], goes: [Bool]) -> Int {
+  range_list(0, requests.size).count(who => is_left(requests, goes, who))
+}
+
 // Says of each request whether it's granted.
 fn who_goes(requests: [Request], needed: Headcount) -> List<Bool> {
-  spare = requests.count(request => request.is_due_at_work) - needed
-  if spare < 0 { return List.filled(requests.size, false) }
+  claim result.size == requests.size
 
-  // Someone who's away for part of the day already costs no more cover.
-  var goes = requests.map(request => request.wants_off and not request.is_due_at_work)
+  // Just those go who want to, and whom the rest can spare.
+  claim every who, request in requests {
+    others = left_at_work(requests, result) - Int(is_left(requests, result, who))
+    result[who] == (request.wants_off and others >= needed)
+  }
+
   queue = List
     .filled_by(requests.size, who => who)
-    .filter(who => requests[who].wants_off and requests[who].is_due_at_work)
+    .filter(who => requests[who].wants_off)
     .sorted_by(who => requests[who].rank)
-  for who in queue.first_items(spare) { goes[who] = true }
+  var goes = List.filled(requests.size, false)
+  var at_work = requests.count(request => request.is_due_at_work)
+  for at, who in queue {
+    invariant goes.size == requests.size and at_work == left_at_work(requests, goes)
+    invariant every other in 0..requests.size { not goes[other] or queue[..at].has(other) }
+    invariant every done in queue[..at] {
+      goes[done] == (at_work - Int(is_left(requests, goes, done)) >= needed)
+    }
+
+    // Someone who's away for part of the day already costs no more cover.
+    others = at_work - Int(requests[who].is_due_at_work)
+    if others >= needed {
+      spec before = goes
+      goes[who] = true
+      at_work = others
+      proof count_differs_at(
+        range_list(0, requests.size),
+        who,
+        other => is_left(requests, goes, other),
+        other => is_left(requests, before, other),
+      )
+    }
+  }
+
   goes
 }
 
 fn advice_for(outlook: Outlook, planner: Planner) -> TesterAdvice {
+  proved require planner.days == outlook.days, planner.decisions.size == outlook.days.size
+  claim result.tester == outlook.sheet.tester
+    and is_sound(result.advice, outlook.sheet, outlook.bank)
+  claim follows(result.advice.days_off, planner.decisions, outlook.sheet, outlook.bank)
+
   advice = outlook.advice(planner)
   TesterAdvice {
     tester: outlook.sheet.tester,
