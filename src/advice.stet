@@ -91,6 +91,13 @@ pub fn Outlook.advice(self, planner: Planner) -> Advice {
   proved require planner.days == @days, planner.decisions.size == @days.size
   claim rules.is_sound(result, @sheet, @bank)
   claim follows(result.days_off, planner.decisions, @sheet, @bank)
+  claim if planner.decisions.all(decision => not decision.is_denied) { result == @own_advice() }
+
+  prove if planner.decisions.all(decision => not decision.is_denied) {
+    planner.decisions == decide(@days)
+  } by {
+    undenied_decisions_agree(@days, planner.decisions, decide(@days), @days.size)
+  }
 
   advise(@sheet, @bank, @days, planner.decisions)
 }
@@ -101,6 +108,12 @@ pub fn Outlook.own_advice(self) -> Advice {
   claim rules.gives_up_last(result.days_off, @sheet, @bank)
 
   advise(@sheet, @bank, @days, decide(@days))
+}
+
+pub proof fn own_advice_is_what_suggest_gives(sheet: Timesheet) {
+  claim if Outlook(sheet) returns outlook and suggest(sheet) returns advice {
+    outlook.own_advice() == advice
+  }
 }
 
 // The last closing balance, if the timesheet is fit for advice.
@@ -307,6 +320,12 @@ spec fn in_hand(days: [Prospect], decisions: [Decision], count: Int) -> Int {
 spec fn are_sound(decisions: [Decision], days: [Prospect]) -> Bool {
   decisions.size <= days.size
     and (every at, decision in decisions { decision.off <= days[at].free })
+    // A day that isn't denied saves as much as it can.
+    and (every at, decision in decisions {
+      decision.is_denied
+        or decision.off
+          == min(days[at].free, days[at..].sum(day => day.lost) - in_hand(days, decisions, at))
+    })
     // Nothing is given up while an earlier day still has time that could be taken off.
     and (every loss in 0..decisions.size {
       every at in 0..=loss {

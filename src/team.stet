@@ -49,11 +49,27 @@ pub fn plan_team(team: [Outlook], cover: Cover) -> TeamPlan {
   claim if succeeds { rules.advises_each(team, result.testers) }
   claim if succeeds { rules.keeps_cover(team, result.testers, cover) }
   claim if succeeds { rules.loses_only_for_cover(team, result.testers, cover) }
+  claim if succeeds {
+    every who, outlook in team {
+      member = result.testers[who]
+      own = outlook.own_advice()
+      member.lost_to_cover == rules.total_lost(member.advice) - rules.total_lost(own)
+        and (not rules.needs_nobody(cover) or member.advice == own)
+    }
+  }
 
   check_team(team)
   planners = decide_days(team, cover)
   testers = List.filled_by(team.size, who => advice_for(team[who], planners[who]))
   proof fair_dates_keep_the_rules(team, planners, testers, cover)
+  prove if rules.needs_nobody(cover) {
+    every who in 0..team.size {
+      planners[who].decisions.all(decision => not decision.is_denied)
+    }
+  } by {
+    no_cover_denies_nothing(team, planners, cover)
+  }
+
   TeamPlan { roster: roster(team, planners, cover), testers }
 }
 
@@ -212,6 +228,11 @@ fn advice_for(outlook: Outlook, planner: Planner) -> TesterAdvice {
   claim result.tester == outlook.sheet.tester
     and is_sound(result.advice, outlook.sheet, outlook.bank)
   claim follows(result.advice.days_off, planner.decisions, outlook.sheet, outlook.bank)
+  claim result.lost_to_cover
+    == rules.total_lost(result.advice) - rules.total_lost(outlook.own_advice())
+  claim if planner.decisions.all(decision => not decision.is_denied) {
+    result.advice == outlook.own_advice()
+  }
 
   advice = outlook.advice(planner)
   TesterAdvice {

@@ -19,6 +19,10 @@ pub spec fn needed_on(cover: Cover, date: Date) -> Int {
   if cover.on.has(date) { cover.on[date] } else { cover.usual }
 }
 
+pub spec fn needs_nobody(cover: Cover) -> Bool {
+  every date: Date { needed_on(cover, date) == 0 }
+}
+
 // The tester has a target, and has booked no time off.
 pub spec fn is_due(sheet: Timesheet, date: Date) -> Bool {
   opaque

@@ -125,3 +125,20 @@ proof fn fair_dates_keep_the_rules(
     prove is_fair_on(team, planners, cover, date)
   }
 }
+
+proof fn no_cover_denies_nothing(team: [Outlook], planners: [Planner], cover: Cover) {
+  require are_finished(team, planners), rules.needs_nobody(cover)
+  require every date: Date { is_fair_on(team, planners, cover, date) }
+  claim every who in 0..team.size {
+    planners[who].decisions.all(decision => not decision.is_denied)
+  }
+
+  prove every who in 0..team.size {
+    every at, decision in planners[who].decisions { not decision.is_denied }
+  } by {
+    spec date = team[who].days[at].date
+    prove decision_on(team, planners, who, date) == decision
+    prove is_fair_on(team, planners, cover, date)
+    prove staying(team, planners, date) >= Int(stays(team, planners, who, date))
+  }
+}
