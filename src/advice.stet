@@ -86,6 +86,26 @@ pub fn Outlook.new(take sheet: Timesheet) -> Outlook {
   Outlook { sheet, bank, days }
 }
 
+// How many days ahead the last loss is, with no time off.
+pub fn Outlook.days_at_risk(self) -> Size {
+  claim result <= @days.size and (result == 0 or rules.lost_on(@sheet, @bank, [], result) > 0)
+  claim every ahead: Int {
+    ahead <= result or rules.lost_on(@sheet, @bank, [], ahead) == 0
+  }
+
+  prove every ahead: Int {
+    if ahead > @days.size { rules.lost_on(@sheet, @bank, [], ahead) == 0 }
+  } by {
+    nothing_is_lost_after(@sheet, @bank, @days.size, ahead)
+  }
+
+  prove every ahead in 1..=@days.size {
+    rules.lost_on(@sheet, @bank, [], ahead) == @days[ahead - 1].lost
+  }
+
+  if @days.find_last_where(day => day.lost > 0) is some(last) { last + 1 } else { 0 }
+}
+
 // The advice for a planner that has decided all of these days.
 pub fn Outlook.advice(self, planner: Planner) -> Advice {
   proved require planner.days == @days, planner.decisions.size == @days.size

@@ -49,6 +49,7 @@ pub fn plan_team(team: [Outlook], cover: Cover) -> TeamPlan {
   claim if succeeds { rules.advises_each(team, result.testers) }
   claim if succeeds { rules.keeps_cover(team, result.testers, cover) }
   claim if succeeds { rules.loses_only_for_cover(team, result.testers, cover) }
+  claim if succeeds { rules.is_roster(result.roster, team, result.testers, cover) }
   claim if succeeds {
     every who, outlook in team {
       member = result.testers[who]
@@ -70,7 +71,7 @@ pub fn plan_team(team: [Outlook], cover: Cover) -> TeamPlan {
     no_cover_denies_nothing(team, planners, cover)
   }
 
-  TeamPlan { roster: roster(team, planners, cover), testers }
+  TeamPlan { roster: roster(team, planners, cover, proof_only(testers)), testers }
 }
 
 fn check_team(team: [Outlook]) {
@@ -245,36 +246,83 @@ fn advice_for(outlook: Outlook, planner: Planner) -> TesterAdvice {
 fn minutes_lost(advice: Advice) -> Int { advice.still_lost.sum(loss => loss.minutes) }
 
 // Runs to the last date on which anyone has credit at risk.
-fn roster(team: [Outlook], planners: [Planner], cover: Cover) -> List<RosterDay> {
+fn roster(
+  team: [Outlook],
+  planners: [Planner],
+  cover: Cover,
+  testers: ProofOnly<[TesterAdvice]>,
+) -> List<RosterDay> {
+  proved require rules.is_one_team(team), follow_planners(team, planners, testers)
+  claim rules.is_roster(result, team, testers, cover)
+
   var rows = List<RosterDay>()
-  latest = team.max_by(outlook => days_at_risk(outlook)) else return rows
-  for at, day in latest.days[..days_at_risk(latest)] {
-    row = roster_day(team, planners.map(planner => planner.off_on(at)), day.date, cover)
-    is_short = row.at_work < row.needed
-    if not row.off.is_empty()
-        or is_short and team.any(outlook => outlook.sheet.workday(day.date).target > 0) {
-      rows.push(row)
+  latest = team.max_by(outlook => outlook.days_at_risk()) else return rows
+  days = latest.days[..latest.days_at_risk()]
+  prove all_end_on(team, latest.sheet.through)
+  prove every date: Date {
+    rules.is_in_range(team, date) == (1 <= days_ahead(latest.sheet, date) <= days.size)
+  }
+
+  for at, day in days {
+    invariant every row in rows {
+      days_ahead(latest.sheet, row.date) <= at and rules.is_true_row(row, team, testers, cover)
     }
+
+    invariant every later in 1..rows.size { rows[later - 1].date < rows[later].date }
+    invariant every date: Date {
+      rows.any(row => row.date == date)
+        == (1 <= days_ahead(latest.sheet, date) <= at
+          and rules.needs_row(team, testers, cover, date))
+    }
+
+    prove days_ahead(latest.sheet, day.date) == at + 1
+    proof same_at_work(team, planners, testers, day.date)
+    minutes_off = planners.map(planner => planner.off_on(at))
+    if roster_day(team, minutes_off, day.date, cover, testers) is some(row) { rows.push(row) }
   }
 
   rows
 }
 
-// How many days ahead the last loss is, with no time off.
-fn days_at_risk(outlook: Outlook) -> Size {
-  if outlook.days.find_last_where(day => day.lost > 0) is some(last) { last + 1 } else { 0 }
-}
+// Returns none if the date needs no row. `minutes_off` has each tester's suggested time off.
+fn roster_day(
+  team: [Outlook],
+  minutes_off: [DayMinutes],
+  date: Date,
+  cover: Cover,
+  testers: ProofOnly<[TesterAdvice]>,
+) -> RosterDay? {
+  proved require minutes_off.size == team.size
+  proved require every who, minutes in minutes_off {
+    minutes == rules.suggested(team, testers, who, date)
+  }
 
-// `minutes_off` has each tester's suggested time off.
-fn roster_day(team: [Outlook], minutes_off: [DayMinutes], date: Date, cover: Cover) -> RosterDay {
-  var row = RosterDay { date, at_work: 0, needed: cover.needed(date), off: [] }
+  claim (result is not none) == rules.needs_row(team, testers, cover, date)
+  claim if result is some(row) {
+    row.date == date and rules.is_true_row(row, team, testers, cover)
+  }
+
+  var at_work = 0, off = List<TimeOff>()
   for who, outlook in team {
+    invariant at_work
+      == range_list(0, who).count(done => rules.is_at_work(team, testers, done, date))
+    invariant lists_off(
+      off,
+      team,
+      minutes_off,
+      range_list(0, who).filter(done => rules.suggested(team, testers, done, date) > 0),
+    )
+
     if minutes_off[who] > 0 {
-      row.off.push(TimeOff { tester: outlook.sheet.tester, minutes: minutes_off[who] })
+      off.push(TimeOff { tester: outlook.sheet.tester, minutes: minutes_off[who] })
     } else if is_due_at_work(outlook.sheet, date) {
-      row.at_work += 1
+      at_work += 1
     }
   }
 
-  row
+  needed = cover.needed(date)
+  is_short_workday =
+    at_work < needed and team.any(outlook => outlook.sheet.workday(date).target > 0)
+  if off.is_empty() and not is_short_workday { return none }
+  RosterDay { date, at_work, needed, off }
 }

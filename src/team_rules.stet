@@ -3,7 +3,7 @@
 import time { Date }
 import ./advice { Advice, Outlook }
 import ./advice_rules { days_ahead, free_on, is_sound, lost_on, taken_off }
-import ./team { Cover, TesterAdvice }
+import ./team { Cover, RosterDay, TesterAdvice }
 import ./timesheet { Timesheet, duty_on, off_on }
 
 pub spec fn is_one_team(team: [Outlook]) -> Bool {
@@ -94,4 +94,62 @@ pub spec fn loses_only_for_cover(team: [Outlook], testers: [TesterAdvice], cover
       }
     }
   }
+}
+
+// The date is after `through`, and someone has credit at risk on it or later.
+pub spec fn is_in_range(team: [Outlook], date: Date) -> Bool {
+  any outlook in team {
+    any ahead: Int {
+      1 <= days_ahead(outlook.sheet, date) <= ahead
+        and lost_on(outlook.sheet, outlook.bank, [], ahead) > 0
+    }
+  }
+}
+
+// The positions of the testers who have suggested time off.
+pub spec fn who_is_off(team: [Outlook], testers: [TesterAdvice], date: Date) -> [Int] {
+  range_list(0, team.size).filter(who => suggested(team, testers, who, date) > 0)
+}
+
+pub spec fn needs_row(team: [Outlook], testers: [TesterAdvice], cover: Cover, date: Date) -> Bool {
+  opaque
+
+  who_is_off(team, testers, date).size > 0
+    or at_work(team, testers, date) < needed_on(cover, date)
+      and any outlook in team { duty_on(outlook.sheet, date).target > 0 }
+}
+
+// The row agrees with the testers' advice.
+pub spec fn is_true_row(
+  row: RosterDay,
+  team: [Outlook],
+  testers: [TesterAdvice],
+  cover: Cover,
+) -> Bool {
+  opaque
+
+  off = who_is_off(team, testers, row.date)
+  row.at_work == at_work(team, testers, row.date)
+    and row.needed == needed_on(cover, row.date)
+    and row.off.size == off.size
+    and every at, who in off {
+      0 <= who < team.size
+        and row.off[at].tester == team[who].sheet.tester
+        and row.off[at].minutes == suggested(team, testers, who, row.date)
+    }
+}
+
+// The roster has just the dates in range that need a row, in order.
+pub spec fn is_roster(
+  rows: [RosterDay],
+  team: [Outlook],
+  testers: [TesterAdvice],
+  cover: Cover,
+) -> Bool {
+  (every at in 1..rows.size { rows[at - 1].date < rows[at].date })
+    and (every row in rows { is_true_row(row, team, testers, cover) })
+    and every date: Date {
+      rows.any(row => row.date == date)
+        == (is_in_range(team, date) and needs_row(team, testers, cover, date))
+    }
 }

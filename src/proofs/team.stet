@@ -142,3 +142,17 @@ proof fn no_cover_denies_nothing(team: [Outlook], planners: [Planner], cover: Co
     prove staying(team, planners, date) >= Int(stays(team, planners, who, date))
   }
 }
+
+// `off` has the testers at these positions, with their minutes.
+spec fn lists_off(
+  off: [TimeOff],
+  team: [Outlook],
+  minutes_off: [DayMinutes],
+  positions: [Int],
+) -> Bool {
+  off.size == positions.size and every at, who in positions {
+    0 <= who < min(team.size, minutes_off.size)
+      and off[at].tester == team[who].sheet.tester
+      and off[at].minutes == minutes_off[who]
+  }
+}
