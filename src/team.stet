@@ -193,6 +193,15 @@ fn who_goes(requests: [Request], needed: Headcount) -> List<Bool> {
     result[who] == (request.wants_off and others >= needed)
   }
 
+  // Nobody leaves work ahead of someone who comes first and is kept there.
+  claim every gone, first in requests {
+    every kept, second in requests {
+      if first.is_due_at_work and result[gone] and second.wants_off and not result[kept] {
+        first.rank < second.rank or first.rank == second.rank and gone < kept
+      }
+    }
+  }
+
   queue = List
     .filled_by(requests.size, who => who)
     .filter(who => requests[who].wants_off)
@@ -204,6 +213,12 @@ fn who_goes(requests: [Request], needed: Headcount) -> List<Bool> {
     invariant every other in 0..requests.size { not goes[other] or queue[..at].has(other) }
     invariant every done in queue[..at] {
       goes[done] == (at_work - Int(is_left(requests, goes, done)) >= needed)
+    }
+
+    invariant every later in 0..at {
+      every sooner in 0..later {
+        goes[queue[sooner]] or not (goes[queue[later]] and requests[queue[later]].is_due_at_work)
+      }
     }
 
     // Someone who's away for part of the day already costs no more cover.
