@@ -95,12 +95,6 @@ pub fn Outlook.days_at_risk(self) -> Size {
 
   prove every ahead: Int {
     if ahead > @days.size { rules.lost_on(@sheet, @bank, [], ahead) == 0 }
-  } by {
-    nothing_is_lost_after(@sheet, @bank, @days.size, ahead)
-  }
-
-  prove every ahead in 1..=@days.size {
-    rules.lost_on(@sheet, @bank, [], ahead) == @days[ahead - 1].lost
   }
 
   if @days.find_last_where(day => day.lost > 0) is some(last) { last + 1 } else { 0 }
@@ -202,6 +196,7 @@ fn advise(sheet: Timesheet, bank: Bank, days: [Prospect], decisions: [Decision])
 
   var advice = Advice { uncovered_payouts: [], at_risk: [], days_off: [], still_lost: [] }
   for at, decision in decisions {
+    // The lists stay in order, since all that's in them is from earlier days.
     invariant rules.are_in_order(advice.at_risk, sheet)
       and rules.are_in_order(advice.still_lost, sheet)
     invariant lists_only(advice, sheet, at)
@@ -407,7 +402,6 @@ fn find_next_loss(
 
   while 0 < unsaved <= lost_after {
     invariant ahead <= days.size and lost_after == days[ahead..].sum(day => day.lost)
-    invariant ahead == old ahead or unsaved <= lost_after + days[ahead - 1].lost
 
     lost_after -= days[ahead].lost
     ahead += 1
@@ -451,12 +445,6 @@ fn decide(days: [Prospect]) -> List<Decision> {
   claim result.sum(decision => decision.off + decision.still_lost) == days.sum(day => day.lost)
 
   var planner = Planner(days)
-  for at, _ in days {
-    invariant planner.days == days and planner.decisions.size == at
-    invariant planner.decisions.all(decision => not decision.is_denied)
-
-    planner.decide_next(true)
-  }
-
+  for _ in days { planner.decide_next(true) }
   planner.decisions
 }

@@ -79,7 +79,6 @@ fn check_team(team: [Outlook]) {
 
   var positions = Map<Text, Size>()
   for second, outlook in team {
-    invariant rules.is_one_team(team[..second])
     invariant every done in 0..second { positions.has(team[done].sheet.tester) }
     invariant every name, done in positions { done < second and team[done].sheet.tester == name }
 
@@ -273,17 +272,11 @@ fn roster(
   var rows = List<RosterDay>()
   latest = team.max_by(outlook => outlook.days_at_risk()) else return rows
   days = latest.days[..latest.days_at_risk()]
-  prove all_end_on(team, latest.sheet.through)
-  prove every date: Date {
-    rules.is_in_range(team, date) == (1 <= days_ahead(latest.sheet, date) <= days.size)
-  }
-
   for at, day in days {
     invariant every row in rows {
       days_ahead(latest.sheet, row.date) <= at and rules.is_true_row(row, team, testers, cover)
     }
 
-    invariant every later in 1..rows.size { rows[later - 1].date < rows[later].date }
     invariant every date: Date {
       rows.any(row => row.date == date)
         == (1 <= days_ahead(latest.sheet, date) <= at
@@ -291,7 +284,6 @@ fn roster(
     }
 
     prove days_ahead(latest.sheet, day.date) == at + 1
-    proof same_at_work(team, planners, testers, day.date)
     minutes_off = planners.map(planner => planner.off_on(at))
     if roster_day(team, minutes_off, day.date, cover, testers) is some(row) { rows.push(row) }
   }

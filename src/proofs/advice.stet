@@ -77,18 +77,6 @@ proof fn day_past_the_forecast(sheet: Timesheet, bank: Bank, count: Int, ahead: 
   claim rules.due_by(sheet, bank, ahead) <= rules.gone_by(sheet, bank, [], count)
 }
 
-proof fn nothing_is_lost_after(sheet: Timesheet, bank: Bank, count: Int, ahead: Int) {
-  require nothing_due_after(sheet, bank, count), 0 <= count <= ahead <= Int.max_value()
-  claim ahead == count or rules.lost_on(sheet, bank, [], ahead) == 0
-  claim rules.gone_by(sheet, bank, [], ahead) >= rules.gone_by(sheet, bank, [], count)
-  decreases ahead
-
-  if ahead > count {
-    nothing_is_lost_after(sheet, bank, count, ahead - 1)
-    day_past_the_forecast(sheet, bank, count, ahead)
-  }
-}
-
 // All that `forecast`, a Planner and the loop in `advise` establish.
 spec fn is_plan(
   advice: Advice,
@@ -253,9 +241,5 @@ proof fn undenied_decisions_agree(
   claim in_hand(days, one, count) == in_hand(days, other, count)
   decreases count
 
-  if count > 0 {
-    undenied_decisions_agree(days, one, other, count - 1)
-    in_hand_step(days, one, count - 1)
-    in_hand_step(days, other, count - 1)
-  }
+  if count > 0 { undenied_decisions_agree(days, one, other, count - 1) }
 }

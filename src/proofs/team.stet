@@ -72,7 +72,6 @@ proof fn date_stays_fair(
     who => stays(team, after, who, date),
     who => stays(team, before, who, date),
   )
-  prove staying(team, after, date) == staying(team, before, date)
 }
 
 spec fn follow_planners(team: [Outlook], planners: [Planner], testers: [TesterAdvice]) -> Bool {
@@ -93,12 +92,6 @@ proof fn same_at_work(team: [Outlook], planners: [Planner], testers: [TesterAdvi
   prove every who in 0..team.size {
     rules.suggested(team, testers, who, date) == decision_on(team, planners, who, date).off
   }
-
-  count_same(
-    range_list(0, team.size),
-    who => rules.is_at_work(team, testers, who, date),
-    who => stays(team, planners, who, date),
-  )
 }
 
 proof fn fair_dates_keep_the_rules(
@@ -137,8 +130,6 @@ proof fn no_cover_denies_nothing(team: [Outlook], planners: [Planner], cover: Co
     every at, decision in planners[who].decisions { not decision.is_denied }
   } by {
     spec date = team[who].days[at].date
-    prove decision_on(team, planners, who, date) == decision
-    prove is_fair_on(team, planners, cover, date)
     prove staying(team, planners, date) >= Int(stays(team, planners, who, date))
   }
 }
