@@ -1,6 +1,6 @@
 # Flexible Hours Bank
 
-A library, with a small command, that credits a tester's working time against daily targets and core hours. Time above the target goes to an ordinary balance, which is capped when each month ends. On an approved crunch date it goes to a lot of its own, which expires unless it's taken off. The library produces monthly statements, and suggests days off that would use credit before it's lost.
+A library, with a small command, that credits a tester's working time against daily targets and core hours. Time above the target goes to an ordinary balance, which is capped when each month ends. On an approved crunch date it goes to a lot of its own, which expires unless it's taken off. The library produces monthly statements, and suggests days off that would use credit before it's lost, for one tester or for a whole team.
 
 ## Running it
 
@@ -33,6 +33,39 @@ That balance comes after the day's booked time off and before its forfeits. It a
 
 Give `-` for a timesheet on standard input. The exit code is 1 if the timesheet is refused or doesn't cover `--month`, 2 for a wrong command line or a file that can't be read, and 3 if output was lost.
 
+## Planning for a team
+
+    out/hours team --cover N [--cover-on DATE=N]... [--json] FILE...
+
+Each file is one tester's timesheet. `--cover` is how many testers must be at work on each date, and `--cover-on` replaces it for one date. For Mina and two copies of her timesheet, `--cover 2` begins with this roster:
+
+    Team: looking ahead from 2027-03-17
+
+    Day             At work  Needed  Suggested time off
+    Thu 2027-03-18        2       2  Mina 8:00
+    Tue 2027-03-23        2       2  Ben 8:00
+    Wed 2027-03-24        2       2  Cho 8:00
+    Thu 2027-03-25        2       2  Mina 5:50
+    Fri 2027-03-26        2       2  Ben 5:50
+    Mon 2027-03-29        2       2  Cho 5:50
+
+A tester is at work on a date if their target is above zero and they have no time off that day, booked or suggested, however brief. A date is *short* if fewer than its cover would be at work with no suggestions. Nobody is given time off on a short date.
+
+The dates after `through` are taken in order. A tester wants time off if `suggest` could use that date for them and, given their time off so far, they'd still lose credit on that date or later. They want the lesser of that loss and the day's unbooked target, and get all of it or none.
+
+- A tester who has part of that day booked off is already away, so gets it.
+- The others get it one by one, as long as the cover still holds. First is the one whose next loss is soonest. Ties go to the one with the most still to lose, and then to the file given first.
+
+Another order may sometimes lose less. For instance, a tester with ten minutes to lose can take the one place that would have saved a colleague's whole day.
+
+The roster runs to the last date on which anyone has credit at risk, and a `--cover-on` date outside its range is ignored. It has a row for each date with suggested time off, and for each short date on which anyone has a target, which says `short by 1` or more. If it has no rows, "No time off is suggested." is printed in its place.
+
+Each tester's advice follows, in the order of the files. What's at risk and the payout warnings are as `suggest` gives them, and the days off and what's still lost are the team plan's. If a tester loses more than with their own `suggest`, their advice ends with a line such as `Of that, lost to keep cover: 7:50`.
+
+The JSON has `roster`, a list of `date`, `at_work`, `needed` and `off` (a list of `tester` and `minutes`), and `testers`, a list of `tester`, `advice` and `lost_to_cover`.
+
+The exit code is 0 even if a date is short. It's 1 if `suggest` would refuse a timesheet, or two differ in `through` or have the same `tester`, and the message names the files. It's 2 for no files, an unreadable file, no `--cover`, a cover that isn't a whole number from 0 up, or a bad or repeated `--cover-on` date. A refusal prints no plan.
+
 ## The timesheet
 
 A timesheet is one tester's JSON file, such as [examples/mina.json](examples/mina.json). Amounts are whole minutes. A span is written `"09:00-12:30"`, and lies within one date, so split a night at `24:00`.
@@ -40,7 +73,7 @@ A timesheet is one tester's JSON file, such as [examples/mina.json](examples/min
 | Field | Meaning |
 |-|-|
 | `tester` | The name to print. |
-| `from`, `through` | The first and last days to account for. Entries for later days are plans, which only `suggest` reads. |
+| `from`, `through` | The first and last days to account for. Entries for later days are plans, which only `suggest` and `team` read. |
 | `policy.week` | For each weekday that's worked, its `target` and any `core` spans. |
 | `policy.outer_hours` | The span in which work earns credit. |
 | `policy.crunch_outer_hours` | Optional. Replaces that span on crunch dates. |
@@ -78,11 +111,13 @@ fn main() {
 }
 ```
 
+For a team, make an `advice.Outlook` of each timesheet, which fails if `suggest` would. Then pass the list to `team.plan_team`, as in `plan_team(sheets.map(sheet => Outlook(sheet)), Cover { usual: 2 })`. It fails with a `Clash` if two timesheets differ in `through` or have the same `tester`.
+
 Beneath those, `attendance.assess` judges one day, and `bank.Bank` holds the credit.
 
 ## What's proved, and what's only tested
 
-The proofs start from a `Timesheet` record and end at the records that `statements` and `suggest` return. They cover every call that returns. src/statement_rules.stet and src/advice_rules.stet say exactly what's claimed.
+The proofs start from a `Timesheet` record and end at the records that `statements`, `suggest` and `plan_team` return. They cover every call that returns. src/statement_rules.stet, src/advice_rules.stet and src/team_rules.stet say exactly what's claimed.
 
 **Proved of the statements:**
 
@@ -109,13 +144,25 @@ The proofs start from a `Timesheet` record and end at the records that `statemen
 
 Those claims work out the future by a short formula, `gone_by`. The bank is proved to follow it when no extra time is taken off. That later statements bear the advice out, with the days off and without them, is only tested. That includes their refusing first the first payout that's warned of, and none if there's no warning.
 
+**Proved of a team's plan,** with the same assumptions and the same formula:
+
+- There's a plan just when every timesheet would get advice, all have the same `through`, and no two have the same `tester`.
+- Every date with suggested time off still has its cover at work.
+- Each tester's advice keeps the rules above for days off, losses and payouts, apart from losing the least. So their time off is time that they'd otherwise work, and costs only credit that they'd otherwise lose.
+- A tester loses credit only if they take off all their free time up to then, on every date when the others at work are enough for the cover.
+- With no cover needed on any date, everyone's advice is just what `suggest` gives.
+- `lost_to_cover` is what the tester still loses, less what they'd still lose with their own `suggest`.
+- The roster has just the rows described above, in order. Each has that date's cover, and the number at work and who's off by the testers' advice.
+- A day's places go in order of rank, and then of the files. That the rank is by the soonest loss, and then the most to lose, is only tested.
+
 **Only tested,** on generated timesheets and by examples:
 
 - Which of two lots that expire on the same day is drawn first. A model that moves one minute at a time checks that, along with the rest of each statement and the advice.
 - That a whole timesheet is accepted when its payouts are all covered, and the dates and figures in a refusal.
 - That the suggested days are the earliest free ones.
+- That a tester in a team gets all the time off that they want on a date, or none. The model checks that, along with the rest of the team's plan.
 - The printed reports. They're read back, to check that they show each figure and that a statement adds up.
 
-That an error in an entry names its date is tested on generated files. The rest of reading and writing JSON, `--month` and the exit codes are tested by examples alone.
+That an error in an entry names its date is tested on generated files. The rest of reading and writing JSON, `--month`, the team's options, which files a refusal names and the exit codes are tested by examples alone.
 
 **Checked at run time:** the ranges of a timesheet's numbers as it's read, and that sums don't overflow. It isn't proved that the program never panics, though it's tested on damaged input.
