@@ -1,7 +1,7 @@
 # Notes
 
 ## Open questions about the spec
-None.
+- Which date should get a minute that's written twice, in a night and again under the next date, as with `13:00-03:00` and then `02:00-10:00`? Read literally, the ticket credits it to both, which breaks rule 4. For now the night gets it if it's within the night's outer hours, and otherwise the next date does if it's within its own. Refusing such a timesheet would keep the rule too.
 
 ## Rules that must always hold
 1. My opening balance plus the minutes I earned, less those used, paid and forfeited, is exactly my closing balance.
@@ -16,6 +16,8 @@ None.
 10. In a team's plan, every date with suggested time off still has its cover at work. Rules 7 and 8 hold of my advice there too.
 11. In a team's plan, I lose credit only if no free time of mine up to then could be spared. None can be on a short date, even if I'm already away for part of it.
 12. With no cover needed, my advice in a team's plan is just what `suggest` gives.
+13. What I earn on an approved night goes into that date's lot, and expires with it.
+14. A timesheet that was accepted before nights could be written gets the same answers.
 
 ## Other rules
 - Ordinary credit above the cap counts as credit that expires, since it's lost when the month ends. So time off draws on lots that expire by the month's last day, then on ordinary credit above the cap, then on later lots, and last on the ordinary credit that carries over.
@@ -24,7 +26,9 @@ None.
 - Minutes are paid only when the manager records a payout. Expired lots and credit above the cap are forfeited, and never paid by themselves.
 - A working day with no record is an absence: it uses the day's target, and its core hours are missed.
 - A crunch date before `from` is ignored, so that one list can serve many timesheets.
-- Crunch approval doesn't run past midnight. Work after midnight belongs to the next date, with that date's target, outer hours and crunch approval.
+- A minute that's both in a night and in the next date's own spans is credited once, to the first of the two dates whose outer hours take it in. Only the night's line can show it as outside the outer hours, which it does even if the next date credits it. The next date's span still attends that date's core hours.
+- A timesheet knows nothing of a night before `from`, so it can't tell if its first morning repeats the end of the last timesheet's night.
+- Only `worked` and `crunch_outer_hours` may end at `00:00`. In `core`, `off` and `outer_hours` that's an end before the start, so write `24:00`.
 - Overlapping worked spans count once. Times are by the wall clock, with no allowance for clock changes.
 - Any shortfall against the target is "used", whether or not the time off was approved. Approved time off that's made up on the same day uses nothing.
 - Work outside the outer hours earns nothing, but the statement shows it. It still counts as attending any core hours there.
