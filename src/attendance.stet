@@ -1,9 +1,13 @@
 // Sets one day's work against what was asked of it.
 import ./span {
-  Span, are_apart, covered_count, covers, gaps, minutes_per_day, minutes_within, whole_day,
+  Span, are_apart, covered_count, covers, end_of, gaps, minutes_between, minutes_per_day,
+  minutes_within, whole_day,
 }
 
 pub type DayMinutes = Int where 0 <= it <= minutes_per_day
+
+// A date's work can last from its own early morning until late on the next date.
+pub type WorkedMinutes = Int where 0 <= it <= 2 * minutes_per_day
 
 pub data Workday {
   target: DayMinutes,
@@ -12,11 +16,11 @@ pub data Workday {
   is_crunch: Bool,
   worked: List<Span>,
   off: List<Span>,  // Approved time off, which excuses core hours.
-}
+} where core.all(span => not span.is_night()) and off.all(span => not span.is_night())
 
 pub data Attendance {
-  credited: DayMinutes,    // Worked within the outer hours.
-  uncredited: DayMinutes,  // Worked outside them.
+  credited: DayMinutes,       // Worked within the outer hours.
+  uncredited: WorkedMinutes,  // Worked outside them.
   earned_ordinary: DayMinutes,
   earned_crunch: DayMinutes,
   used: DayMinutes,  // The shortfall against the target, approved or not.
@@ -24,8 +28,8 @@ pub data Attendance {
 }
 
 pub fn assess(day: Workday) -> Attendance {
-  claim result.credited == covered_count(day.worked, day.outer_hours.start, day.outer_hours.end)
-  claim result.credited + result.uncredited == covered_count(day.worked, 0, 24 * 60)
+  claim result.credited == covered_count(day.worked, day.outer_hours.start, end_of(day.outer_hours))
+  claim result.credited + result.uncredited == covered_count(day.worked, 0, 48 * 60)
   claim result.earned_ordinary + result.earned_crunch == max(result.credited - day.target, 0)
   claim result.used == max(day.target - result.credited, 0)
   claim if day.is_crunch { result.earned_ordinary == 0 } else { result.earned_crunch == 0 }
@@ -43,7 +47,7 @@ pub fn assess(day: Workday) -> Attendance {
   surplus = max(credited - day.target, 0)
   Attendance {
     credited,
-    uncredited: minutes_within(whole_day, day.worked) - credited,
+    uncredited: minutes_between(0, 2 * minutes_per_day, day.worked) - credited,
     earned_ordinary: if day.is_crunch { 0 } else { surplus },
     earned_crunch: if day.is_crunch { surplus } else { 0 },
     used: max(day.target - credited, 0),
@@ -59,6 +63,6 @@ fn missed_core(day: Workday) -> List<Span> {
 // Extra work at another time of day never erases a missed minute of core hours.
 pub proof fn extra_work_erases_nothing(day: Workday, longer: Workday, extra: Span, minute: Int) {
   require longer.core == day.core, longer.off == day.off, longer.worked == day.worked + [extra]
-  require not (extra.start <= minute < extra.end)
+  require not (extra.start <= minute < end_of(extra))
   claim covers(assess(longer).missed_core, minute) == covers(assess(day).missed_core, minute)
 }

@@ -45,3 +45,19 @@ test "core periods may overlap, and lie outside the outer hours" {
   odd = Workday { ..workday("06:00-07:00"), core: spans_of("08:00-10:00 06:00-09:00") }
   expect assess(odd).missed_core == spans_of("07:00-10:00")
 }
+
+test "a night is credited as far as the outer hours reach" {
+  (outer_hours, credited) =
+    each(("07:00-20:00", 420), ("07:00-00:00", 660), ("07:00-02:00", 780), ("07:00-04:00", 840))
+  night = assess(Workday { ..workday("13:00-03:00"), outer_hours: span_of(outer_hours) })
+  expect (night.credited, night.uncredited) == (credited, 840 - credited)
+}
+
+test "a night doesn't attend the core hours of its own date's morning" {
+  expect assess(workday("15:00-14:30")).missed_core == spans_of("10:00-12:00 14:00-15:00")
+}
+
+test "more than 24 hours can be outside a date's outer hours" {
+  longest = assess(workday("00:00-24:00 23:59-23:58"))
+  expect (longest.credited, longest.uncredited) == (13 * 60, 35 * 60 - 2)
+}

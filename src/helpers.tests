@@ -9,6 +9,15 @@ pub fn span_of(text: Str) -> Span { Span.read(text) else panic("that isn't a spa
 // Reads spans with spaces between them.
 pub fn spans_of(text: Str) -> List<Span> { text.words().map(word => span_of(word)) }
 
+// Minutes from 1440 on are the next morning's.
+pub fn has_minute(spans: [Span], minute: Int) -> Bool {
+  spans.any(span => if span.start < span.end {
+    span.start <= minute < span.end
+  } else {
+    span.start <= minute < 1440 or 0 <= minute - 1440 < span.end
+  })
+}
+
 // Reads a day of 2027, such as 03-31. March 1 is a Monday.
 pub fn on(text: Str) -> Date { Date.parse("2027-{text}") else panic("that isn't a date") }
 

@@ -162,8 +162,8 @@ test "a wrong timesheet exits with 1, and prints no statement or advice" with sc
       == refused("can't pay 1551 minutes on 2027-03-17, when the balance is 1550")
     expect run_command(command, input: mina.replace(`"2027-03-17",`, `"2027-03-16",`))
       == refused("2027-03-17 has worked spans, but is after `through`")
-    expect run_command(command, input: mina.replace("13:00-24:00", "13:00-02:00")) == refused(
-      `"days.2027-03-11.worked[1], line 32": must be a span within one day, such as 09:00-17:30 or 22:00-24:00`
+    expect run_command(command, input: mina.replace("13:00-24:00", "13:00-26:00")) == refused(
+      `"days.2027-03-11.worked[1], line 32": must be a span such as 09:00-17:30 or 22:00-24:00, or 22:00-03:00 for a night's work`
     )
   })
 }
@@ -171,8 +171,8 @@ test "a wrong timesheet exits with 1, and prints no statement or advice" with sc
 test "an error in an entry names its date, even in JSON that's on one line" with scenarios {
   (entry, message) = each(
     (
-      `"worked": ["13:00-12:00"]`,
-      `"days.2027-03-11.worked[0]": must be a span within one day, such as 09:00-17:30 or 22:00-24:00`,
+      `"worked": ["13:00-13:00"]`,
+      `"days.2027-03-11.worked[0]": must be a span such as 09:00-17:30 or 22:00-24:00, or 22:00-03:00 for a night's work`,
     ),
     (
       `"wroked": []`,
@@ -341,7 +341,7 @@ test "a team is refused for the first file that suggest refuses, with its reason
   slips: List<Text> = [
     mina_with(`"2027-03-23": {"off": ["12:00-24:00"]}`),
     mina.replace(`"paid": 120`, `"paid": 1551`),
-    mina.replace("13:00-24:00", "13:00-02:00"),
+    mina.replace("13:00-24:00", "13:00-26:00"),
   ]
   ben = slips[each(0..3)]
   cho = each(mina, slips[0], slips[2], mina.replace(`"2027-03-17",`, `"2027-03-18",`))

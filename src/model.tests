@@ -2,6 +2,7 @@
 import time { Date }
 import ./advice { Advice, DayOff, Loss, Outlook, UnclearBooking, UncoveredPayout, suggest }
 import ./bank { Lot, Overdrawn }
+import ./helpers { has_minute }
 import ./span { Span }
 import ./statement { Line, Statement, Totals, statements }
 import ./story { Crew, Plan, Story, after, weekday_duty }
@@ -92,10 +93,6 @@ fn Model.midnight(edit self, today: Date) -> (Int, Int) {
   (expired, over_cap)
 }
 
-fn has_minute(spans: [Span], minute: Int) -> Bool {
-  spans.any(span => span.start <= minute < span.end)
-}
-
 fn duty_on(sheet: Timesheet, date: Date) -> Duty {
   if sheet.days.get(date) is some(entry) and entry.duty is some(duty) { return duty }
   weekday_duty(sheet.policy.week, date)
@@ -114,12 +111,12 @@ fn Model.live(edit self, sheet: Timesheet, date: Date) -> Outcome {
   outer = outer_hours_on(sheet, date)
   Duty { target, core } = duty_on(sheet, date)
   var day = Outcome { date, target, is_crunch, used: target, paid: entry.paid }
-  for minute in 0..1440 {
+  for minute in 0..2880 {
     if not has_minute(entry.worked, minute) {
       if has_minute(core, minute) and not entry.day_off and not has_minute(entry.off, minute) {
         day.missed.push(minute)
       }
-    } else if minute < outer.start or minute >= outer.end {
+    } else if not has_minute([outer], minute) {
       day.uncredited += 1
     } else {
       day.credited += 1

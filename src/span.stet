@@ -1,29 +1,41 @@
-// Stretches of time within one calendar day, such as 09:00-12:30.
+// Stretches of time that start on a date, such as 09:00-12:30, or the night 13:00-03:00. Minutes
+// are numbered from the start of that date, so those of the next morning begin at 1440.
 
 pub const minutes_per_day = 24 * 60
 
 // Minutes since midnight, by the clock on the wall.
 pub type ClockTime = Int where 0 <= it <= minutes_per_day
 
-// Includes the minute that begins at `start`, but not the one that begins at `end`.
-pub data Span { start: ClockTime, end: ClockTime } where start < end
+// Includes the minute that begins at `start`, but not the one that begins at `end`. A night has
+// an `end` that's earlier on the clock, and ends on the next morning.
+pub data Span { start: ClockTime, end: ClockTime } where start != end and start < minutes_per_day
+
+pub type DaySpan = Span
+  where it.start < it.end, "must be a span within one day, such as 09:00-17:30 or 22:00-24:00"
 
 pub const whole_day = Span { start: 0, end: minutes_per_day }
 
-pub fn Span.minutes(self) -> Int { @end - @start }
+pub fn Span.is_night(self) -> Bool { @end < @start }
+
+// The number of the first minute after the span.
+fn Span.finish(self) -> Int {
+  if @is_night() { @end + minutes_per_day } else { @end }
+}
+
+pub fn Span.minutes(self) -> Int { @finish() - @start }
 
 pub Span is Shown {
   fn text(self) -> Text { "{clock_text(@start)}-{clock_text(@end)}" }
 }
 
 pub Span is FromText {
-  misfit = "must be a span within one day, such as 09:00-17:30 or 22:00-24:00"
+  misfit = "must be a span such as 09:00-17:30 or 22:00-24:00, or 22:00-03:00 for a night's work"
 
   fn read(text: Str) -> Span? {
     (first, second) = text.cut('-')
     start = try read_clock(first)
     end = try read_clock(try second)
-    if start < end { Span { start, end } } else { none }
+    if start != end and start < minutes_per_day { Span { start, end } } else { none }
   }
 }
 
@@ -38,14 +50,19 @@ fn read_clock(text: Str) -> ClockTime? {
   ClockTime.of(hour * 60 + minute)
 }
 
+// Claims use this in place of the code's `finish`.
+pub spec fn end_of(span: Span) -> Int {
+  if span.start < span.end { span.end } else { 24 * 60 + span.end }
+}
+
 pub spec fn covers(spans: [Span], minute: Int) -> Bool {
-  any span in spans { span.start <= minute < span.end }
+  any span in spans { span.start <= minute < end_of(span) }
 }
 
 // The spans are in order, and no two share a minute.
 pub spec fn are_apart(spans: [Span]) -> Bool {
   every later in 0..spans.size {
-    every sooner in 0..later { spans[sooner].end <= spans[later].start }
+    every sooner in 0..later { end_of(spans[sooner]) <= spans[later].start }
   }
 }
 
@@ -60,7 +77,7 @@ pub spec fn covered_count(spans: [Span], start: Int, end: Int) -> Int {
 
 // Returns the parts of `period` that no span covers, in order. The spans may be in any order, and
 // may overlap.
-pub fn gaps(period: Span, spans: [Span]) -> List<Span> {
+pub fn gaps(period: DaySpan, spans: [Span]) -> List<Span> {
   claim every minute: Int {
     covers(result, minute) == (period.start <= minute < period.end and not covers(spans, minute))
   }
@@ -72,7 +89,7 @@ pub fn gaps(period: Span, spans: [Span]) -> List<Span> {
   sorted = spans.sorted_by(span => span.start)
   var found = List<Span>(), reached = period.start
   for at, span in sorted {
-    invariant every done in sorted[..at] { min(done.end, period.end) <= reached }
+    invariant every done in sorted[..at] { min(end_of(done), period.end) <= reached }
     invariant every minute: Int {
       covers(found, minute) == (period.start <= minute < reached and not covers(spans, minute))
     }
@@ -81,7 +98,7 @@ pub fn gaps(period: Span, spans: [Span]) -> List<Span> {
       == reached - period.start - covered_count(spans, period.start, reached)
 
     gap_end = max(reached, min(span.start, period.end))
-    span_end = max(reached, min(span.end, period.end))
+    span_end = max(reached, min(span.finish(), period.end))
 
     // The gap adds no covered minutes, and the span then adds each of its own.
     proof count_of_gap(spans, period.start, reached, gap_end)
@@ -95,20 +112,47 @@ pub fn gaps(period: Span, spans: [Span]) -> List<Span> {
   found
 }
 
+// The time on the next morning at which the last night ends, or 0 if there's none.
+pub fn morning_end(spans: [Span]) -> ClockTime {
+  claim every minute: Int {
+    if minute >= 24 * 60 { covers(spans, minute) == (minute < 24 * 60 + result) }
+  }
+
+  var latest: ClockTime = 0
+  for span in spans {
+    if span.is_night() { latest = max(latest, span.end) }
+  }
+
+  latest
+}
+
 // Counts a minute once, however many spans it's in.
 pub fn minutes_within(period: Span, spans: [Span]) -> Int {
-  claim result == covered_count(spans, period.start, period.end)
+  claim result == covered_count(spans, period.start, end_of(period))
 
-  period.minutes() - gaps(period, spans).sum(gap => gap.minutes())
+  minutes_between(period.start, period.finish(), spans)
+}
+
+pub fn minutes_between(start: ClockTime, end: Int, spans: [Span]) -> Int {
+  claim result == covered_count(spans, start, end)
+
+  day_end = min(end, minutes_per_day)
+  next_morning = min(end - day_end, morning_end(spans))
+  if day_end <= start { return next_morning }
+  same_day = Span { start, end: day_end }
+  same_day.minutes() - gaps(same_day, spans).sum(gap => gap.minutes()) + next_morning
 }
 
 pub fn all_within(period: Span, spans: [Span]) -> Bool {
   claim result == every minute: Int {
-    if covers(spans, minute) { period.start <= minute < period.end }
+    if covers(spans, minute) { period.start <= minute < end_of(period) }
   }
 
-  prove every span in spans { covers(spans, span.start) and covers(spans, span.end - 1) }
-  spans.all(span => period.start <= span.start and span.end <= period.end)
+  prove every span in spans {
+    covers(spans, span.start) and covers(spans, end_of(span) - 1)
+  }
+
+  spans.all(span => period.start <= span.start and span.finish() <= period.finish())
 }
 
 proof fn count_of_gap(spans: [Span], start: Int, middle: Int, end: Int) {

@@ -3,7 +3,7 @@ import time { Date }
 import ./attendance { DayMinutes }
 import ./bank { Lot, Overdrawn }
 import ./helpers { sheet_for, span_of, spans_of }
-import ./span { Span }
+import ./span { DaySpan, Span }
 import ./statement { statements }
 import ./team { Cover }
 import ./timesheet { Duty, Entry, Opening, Timesheet, Week }
@@ -15,13 +15,17 @@ type Amount = Int where 1 <= it <= 1500
 type Ordinary = Int where -600 <= it <= 1500
 
 // Generated spans crowd around midnight, so these place more of them in the working day.
-type Stretch = exactly(Span) | morning | midday | afternoon | daytime
+type Stretch = exactly(DaySpan) | morning | midday | afternoon | daytime
+
+// Work and the crunch outer hours may also run past midnight.
+type Shift = by_day(Stretch) | exactly(Span) | night | night_and_morning | small_hours
 
 // What's asked of a day.
 data Demand { target: DayMinutes, core: List<Stretch> }
 
 type Event =
-  | work(List<Stretch>)
+  | work(List<Shift>)
+  | crunch_work(List<Shift>)
   | long_day
   | crunch_day
   | off(List<Stretch>)
@@ -33,7 +37,7 @@ type Event =
   | pay(Amount)
 
 // Whatever is left out is as in `sheet_for`.
-data Terms { week: [Demand?; 7]?, outer_hours: Stretch?, crunch_outer_hours: Stretch? }
+data Terms { week: [Demand?; 7]?, outer_hours: Stretch?, crunch_outer_hours: Shift? }
 
 // Weeks around a leap day, with events that may also fall after the last day.
 pub type Story {
@@ -66,6 +70,16 @@ fn Stretch.span(self) -> Span {
     :midday => span_of("11:00-14:30")
     :afternoon => span_of("14:30-19:00")
     :daytime => span_of("08:00-22:00")
+  }
+}
+
+fn Shift.span(self) -> Span {
+  match self {
+    :by_day(stretch) => stretch.span()
+    :exactly(span) => span
+    :night => span_of("13:00-03:00")
+    :night_and_morning => span_of("20:00-10:30")
+    :small_hours => span_of("01:00-07:30")
   }
 }
 
@@ -227,7 +241,7 @@ fn overlap(first: Span, second: Span) -> Span? {
 fn Event.apply(self, edit sheet: Timesheet, date: Date) {
   var entry = sheet.days.swap_remove(date) else Entry {}
   match self {
-    :work(stretches) => entry.worked = spans(stretches)
+    :work(shifts) | :crunch_work(shifts) => entry.worked = shifts.map(shift => shift.span())
     :long_day | :crunch_day => entry.worked = spans_of("10:30-13:00 13:30-23:30")
     :off(stretches) => entry = Entry {
       ..entry,
@@ -242,7 +256,7 @@ fn Event.apply(self, edit sheet: Timesheet, date: Date) {
     :pay(minutes) => entry.paid = minutes / 10
   }
 
-  if self is :crunch_day { sheet.crunch_dates.add(date) }
+  if self is :crunch_day | :crunch_work(_) { sheet.crunch_dates.add(date) }
   if date > sheet.through { entry.worked = [] }
   sheet.days[date] = entry
 }

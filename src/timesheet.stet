@@ -4,7 +4,7 @@ import system
 import time { Date }
 import ./attendance { DayMinutes, Workday }
 import ./bank { Lot, Minutes, SignedMinutes, count_earned }
-import ./span { Span, whole_day }
+import ./span { DaySpan, Span, whole_day }
 
 pub data Timesheet {
   tester: Text,
@@ -18,7 +18,7 @@ pub data Timesheet {
 
 pub data Policy {
   week: Week,
-  outer_hours: Span,
+  outer_hours: DaySpan,
   crunch_outer_hours: Span? = none,  // Replaces `outer_hours` on crunch dates.
   carryover_cap: Minutes,
   crunch_lasts_days: Size,  // A lot expires this many days after the day it's earned.
@@ -36,6 +36,7 @@ pub data Week {
 }
 
 pub data Duty { target: DayMinutes, core: List<Span> = [] }
+  where core.all(span => not span.is_night()), "a `core` span can't end before it starts"
 
 pub data Opening { ordinary: SignedMinutes = 0, lots: List<Lot> = [] }
 
@@ -45,7 +46,7 @@ pub data Entry {
   day_off: Bool = false,  // Approved time off for all of it.
   duty: Duty? = none,     // Replaces the weekday's duty, as on a holiday or a sick day.
   paid: Minutes = 0,
-}
+} where off.all(span => not span.is_night()), "an `off` span can't end before it starts"
 
 pub Timesheet is Json
 

@@ -109,7 +109,9 @@ test "a repeated opening lot is named as that, even if it has expired" {
 const wrong_entries: List<Text> = [
   `null`,
   `{"wroked": []}`,
-  `{"worked": ["09:00-10:00", "13:00-12:00"]}`,
+  `{"worked": ["09:00-10:00", "13:00-13:00"]}`,
+  `{"off": ["09:00-10:00", "13:00-12:00"]}`,
+  `{"duty": {"target": 0, "core": ["13:00-12:00"]}}`,
   `{"worked": ["\ud800"]}`,
   `{"off": "09:00-10:00"}`,
   `{"day_off": 1}`,
@@ -137,5 +139,21 @@ test "whatever is wrong in an entry, the error has that date, no other, and the 
       and "{e}".contains("{date}")
       and not sound.any(other => "{e}".contains("{other}"))
       and "{e}".ends_with(e.reason)
+  }
+}
+
+test "only worked spans and the crunch outer hours may end on the next morning" {
+  night = each("22:00-03:00", "22:00-00:00")
+  crunch_hours = "\"crunch_outer_hours\": \"{night}\", \"outer_hours\""
+  text = source.replace("09:00-19:00", night).replace(`"outer_hours"`, crunch_hours)
+  day = Timesheet.from_json(text).workday(on("03-01"))
+  expect day.worked == spans_of(night) and day.outer_hours == span_of(night)
+
+  for wrong in [
+    source.replace("10:00-16:00", night),
+    source.replace("07:00-20:00", night),
+    source.replace(`"day_off"`, "\"off\": [\"{night}\"], \"day_off\""),
+  ] {
+    expect Timesheet.from_json(wrong) fails json.Error { .. }
   }
 }
