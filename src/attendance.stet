@@ -1,6 +1,6 @@
 // Sets one day's work against what was asked of it.
 import ./span {
-  Span, are_apart, covered_count, covers, end_of, gaps, minutes_between, minutes_per_day,
+  DaySpans, Span, are_apart, covered_count, covers, end_of, gaps, minutes_between, minutes_per_day,
   minutes_within, whole_day,
 }
 
@@ -11,12 +11,12 @@ pub type WorkedMinutes = Int where 0 <= it <= 2 * minutes_per_day
 
 pub data Workday {
   target: DayMinutes,
-  core: List<Span>,
+  core: DaySpans,
   outer_hours: Span,
   is_crunch: Bool,
   worked: List<Span>,
-  off: List<Span>,  // Approved time off, which excuses core hours.
-} where core.all(span => not span.is_night()) and off.all(span => not span.is_night())
+  off: DaySpans,  // Approved time off, which excuses core hours.
+}
 
 pub data Attendance {
   credited: DayMinutes,       // Worked within the outer hours.

@@ -13,9 +13,13 @@ pub data Span { start: ClockTime, end: ClockTime } where start != end and start 
 pub type DaySpan = Span
   where it.start < it.end, "must be a span within one day, such as 09:00-17:30 or 22:00-24:00"
 
+pub type DaySpans = List<Span>
+  where it.all(span => span.start < span.end),
+    "must be spans within one day, such as 09:00-17:30 or 22:00-24:00"
+
 pub const whole_day = Span { start: 0, end: minutes_per_day }
 
-pub fn Span.is_night(self) -> Bool { @end < @start }
+fn Span.is_night(self) -> Bool { @end < @start }
 
 // The number of the first minute after the span.
 fn Span.finish(self) -> Int {

@@ -4,7 +4,7 @@ import system
 import time { Date }
 import ./attendance { DayMinutes, Workday }
 import ./bank { Lot, Minutes, SignedMinutes, count_earned }
-import ./span { DaySpan, Span, whole_day }
+import ./span { DaySpan, DaySpans, Span, whole_day }
 
 pub data Timesheet {
   tester: Text,
@@ -35,18 +35,17 @@ pub data Week {
   sunday: Duty? = none,
 }
 
-pub data Duty { target: DayMinutes, core: List<Span> = [] }
-  where core.all(span => not span.is_night()), "a `core` span can't end before it starts"
+pub data Duty { target: DayMinutes, core: DaySpans = [] }
 
 pub data Opening { ordinary: SignedMinutes = 0, lots: List<Lot> = [] }
 
 pub data Entry {
   worked: List<Span> = [],
-  off: List<Span> = [],   // Approved time off for part of the day.
+  off: DaySpans = [],     // Approved time off for part of the day.
   day_off: Bool = false,  // Approved time off for all of it.
   duty: Duty? = none,     // Replaces the weekday's duty, as on a holiday or a sick day.
   paid: Minutes = 0,
-} where off.all(span => not span.is_night()), "an `off` span can't end before it starts"
+}
 
 pub Timesheet is Json
 
