@@ -2,8 +2,10 @@
 import tasks
 import server/scenarios { CommandResult, run_command, start_command, write_file }
 import ./advice { Advice, Loss, UncoveredPayout }
-import ./helpers { on }
+import ./bank { Lot }
+import ./helpers { on, spans_of }
 import ./statement { Statement }
+import ./timesheet { Entry, Opening }
 
 const mina: Str = embed "../examples/mina.json"
 const mina_statement: Str = embed "../examples/mina-statement.txt"
@@ -389,6 +391,156 @@ test "a name can't send commands to the terminal from a roster or a clash" with 
     expect printed.stdout.contains("[2J 8:00") and not printed.stdout.has(27)
     clash = run_team("--cover 0 x.json x.json")
     expect clash.stderr.contains("[2J") and not clash.stderr.has(27)
+  })
+}
+
+// Mina's timesheet, with crunch outer hours that last until 04:00.
+const late_mina: Text = mina.replace("07:00-24:00", "07:00-04:00")
+
+// Replaces the spans that were worked on a date. The new ones have spaces between them.
+fn with_work(date: Str, worked: Str, source: Str = late_mina) -> Text {
+  start = "\"2027-{date}\": \{\"worked\": "
+  (before, some(entry)) = source.cut_text(start) else panic("that date has no work")
+  (_, some(rest)) = entry.cut(']') else panic("that list has no end")
+  "{before}{start}[\"{worked.replace(" ", `", "`)}\"]{rest}"
+}
+
+// The lines that a command prints, with a single space between words.
+fn printed_rows(arguments: Str, input: Str) -> List<Text> {
+  printed = run_command(arguments, input: input)
+  expect printed.exit_code == 0
+  printed.stdout.lines().map(line => line.words().list().join(" "))
+}
+
+test "outer hours that pass midnight change nothing until work does" with scenarios {
+  input = each(late_mina, with_work("03-11", "09:00-12:30 13:00-00:00"))
+  with_tool(() => {
+    expect run_command("statement -", input: input) == CommandResult { stdout: mina_statement }
+    expect run_command("suggest -", input: input) == CommandResult { stdout: mina_advice }
+  })
+}
+
+test "an approved night goes into its date's lot, and is advised on" with scenarios {
+  input = with_work("03-11", "09:00-12:30 13:00-03:00")
+  with_tool(() => {
+    rows = printed_rows("statement -", input)
+    expect rows.has("Thu 2027-03-11 8:00 17:30 34:20 9:30 earned in crunch")
+    expect rows.has("Fri 2027-03-12 8:00 8:00 34:20")
+    expect rows.has("Closing balance 26:50")
+    expect rows.has("Crunch of 2027-03-11 9:30 use by 2027-04-10")
+
+    advice = printed_rows("suggest -", input)
+    expect advice.has("At risk: 16:50")
+    expect advice[7..11] == [
+      "Suggested time off: 16:50",
+      "Thu 2027-03-18 8:00 whole day",
+      "Tue 2027-03-23 8:00 whole day",
+      "Wed 2027-03-24 0:50 part of the day",
+    ]
+  })
+}
+
+test "a team's plan counts a night's credit" with scenarios {
+  input = with_work("03-11", "09:00-12:30 13:00-03:00")
+  with_tool(() => {
+    write_file("ben.json", late_mina.replace("Mina", "Ben"))
+    expect printed_rows("team --cover 1 ben.json -", input)[3..9] == [
+      "Thu 2027-03-18 1 1 Mina 8:00",
+      "Tue 2027-03-23 1 1 Ben 8:00",
+      "Wed 2027-03-24 1 1 Mina 8:00",
+      "Thu 2027-03-25 1 1 Ben 5:50",
+      "Fri 2027-03-26 1 1 Mina 0:50",
+      "",
+    ]
+  })
+}
+
+test "a night's end beyond the outer hours is shown on the date that it starts" with scenarios {
+  (source, figures, closing) = each(
+    (late_mina, "8:00 39:20 8:00 earned in crunch; 1:30", "25:50"),
+    (Text(mina), "4:00 35:20 4:00 earned in crunch; 5:30", "21:50"),
+  )
+  with_tool(() => {
+    rows = printed_rows("statement -", with_work("03-13", "20:00-05:30", source))
+    expect rows.has("Sat 2027-03-13 0:00 {figures} outside the outer hours")
+    expect not rows.any(row => row.contains("2027-03-14"))
+    expect rows.has("Closing balance {closing}")
+  })
+}
+
+test "a night doesn't get the next date's crunch approval" with scenarios {
+  with_tool(() => {
+    rows = printed_rows("statement -", with_work("03-12", "09:00-12:30 13:00-01:00"))
+    expect rows.has("Fri 2027-03-12 8:00 10:30 33:50 2:30 earned; 5:00 outside the outer hours")
+    expect rows.has("Sat 2027-03-13 0:00 6:00 39:50 6:00 earned in crunch")
+    expect rows.has("Closing balance 26:20")
+  })
+}
+
+test "a night erases no missed core hours" with scenarios {
+  notes = "missed core 10:00-12:00; missed core 14:00-15:00; 3:00 earned in crunch"
+  with_tool(() => {
+    rows = printed_rows("statement -", with_work("03-11", "15:00-02:00"))
+    expect rows.has("Thu 2027-03-11 8:00 11:00 27:50 {notes}")
+    expect rows.has("Closing balance 20:20")
+  })
+}
+
+test "a night on the last day of a month and of the timesheet stays in that month" {
+  last = on("03-31")
+  sheet = Timesheet {
+    ..Timesheet.from_json(late_mina),
+    from: last,
+    through: last,
+    opening: Opening {},
+    crunch_dates: Set.of([last]),
+    days: Map.of_pairs([(last, Entry { worked: spans_of("10:00-02:00") })]),
+  }
+
+  months = statements(sheet)
+  expect months.size == 1 and months[0].lines.map(line => line.attendance.credited) == [16 * 60]
+  expect months[0].closing.lots == [Lot { earned: last, expires: on("04-30"), minutes: 480 }]
+  expect suggest(sheet).days_off.map(day => (day.date, Int(day.minutes))) == [(on("04-01"), 480)]
+}
+
+test "outer hours that pass midnight leave out their own date's early morning" with scenarios {
+  booked = late_mina.replace(`"days": {`, `"days": {"2027-03-22": {"off": ["01:00-02:00"]},`)
+  with_tool(() => {
+    expect printed_rows("statement -", with_work("03-13", "01:00-03:00 10:00-16:00"))
+      .has("Sat 2027-03-13 0:00 6:00 37:20 6:00 earned in crunch; 2:00 outside the outer hours")
+    expect run_command("statement -", input: booked) == CommandResult { stdout: mina_statement }
+    expect run_command("suggest -", input: booked) == refused(
+      "2027-03-22 has time off outside its outer hours, 07:00-04:00; "
+        + "give just the time that would have been worked"
+    )
+    expect suggest(Timesheet.from_json(booked.replace("01:00-02:00", "20:00-24:00")))
+      == advice_with(`"2027-03-22": {"off": ["20:00-24:00"]}`)
+  })
+}
+
+test "a worked span with equal ends, a start at 24:00 or a later end is refused" with scenarios {
+  input = with_work("03-11", each("09:00-09:00", "00:00-00:00", "24:00-03:00", "22:00-27:00"))
+  with_tool(() => {
+    expect run_command("statement -", input: input) == refused(
+      `"days.2027-03-11.worked[0], line 32": must be a span such as 09:00-17:30 or 22:00-24:00, `
+        + "or 22:00-03:00 for a night's work"
+    )
+  })
+}
+
+test "time off, core hours and the usual outer hours can't be a night" with scenarios {
+  (right, wrong, message) = each(
+    (
+      `"13:00-24:00"]`,
+      `"13:00-24:00"], "off": ["22:00-03:00"]`,
+      `"days.2027-03-11.off, line 32": must be spans`,
+    ),
+    ("10:00-12:00", "22:00-03:00", `"policy.week.monday.core": must be spans`),
+    ("07:00-20:00", "22:00-03:00", `"policy.outer_hours": must be a span`),
+  )
+  with_tool(() => {
+    expect run_command("statement -", input: late_mina.replace(right, wrong))
+      == refused("{message} within one day, such as 09:00-17:30 or 22:00-24:00")
   })
 }
 
