@@ -15,6 +15,9 @@ data Token { lot: Int, earned: Date, expires: Date }
 // The crunch minute that's next to be drawn is at the end of the list.
 data Model { ordinary: Int, crunch: List<Token>, cap: Int, lots_seen: Int = 0 }
 
+// The minutes that have been worked so far, and credited, numbered along the whole calendar.
+data Counted { worked: Set<Int> = Set(), credited: Set<Int> = Set() }
+
 // What a day comes to.
 data Outcome {
   date: Date,
@@ -105,7 +108,7 @@ fn outer_hours_on(sheet: Timesheet, date: Date) -> Span {
   if sheet.crunch_dates.has(date) { sheet.policy.crunch_outer_hours else usual } else { usual }
 }
 
-fn Model.live(edit self, sheet: Timesheet, date: Date) -> Outcome {
+fn Model.live(edit self, sheet: Timesheet, date: Date, edit counted: Counted) -> Outcome {
   entry = sheet.days.get(date) else Entry {}
   is_crunch = sheet.crunch_dates.has(date)
   outer = outer_hours_on(sheet, date)
@@ -116,9 +119,17 @@ fn Model.live(edit self, sheet: Timesheet, date: Date) -> Outcome {
       if has_minute(core, minute) and not entry.day_off and not has_minute(entry.off, minute) {
         day.missed.push(minute)
       }
-    } else if not has_minute([outer], minute) {
-      day.uncredited += 1
-    } else {
+
+      continue
+    }
+
+    moment = date.day_number() * 1440 + minute
+    is_repeated = counted.worked.has(moment)
+    counted.worked.add(moment)
+    if not has_minute([outer], minute) {
+      if not is_repeated { day.uncredited += 1 }
+    } else if not counted.credited.has(moment) {
+      counted.credited.add(moment)
       day.credited += 1
       if day.used > 0 {
         day.used -= 1
@@ -160,8 +171,9 @@ data Month {
 // Lives through the whole timesheet. It fails as the library should if a payout is too large.
 fn Model.months(edit self, sheet: Timesheet) -> List<Month> {
   var months = List<Month>(), opening = @holdings(), days = List<Outcome>()
+  var counted = Counted {}
   for date in sheet.from.through(sheet.through) {
-    days.push(@live(sheet, date))
+    days.push(@live(sheet, date, edit counted))
     if date < sheet.through and after(date, 1).day != 1 { continue }
     totals = Totals {
       earned_ordinary: days.sum(day => day.ordinary),

@@ -130,14 +130,18 @@ pub fn morning_end(spans: [Span]) -> ClockTime {
   latest
 }
 
-// Counts a minute once, however many spans it's in.
-pub fn minutes_within(period: Span, spans: [Span]) -> Int {
-  claim result == covered_count(spans, period.start, end_of(period))
+// Counts a minute once, however many spans it's in. Those before `from` are left out.
+pub fn minutes_within(period: Span, spans: [Span], from: ClockTime = 0) -> Int {
+  claim result == covered_count(spans, max(period.start, from), end_of(period))
 
-  minutes_between(period.start, period.finish(), spans)
+  minutes_between(max(period.start, from), period.finish(), spans)
 }
 
-pub fn minutes_between(start: ClockTime, end: Int, spans: [Span]) -> Int {
+pub fn minutes_outside(period: Span, spans: [Span], from: ClockTime = 0) -> Int {
+  minutes_between(from, 2 * minutes_per_day, spans) - minutes_within(period, spans, from)
+}
+
+fn minutes_between(start: ClockTime, end: Int, spans: [Span]) -> Int {
   claim result == covered_count(spans, start, end)
 
   day_end = min(end, minutes_per_day)

@@ -183,7 +183,7 @@ fn post_day(edit bank: Bank, sheet: Timesheet, date: Date) -> Line {
 
   cap = sheet.policy.carryover_cap
   day = sheet.workday(date)
-  attendance = assess(day)
+  attendance = assess(day, sheet.night_before(date))
   bank.earn_ordinary(attendance.earned_ordinary)
   if attendance.earned_crunch > 0 {
     expires = date.plus_days(sheet.policy.crunch_lasts_days)

@@ -1,5 +1,6 @@
 import ./bank { Overdrawn }
-import ./helpers { lot_of, on, sheet_for, spans_of, work_weekdays }
+import ./helpers { has_minute, lot_of, on, sheet_for, span_of, spans_of, work_weekdays }
+import ./span { DaySpan, Span }
 import ./story { Story, after }
 import ./timesheet { Entry, Mistake, Opening }
 
@@ -72,6 +73,74 @@ test "the calendar's last day has a statement, but a lot can't outlast it" {
   expect statements(sheet)[0].closing.total() == 60
   sheet.crunch_dates.add(last)
   expect statements(sheet) fails ExpiryOutOfRange { .. }
+}
+
+// Thursday, March 11 is a crunch date with outer hours until 04:00, and Friday isn't one.
+fn night_and_next_day(night: Str, next: Str) -> List<Attendance> {
+  var sheet = sheet_for("03-11", "03-12")
+  sheet.policy.crunch_outer_hours = span_of("07:00-04:00")
+  sheet.crunch_dates.add(on("03-11"))
+  sheet.days[on("03-11")] = Entry { worked: spans_of(night) }
+  sheet.days[on("03-12")] = Entry { worked: spans_of(next) }
+  statements(sheet)[0].lines.map(line => line.attendance)
+}
+
+test "a night does nothing toward the next date's target or core hours" {
+  friday = night_and_next_day("20:00-17:00", "")[1]
+  expect friday.used == 480 and friday.missed_core == spans_of("10:00-12:00 14:00-16:00")
+}
+
+test "a morning that repeats the night isn't shown again as outside the outer hours" {
+  days = night_and_next_day("20:00-05:00", "00:00-05:30")
+  expect days.map(day => day.credited) == [480, 0]
+  expect days.map(day => day.uncredited) == [60, 30]
+}
+
+test "a night's uncredited end takes nothing from the next date's own work" {
+  days = night_and_next_day("20:00-11:00", "09:00-17:00")
+  expect (days[0].credited, days[0].uncredited) == (480, 420)
+  expect days[1] == night_and_next_day("", "09:00-17:00")[1]
+}
+
+test "a minute that two dates could credit goes to the night, even across a month's end" {
+  var sheet = sheet_for("03-31", "04-01")
+  sheet.policy.crunch_outer_hours = span_of("12:00-11:00")
+  sheet.crunch_dates.add(on("03-31"))
+  sheet.days[on("03-31")] = Entry { worked: spans_of("20:00-10:30") }
+  sheet.days[on("04-01")] = Entry { worked: spans_of("09:00-17:00") }
+  days = statements(sheet).map(month => month.lines[0].attendance)
+  expect days.map(day => day.credited) == [870, 390]
+  expect days[1].uncredited == 0 and days[1].missed_core.is_empty()
+}
+
+test "each minute within a date's outer hours is credited once, however the nights overlap" (
+  days: [(List<Span>, Bool); 3],
+  outer_hours: DaySpan,
+  crunch_outer_hours: Span,
+) {
+  var sheet = sheet_for("03-01", "03-03"), minutes = Set<Int>()
+  sheet.policy.outer_hours = outer_hours
+  sheet.policy.crunch_outer_hours = crunch_outer_hours
+  for at, (worked, is_crunch) in days {
+    sheet.days[after(sheet.from, at)] = Entry { worked }
+    if is_crunch { sheet.crunch_dates.add(after(sheet.from, at)) }
+    hours = if is_crunch { crunch_outer_hours } else { outer_hours }
+    for minute in 0..2880 {
+      if has_minute(worked, minute) and has_minute([hours], minute) {
+        minutes.add(at * 1440 + minute)
+      }
+    }
+  }
+
+  expect statements(sheet)[0].lines.sum(line => line.attendance.credited) == minutes.size
+}
+
+test "the calendar's first and last days can each have a night" {
+  date = each(Date { year: 0, month: 1, day: 1 }, Date { year: 9999, month: 12, day: 31 })
+  var sheet = Timesheet { ..sheet_for("03-01", "03-01"), from: date, through: date }
+  sheet.days[date] = Entry { worked: [Span { start: 19 * 60, end: 3 * 60 }] }
+  day = statements(sheet)[0].lines[0].attendance
+  expect (day.credited, day.uncredited) == (60, 420)
 }
 
 test "opening lots are refused just when two share a date, whatever their amounts and expiry" (

@@ -26,6 +26,7 @@ data Demand { target: DayMinutes, core: List<Stretch> }
 type Event =
   | work(List<Shift>)
   | crunch_work(List<Shift>)
+  | overnight(Shift, Shift)  // A crunch night, and the next date's work.
   | long_day
   | crunch_day
   | off(List<Stretch>)
@@ -242,6 +243,10 @@ fn Event.apply(self, edit sheet: Timesheet, date: Date) {
   var entry = sheet.days.swap_remove(date) else Entry {}
   match self {
     :work(shifts) | :crunch_work(shifts) => entry.worked = shifts.map(shift => shift.span())
+    :overnight(first, next) => {
+      entry.worked = [first.span()]
+      Event.work([next]).apply(edit sheet, after(date, 1))
+    }
     :long_day | :crunch_day => entry.worked = spans_of("10:30-13:00 13:30-23:30")
     :off(stretches) => entry = Entry {
       ..entry,
@@ -256,7 +261,7 @@ fn Event.apply(self, edit sheet: Timesheet, date: Date) {
     :pay(minutes) => entry.paid = minutes / 10
   }
 
-  if self is :crunch_day | :crunch_work(_) { sheet.crunch_dates.add(date) }
+  if self is :crunch_day | :crunch_work(_) | :overnight(_, _) { sheet.crunch_dates.add(date) }
   if date > sheet.through { entry.worked = [] }
   sheet.days[date] = entry
 }

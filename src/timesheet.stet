@@ -2,9 +2,9 @@
 import json { Json }
 import system
 import time { Date }
-import ./attendance { DayMinutes, Workday }
+import ./attendance { DayMinutes, LastNight, Workday }
 import ./bank { Lot, Minutes, SignedMinutes, count_earned }
-import ./span { DaySpan, DaySpans, Span, whole_day }
+import ./span { DaySpan, DaySpans, Span, morning_end, whole_day }
 
 pub data Timesheet {
   tester: Text,
@@ -186,6 +186,14 @@ pub fn Timesheet.workday(self, date: Date) -> Workday {
     worked: entry.worked,
     off: if entry.day_off { [whole_day] } else { entry.off },
   }
+}
+
+pub fn Timesheet.night_before(self, date: Date) -> LastNight {
+  eve = date.plus_days(-1) else return LastNight {}
+  entry = @days.get(eve) else return LastNight {}
+  worked_until = morning_end(entry.worked)
+  outer_hours = @policy.outer_hours_on(@crunch_dates.has(eve))
+  LastNight { worked_until, credited_until: min(worked_until, morning_end([outer_hours])) }
 }
 
 fn Policy.outer_hours_on(self, is_crunch: Bool) -> Span {
