@@ -144,6 +144,7 @@ pub fn minutes_outside(period: Span, spans: [Span], from: ClockTime = 0) -> Int 
 fn minutes_between(start: ClockTime, end: Int, spans: [Span]) -> Int {
   claim result == covered_count(spans, start, end)
 
+  if spans.is_empty() { return 0 }
   day_end = min(end, minutes_per_day)
   next_morning = min(end - day_end, morning_end(spans))
   if day_end <= start { return next_morning }
