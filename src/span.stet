@@ -147,6 +147,15 @@ fn minutes_between(start: ClockTime, end: Int, spans: [Span]) -> Int {
   if spans.is_empty() { return 0 }
   day_end = min(end, minutes_per_day)
   next_morning = min(end - day_end, morning_end(spans))
+
+  // Every night covers the next morning from its start, so together they cover one run of it.
+  prove if end > day_end {
+    covered_count(spans, start, end) == covered_count(spans, start, day_end) + next_morning
+  } by {
+    count_of_run(spans, start, day_end, day_end + next_morning)
+    count_of_gap(spans, start, day_end + next_morning, end)
+  }
+
   if day_end <= start { return next_morning }
   same_day = Span { start, end: day_end }
   same_day.minutes() - gaps(same_day, spans).sum(gap => gap.minutes()) + next_morning

@@ -7,6 +7,7 @@ import ./bank {
 }
 import ./statement_rules as rules
 import ./timesheet { Timesheet, can_open_on, has_sound_dates }
+import ./work_rules
 
 pub data Line {
   date: Date,
@@ -183,7 +184,10 @@ fn post_day(edit bank: Bank, sheet: Timesheet, date: Date) -> Line {
 
   cap = sheet.policy.carryover_cap
   day = sheet.workday(date)
-  attendance = assess(day, sheet.night_before(date))
+  last_night = sheet.night_before(date)
+  attendance = assess(day, last_night)
+  proof work_rules.count_credited_from(sheet, date, last_night.credited_until, 48 * 60)
+  proof work_rules.count_uncredited_from(sheet, date, last_night.worked_until, 48 * 60)
   bank.earn_ordinary(attendance.earned_ordinary)
   if attendance.earned_crunch > 0 {
     expires = date.plus_days(sheet.policy.crunch_lasts_days)

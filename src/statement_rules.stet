@@ -2,22 +2,22 @@
 // they judge.
 import time { Date, epoch_day }
 import ./bank { Bank, Forfeit, at_risk, balance, comes_from, count_earned, expiring_by, month_end }
-import ./span { are_apart, covered_count, covers, end_of }
+import ./span { are_apart, covers }
 import ./statement { Line, Statement, Totals }
-import ./timesheet { Timesheet, duty_on, off_on, outer_hours_for, paid_on, worked_on }
+import ./timesheet { Timesheet, duty_on, off_on, paid_on, worked_on }
+import ./work_rules { credited_count, uncredited_count }
 
 // The line reports what the timesheet says about its date.
 pub spec fn matches_timesheet(line: Line, sheet: Timesheet) -> Bool {
   day = line.attendance
   duty = duty_on(sheet, line.date)
   worked = worked_on(sheet, line.date)
-  outer_hours = outer_hours_for(sheet, line.date)
   surplus = max(day.credited - duty.target, 0)
   line.target == duty.target
     and line.is_crunch == sheet.crunch_dates.has(line.date)
     and line.paid == paid_on(sheet, line.date)
-    and day.credited == covered_count(worked, outer_hours.start, end_of(outer_hours))
-    and day.credited + day.uncredited == covered_count(worked, 0, 48 * 60)
+    and day.credited == credited_count(sheet, line.date, 48 * 60)
+    and day.uncredited == uncredited_count(sheet, line.date, 48 * 60)
     and day.earned_crunch == (if line.is_crunch { surplus } else { 0 })
     and day.earned_ordinary == (if line.is_crunch { 0 } else { surplus })
     and day.used == max(duty.target - day.credited, 0)
@@ -133,9 +133,7 @@ pub spec fn is_statement_of(month: Statement, sheet: Timesheet) -> Bool {
 
 // The minutes by which the day's credited work is above its target, or below it if negative.
 spec fn net_minutes(sheet: Timesheet, date: Date) -> Int {
-  outer_hours = outer_hours_for(sheet, date)
-  covered_count(worked_on(sheet, date), outer_hours.start, end_of(outer_hours))
-    - duty_on(sheet, date).target
+  credited_count(sheet, date, 48 * 60) - duty_on(sheet, date).target
 }
 
 pub spec fn overdraws(before: Bank, sheet: Timesheet, date: Date) -> Bool {

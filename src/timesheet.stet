@@ -5,6 +5,7 @@ import time { Date }
 import ./attendance { DayMinutes, LastNight, Workday }
 import ./bank { Lot, Minutes, SignedMinutes, count_earned }
 import ./span { DaySpan, DaySpans, Span, morning_end, whole_day }
+import ./work_rules { was_worked, was_worked_within }
 
 pub data Timesheet {
   tester: Text,
@@ -189,6 +190,14 @@ pub fn Timesheet.workday(self, date: Date) -> Workday {
 }
 
 pub fn Timesheet.night_before(self, date: Date) -> LastNight {
+  claim every minute in 0..48 * 60 {
+    was_worked(self, date, minute) == (minute < result.worked_until)
+  }
+
+  claim every minute in 0..48 * 60 {
+    was_worked_within(self, date, minute) == (minute < result.credited_until)
+  }
+
   eve = date.plus_days(-1) else return LastNight {}
   entry = @days.get(eve) else return LastNight {}
   worked_until = morning_end(entry.worked)
