@@ -151,9 +151,6 @@ fn minutes_between(start: ClockTime, end: Int, spans: [Span]) -> Int {
   // Every night covers the next morning from its start, so together they cover one run of it.
   prove if end > day_end {
     covered_count(spans, start, end) == covered_count(spans, start, day_end) + next_morning
-  } by {
-    count_of_run(spans, start, day_end, day_end + next_morning)
-    count_of_gap(spans, start, day_end + next_morning, end)
   }
 
   if day_end <= start { return next_morning }
