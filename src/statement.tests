@@ -75,6 +75,17 @@ test "the calendar's last day has a statement, but a lot can't outlast it" {
   expect statements(sheet) fails ExpiryOutOfRange { .. }
 }
 
+test "a night's credit makes up any time owed, and the rest expires with its date's lot" {
+  var sheet = sheet_for("03-13", "03-14")
+  (owed, lasts) = (each(0, 45), each(0, 1))
+  sheet.opening.ordinary = -owed
+  sheet.policy.crunch_lasts_days = lasts
+  sheet.policy.crunch_outer_hours = span_of("07:00-04:00")
+  sheet.crunch_dates.add(on("03-13"))
+  sheet.days[on("03-13")] = Entry { worked: spans_of("22:00-03:00") }
+  expect statements(sheet)[0].lines[lasts].forfeit.expired == 300 - owed
+}
+
 // Thursday, March 11 is a crunch date with outer hours until 04:00, and Friday isn't one.
 fn night_and_next_day(night: Str, next: Str) -> List<Attendance> {
   var sheet = sheet_for("03-11", "03-12")

@@ -29,6 +29,12 @@ grep -q '^Closing balance  *32559:00$' out
 "$PROGRAM" suggest career.json > out
 grep -q '^At risk: 32559:00$' out
 
+# The same career with no rest at all. Each night repeats nearly all of the next date's own work.
+sed -e 's/"09:00-11:00"/"00:00-24:00", "23:59-23:58"/' \
+  -e 's/"outer_hours"/"crunch_outer_hours": "07:00-06:00", &/' career.json > nights.json
+"$PROGRAM" statement nights.json --month 2048-12 > out
+grep -q "^Closing balance  *$((17532 * 23 - 2505)):00\$" out
+
 # The same career with its last 47 years as plans. The first year leaves 677:00, so an hour's payout
 # on each of the other 17,167 days is covered just 677 times.
 sed -e 's/"through": "2048/"through": "2001/' \
