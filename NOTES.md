@@ -16,7 +16,7 @@
 10. In a team's plan, every date with suggested time off still has its cover at work. Rules 7 and 8 hold of my advice there too.
 11. In a team's plan, I lose credit only if no free time of mine up to then could be spared. None can be on a short date, even if I'm already away for part of it.
 12. With no cover needed, my advice in a team's plan is just what `suggest` gives.
-13. What I earn on an approved night goes into that date's lot, and expires with it.
+13. What I earn on an approved night goes into that date's lot, and expires with it. Like any credit, it first makes up time that I owe.
 14. A timesheet that was accepted before nights could be written gets the same answers.
 
 ## Other rules

@@ -68,7 +68,7 @@ The exit code is 0 even if a date is short. It's 1 if `suggest` would refuse a t
 
 ## The timesheet
 
-A timesheet is one tester's JSON file, such as [examples/mina.json](examples/mina.json). Amounts are whole minutes. A span is written `"09:00-12:30"`, and lies within one date, so split a night at `24:00`.
+A timesheet is one tester's JSON file, such as [examples/mina.json](examples/mina.json). Amounts are whole minutes. A span is written `"09:00-12:30"`, and lies within one date unless it's [a night](#writing-a-night).
 
 | Field | Meaning |
 |-|-|
@@ -76,7 +76,7 @@ A timesheet is one tester's JSON file, such as [examples/mina.json](examples/min
 | `from`, `through` | The first and last days to account for. Entries for later days are plans, which only `suggest` and `team` read. |
 | `policy.week` | For each weekday that's worked, its `target` and any `core` spans. |
 | `policy.outer_hours` | The span in which work earns credit. |
-| `policy.crunch_outer_hours` | Optional. Replaces that span on crunch dates. |
+| `policy.crunch_outer_hours` | Optional. Replaces that span on crunch dates, and may end on the next morning. |
 | `policy.carryover_cap` | The most ordinary credit that's kept when a month ends. |
 | `policy.crunch_lasts_days` | A lot can be used through this many days after the day it's earned. |
 | `opening` | Optional. The `ordinary` balance and the `lots` to start with, each earned on a different date. A statement's `closing` has the same form. |
@@ -85,12 +85,24 @@ A timesheet is one tester's JSON file, such as [examples/mina.json](examples/min
 
 | In an entry | Meaning |
 |-|-|
-| `worked` | The spans that were worked, without breaks. |
+| `worked` | The spans that were worked, without breaks. They may end on the next morning. |
 | `off`, `day_off` | Approved time off, as spans or as `true` for the whole day. It excuses core hours. In a plan, give just the time that would have been worked. |
 | `duty` | A `target` and `core` in place of the weekday's. For a holiday or a sick day, write `{"target": 0}`. |
 | `paid` | Credit to pay out that day. |
 
 `suggest` refuses a timesheet if an entry after `through` has an `off` span with any minute outside that date's outer hours, unless the entry has `"day_off": true`. It names the earliest such date. A booking within the outer hours still counts in full, up to the day's target. So `12:00-20:00` counts as 8:00, and if you work that morning you use less, and can lose credit that the advice didn't list.
+
+### Writing a night
+
+A `worked` span, or `crunch_outer_hours`, that ends earlier on the clock than it starts ends on the next morning. With `"crunch_outer_hours": "07:00-04:00"`, this crunch date has 17:30 credited:
+
+    "2027-03-11": {"worked": ["09:00-12:30", "13:00-03:00"]}
+
+A night is the work of the date on which it starts, and is shown on that date's line. It has that date's target, outer hours and crunch approval, and does nothing toward the next date's target or core hours. If the next date's own spans repeat part of it, those minutes are credited only once.
+
+- `22:00-00:00` means `22:00-24:00`. A span with equal ends, or that starts at `24:00`, is refused. So is a `core`, `off` or `outer_hours` span that ends before it starts.
+- `00:00-03:00` means the morning of the date that it's written under. So work that resumes after a break past midnight goes under the next date, and has that date's rules.
+- Outer hours of `07:00-04:00` don't take in the crunch date's own early morning, for work or for a planned booking.
 
 [NOTES.md](NOTES.md) has the finer rules.
 
@@ -113,7 +125,9 @@ fn main() {
 
 For a team, make an `advice.Outlook` of each timesheet, which fails if `suggest` would. Then pass the list to `team.plan_team`, as in `plan_team(sheets.map(sheet => Outlook(sheet)), Cover { usual: 2 })`. It fails with a `Clash` if two timesheets differ in `through` or have the same `tester`.
 
-Beneath those, `attendance.assess` judges one day, and `bank.Bank` holds the credit.
+A `Span` holds clock times in minutes, so the night `13:00-03:00` is `Span { start: 13 * 60, end: 3 * 60 }`. The types of `core`, `off` and `outer_hours` don't allow one.
+
+Beneath those, `attendance.assess` judges one day, and `bank.Bank` holds the credit. Pass `assess` the timesheet's `night_before(date)` too, so that it leaves out the minutes that were already counted.
 
 ## What's proved, and what's only tested
 
@@ -124,7 +138,8 @@ The proofs start from a `Timesheet` record and end at the records that `statemen
 - In every statement, the opening balance plus the minutes earned, less those used, paid and forfeited, is the closing balance. Each of those totals is the sum of the statement's lines. The first opens with the timesheet's balance, and each later one with the closing balance before it.
 - There's a statement for each calendar month, and exactly one line for each date from `from` to `through`, in order. A line has that date's target, crunch approval and payout, and a date's own `duty` replaces its weekday's.
 - A minute of that date's core hours is missed exactly when it's neither worked nor approved as time off, and it's listed once. Work at any other time doesn't change that.
-- Each minute worked within that date's outer hours is credited once, and any other worked minute is shown as uncredited. What's above the target is crunch credit on a crunch date, and ordinary credit on any other.
+- Each minute worked within that date's outer hours, before midnight or after, is credited once, unless the night before was credited with it. Any minute worked outside them is shown as uncredited, unless the night before has it too. What's above the target is crunch credit on a crunch date, and ordinary credit on any other.
+- A minute that's written under two dates is credited exactly once if either has it within its outer hours. In a timesheet with no nights, a date's credited and uncredited minutes come from its own spans alone.
 - Time off, payouts and an opening balance that owes time all draw first on the credit that expires soonest. That includes ordinary credit above the cap, which expires with the month.
 - A new lot expires `crunch_lasts_days` after the day it's earned, and no lot's dates change. What's forfeited is just what's left of the lots whose last day has come, and at a month's end the ordinary credit above the cap.
 - The lots in a closing balance are ones that the next day's timesheet accepts as its opening lots. No two were earned on the same date.
@@ -165,4 +180,4 @@ Those claims work out the future by a short formula, `gone_by`. The bank is prov
 
 That an error in an entry names its date is tested on generated files. The rest of reading and writing JSON, `--month`, the team's options, which files a refusal names and the exit codes are tested by examples alone.
 
-**Checked at run time:** the ranges of a timesheet's numbers as it's read, and that sums don't overflow. It isn't proved that the program never panics, though it's tested on damaged input.
+**Checked at run time:** the ranges of a timesheet's numbers and which of its spans may be nights, as it's read, and that sums don't overflow. It isn't proved that the program never panics, though it's tested on damaged input.
