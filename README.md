@@ -131,17 +131,19 @@ Beneath those, `attendance.assess` judges one day, and `bank.Bank` holds the cre
 
 ## What's proved, and what's only tested
 
-The proofs start from a `Timesheet` record and end at the records that `statements`, `suggest` and `plan_team` return. They cover every call that returns. src/statement_rules.stet, src/advice_rules.stet and src/team_rules.stet say exactly what's claimed.
+The proofs start from one `Timesheet` record for each tester, and end at the records that `statements`, `suggest` and `plan_team` return. Reading the file and printing the answer are only tested. src/statement_rules.stet, src/advice_rules.stet and src/team_rules.stet say exactly what's claimed.
 
 **Proved of the statements:**
 
 - In every statement, the opening balance plus the minutes earned, less those used, paid and forfeited, is the closing balance. Each of those totals is the sum of the statement's lines. The first opens with the timesheet's balance, and each later one with the closing balance before it.
 - There's a statement for each calendar month, and exactly one line for each date from `from` to `through`, in order. A line has that date's target, crunch approval and payout, and a date's own `duty` replaces its weekday's.
-- A minute of that date's core hours is missed exactly when it's neither worked nor approved as time off, and it's listed once. Work at any other time doesn't change that.
-- Each minute worked within that date's outer hours, before midnight or after, is credited once, unless the night before was credited with it. Any minute worked outside them is shown as uncredited, unless the night before has it too. What's above the target is crunch credit on a crunch date, and ordinary credit on any other.
-- A minute that's written under two dates is credited exactly once if either has it within its outer hours. In a timesheet with no nights, a date's credited and uncredited minutes come from its own spans alone.
+- A minute of core hours is missed exactly when that date's own entry has it neither as worked nor as time off, and it's listed once. Work at any other time doesn't change that. Nor does the night before, even if it runs on through those hours.
+- A worked minute is credited once if it's within the outer hours of the date that it's written under, and is otherwise shown as outside them. That includes a night's minutes after midnight.
+- The exception is a minute that's both in a night and in the next date's spans. It's credited only to the first of the two dates whose outer hours take it in, and only the night's line can show it as outside. If the two dates are in separate timesheets, it can be credited twice.
+- A shortfall against the target uses credit. What's above the target is crunch credit on a crunch date, and ordinary credit on any other. Either kind first makes up time that's owed.
 - Time off, payouts and an opening balance that owes time all draw first on the credit that expires soonest. That includes ordinary credit above the cap, which expires with the month.
-- A new lot expires `crunch_lasts_days` after the day it's earned, and no lot's dates change. What's forfeited is just what's left of the lots whose last day has come, and at a month's end the ordinary credit above the cap.
+- A date's crunch credit, its night's included, expires `crunch_lasts_days` after that date, and no lot's dates change.
+- What's forfeited is just what's left of the lots whose last day has come, and at a month's end the ordinary credit above the cap.
 - The lots in a closing balance are ones that the next day's timesheet accepts as its opening lots. No two were earned on the same date.
 - Nobody who ends a day owing time lost credit or was paid that day.
 - A day is refused exactly when its payout is more than the balance, or its lot would expire after the year 9999.
@@ -149,26 +151,26 @@ The proofs start from a `Timesheet` record and end at the records that `statemen
 
 **Proved of the advice.** It assumes that booked time off uses its whole length, up to the day's target, that the rest of each future target is worked exactly, and that every planned payout is made in full. If less is spent, or more is earned, credit can be lost that the advice didn't list.
 
-- There's advice for just the timesheets that have statements and no `off` span after `through` with a minute outside that date's outer hours, apart from entries with `day_off`. That the refusal names the earliest such date is only tested.
+- Advice is refused just when the statements are, or when a planned `off` span has a minute outside its date's outer hours and the entry isn't a `day_off`. That the refusal names the earliest such date is only tested.
 - A suggested day off is after `through`, isn't a crunch date, and takes no more of that day's target than is still unbooked.
-- The two lists have every loss, on its date: without the days off, and with them.
+- Every loss is listed on its date, both what's at risk without the days off and what's still lost with them.
 - The days off cost only credit that would be lost. Once the last loss is past, the balance is the same whether or not they were taken.
-- No other choice of free time loses less.
-- The warnings are just the planned payouts above zero that are more than the balance they'd meet, however far ahead. They're in order of date, each with its amount and that balance.
+- No other choice of time off loses less, if it too avoids crunch dates.
+- A planned payout gets a warning just when the balance wouldn't cover it, however far ahead it is. The warnings are in order of date, each with its amount and that balance.
 - The same payouts are covered whether or not the days off are taken.
 
-Those claims work out the future by a short formula, `gone_by`. The bank is proved to follow it when no extra time is taken off. That later statements bear the advice out, with the days off and without them, is only tested. That includes their refusing first the first payout that's warned of, and none if there's no warning.
+These rules are proved of a forecast, the formula `gone_by`, and not of the statements that come later. It's only tested that those statements bear the advice out, with the days off and without them: they show the same losses, and the first payout that they refuse, if any, is the first that was warned of.
 
-**Proved of a team's plan,** with the same assumptions and the same formula:
+**Proved of a team's plan,** with the same assumptions and the same forecast:
 
 - There's a plan just when every timesheet would get advice, all have the same `through`, and no two have the same `tester`.
 - Every date with suggested time off still has its cover at work.
 - Each tester's advice keeps the rules above for days off, losses and payouts, apart from losing the least. So their time off is time that they'd otherwise work, and costs only credit that they'd otherwise lose.
-- A tester loses credit only if they take off all their free time up to then, on every date when the others at work are enough for the cover.
+- A tester loses credit only if, up to then, they've been given all their free time on every date when they could be spared. Whether they could depends on who else was given that date, so another plan may lose less.
 - With no cover needed on any date, everyone's advice is just what `suggest` gives.
 - `lost_to_cover` is what the tester still loses, less what they'd still lose with their own `suggest`.
 - The roster has just the rows described above, in order. Each has that date's cover, and the number at work and who's off by the testers' advice.
-- A day's places go in order of rank, and then of the files. That the rank is by the soonest loss, and then the most to lose, is only tested.
+- When more testers want a date than can be spared, they're put in order, and nobody who'd be at work is let go ahead of their turn. That the order is the right one (the soonest loss, then the most to lose, then the first file) is only tested.
 
 **Only tested,** on generated timesheets and by examples:
 
@@ -180,4 +182,4 @@ Those claims work out the future by a short formula, `gone_by`. The bank is prov
 
 That an error in an entry names its date is tested on generated files. The rest of reading and writing JSON, `--month`, the team's options, which files a refusal names and the exit codes are tested by examples alone.
 
-**Checked at run time:** the ranges of a timesheet's numbers and which of its spans may be nights, as it's read, and that sums don't overflow. It isn't proved that the program never panics, though it's tested on damaged input.
+**Checked at run time:** the ranges of a timesheet's numbers and which of its spans may be nights, as it's read, and that sums don't overflow. It isn't proved that the program always finishes or never panics, though it's tested on damaged input.
