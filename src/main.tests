@@ -5,7 +5,7 @@ import ./advice { Advice, Loss, UncoveredPayout }
 import ./bank { Lot }
 import ./helpers { on, spans_of }
 import ./statement { Statement }
-import ./timesheet { Entry, Opening }
+import ./timesheet { Entry, Mistake, Opening }
 
 const mina: Str = embed "../examples/mina.json"
 const mina_statement: Str = embed "../examples/mina-statement.txt"
@@ -541,6 +541,33 @@ test "time off, core hours and the usual outer hours can't be a night" with scen
   with_tool(() => {
     expect run_command("statement -", input: late_mina.replace(right, wrong))
       == refused("{message} within one day, such as 09:00-17:30 or 22:00-24:00")
+  })
+}
+
+// Every command refuses the timesheet with this message, and so does the library.
+fn expect_mistake(input: Str, message: Str) {
+  write_file("wrong.json", input)
+  expect run_command("statement wrong.json") == refused(message)
+  expect run_command("suggest wrong.json") == refused(message)
+  expect run_command("team --cover 1 wrong.json") == refused("wrong.json: {message}")
+  expect statements(Timesheet.from_json(input)) fails Mistake(mistake) and "{mistake}" == message
+}
+
+test "an hour that's worked under two dates is refused" with scenarios {
+  input = with_work("03-12", "07:00-15:00", with_work("03-11", "20:00-08:00"))
+  with_tool(() => {
+    expect_mistake(input, "07:00-08:00 on 2027-03-12 is also worked in the night of 2027-03-11")
+  })
+}
+
+test "the next date's work may begin just as the night ends" with scenarios {
+  input = with_work("03-12", "08:00-16:00", with_work("03-11", "20:00-08:00"))
+  with_tool(() => {
+    rows = printed_rows("statement -", input)
+    notes = "missed core 10:00-12:00; missed core 14:00-16:00; 4:00 outside the outer hours"
+    expect rows.has("Thu 2027-03-11 8:00 8:00 24:50 {notes}")
+    expect rows.has("Fri 2027-03-12 8:00 8:00 24:50")
+    expect rows.has("Closing balance 17:20")
   })
 }
 
