@@ -59,6 +59,7 @@ pub ExpiryOutOfRange is Shown {
 // Returns a statement for each month, in order. There's always at least one.
 pub fn statements(sheet: Timesheet) -> List<Statement> {
   claim if not has_sound_dates(sheet) { fails }
+  claim if succeeds { work_rules.has_each_minute_once(sheet) }
   claim if has_sound_dates(sheet) and rules.has_nothing_to_refuse(sheet) { succeeds }
   claim if succeeds {
     result[0].opening == Bank(sheet.opening.ordinary, sheet.opening.lots)

@@ -1,8 +1,19 @@
 // Which of a date's worked minutes count. Only claims use these, and they're kept apart from the
 // code that they judge. A minute is numbered from the start of the date that it's written under.
-import time { Date }
+import time { Date, epoch_day }
 import ./span { covered_count, covers, end_of }
 import ./timesheet { Timesheet, outer_hours_for, worked_on }
+
+// The date's entry has this `moment`, which is a minute that's numbered along the whole calendar.
+spec fn has_moment(sheet: Timesheet, date: Date, moment: Int) -> Bool {
+  covers(worked_on(sheet, date), moment - 24 * 60 * epoch_day(date))
+}
+
+pub spec fn has_each_minute_once(sheet: Timesheet) -> Bool {
+  every first: Date, second: Date, moment: Int {
+    if has_moment(sheet, first, moment) and has_moment(sheet, second, moment) { first == second }
+  }
+}
 
 pub spec fn is_worked_within(sheet: Timesheet, date: Date, minute: Int) -> Bool {
   hours = outer_hours_for(sheet, date)
