@@ -1,13 +1,13 @@
 # Notes
 
 ## Open questions about the spec
-- Which date should get a minute that's written twice, in a night and again under the next date, as with `13:00-03:00` and then `02:00-10:00`? Read literally, the ticket credits it to both, which breaks rule 4. For now the night gets it if it's within the night's outer hours, and otherwise the next date does if it's within its own. Refusing such a timesheet would keep the rule too.
+None.
 
 ## Rules that must always hold
 1. My opening balance plus the minutes I earned, less those used, paid and forfeited, is exactly my closing balance.
 2. My time off draws first on the credit that expires soonest.
 3. Extra evening work never erases a core period that I missed.
-4. Each minute that I work within the outer hours counts once, and no other minute counts. Only approved dates earn crunch credit.
+4. Each minute that I work within the outer hours counts once, and no other minute counts. No minute is shown under two dates. Only approved dates earn crunch credit.
 5. I lose only crunch credit whose last day has ended, and ordinary credit above the cap when a month ends. I never lose credit while I owe time.
 6. I'm never paid for credit that I don't have.
 7. A suggested day off is one that I'd otherwise work, and it costs me only credit that I'd otherwise lose.
@@ -17,7 +17,7 @@
 11. In a team's plan, I lose credit only if no free time of mine up to then could be spared. None can be on a short date, even if I'm already away for part of it.
 12. With no cover needed, my advice in a team's plan is just what `suggest` gives.
 13. What I earn on an approved night goes into that date's lot, and expires with it. Like any credit, it first makes up time that I owe.
-14. A timesheet that was accepted before nights could be written gets the same answers.
+14. A timesheet that was accepted before, and still is, gets the same figures.
 
 ## Other rules
 - Ordinary credit above the cap counts as credit that expires, since it's lost when the month ends. So time off draws on lots that expire by the month's last day, then on ordinary credit above the cap, then on later lots, and last on the ordinary credit that carries over.
@@ -26,7 +26,7 @@
 - Minutes are paid only when the manager records a payout. Expired lots and credit above the cap are forfeited, and never paid by themselves.
 - A working day with no record is an absence: it uses the day's target, and its core hours are missed.
 - A crunch date before `from` is ignored, so that one list can serve many timesheets.
-- A minute that's both in a night and in the next date's own spans is credited once, to the first of the two dates whose outer hours take it in. Only the night's line can show it as outside the outer hours, which it does even if the next date credits it. The next date's span still attends that date's core hours.
+- A refusal for a minute under two dates names the first such night in the file, and the first stretch that they share.
 - A timesheet knows nothing of a night before `from`, so it can't tell if its first morning repeats the end of the last timesheet's night.
 - Only `worked` and `crunch_outer_hours` may end at `00:00`. In `core`, `off` and `outer_hours` that's an end before the start, so write `24:00`.
 - Overlapping worked spans count once. Times are by the wall clock, with no allowance for clock changes.

@@ -98,7 +98,7 @@ A `worked` span, or `crunch_outer_hours`, that ends earlier on the clock than it
 
     "2027-03-11": {"worked": ["09:00-12:30", "13:00-03:00"]}
 
-A night is the work of the date on which it starts, and is shown on that date's line. It has that date's target, outer hours and crunch approval, and does nothing toward the next date's target or core hours. If the next date's own spans repeat part of it, those minutes are credited only once.
+A night is the work of the date on which it starts, and is shown on that date's line. It has that date's target, outer hours and crunch approval, and does nothing toward the next date's target or core hours. If the next date's own spans repeat any minute of it, the timesheet is refused. Spans that only touch are fine, and overlaps within one entry count once.
 
 - `22:00-00:00` means `22:00-24:00`. A span with equal ends, or that starts at `24:00`, is refused. So is a `core`, `off` or `outer_hours` span that ends before it starts.
 - `00:00-03:00` means the morning of the date that it's written under. So work that resumes after a break past midnight goes under the next date, and has that date's rules.
@@ -127,7 +127,7 @@ For a team, make an `advice.Outlook` of each timesheet, which fails if `suggest`
 
 A `Span` holds clock times in minutes, so the night `13:00-03:00` is `Span { start: 13 * 60, end: 3 * 60 }`. The types of `core`, `off` and `outer_hours` don't allow one.
 
-Beneath those, `attendance.assess` judges one day, and `bank.Bank` holds the credit. Pass `assess` the timesheet's `night_before(date)` too, so that it leaves out the minutes that were already counted.
+Beneath those, `attendance.assess` judges one day, and `bank.Bank` holds the credit.
 
 ## What's proved, and what's only tested
 
@@ -139,7 +139,7 @@ The proofs start from one `Timesheet` record for each tester, and end at the rec
 - There's a statement for each calendar month, and exactly one line for each date from `from` to `through`, in order. A line has that date's target, crunch approval and payout, and a date's own `duty` replaces its weekday's.
 - A minute of core hours is missed exactly when that date's own entry has it neither as worked nor as time off, and it's listed once. Work at any other time doesn't change that. Nor does the night before, even if it runs on through those hours.
 - A worked minute is credited once if it's within the outer hours of the date that it's written under, and is otherwise shown as outside them. That includes a night's minutes after midnight.
-- The exception is a minute that's both in a night and in the next date's spans. It's credited only to the first of the two dates whose outer hours take it in, and only the night's line can show it as outside. If the two dates are in separate timesheets, it can be credited twice.
+- No accepted timesheet has the same worked minute under two dates.
 - A shortfall against the target uses credit. What's above the target is crunch credit on a crunch date, and ordinary credit on any other. Either kind first makes up time that's owed.
 - Time off, payouts and an opening balance that owes time all draw first on the credit that expires soonest. That includes ordinary credit above the cap, which expires with the month.
 - A date's crunch credit, its night's included, expires `crunch_lasts_days` after that date, and no lot's dates change.
@@ -147,7 +147,7 @@ The proofs start from one `Timesheet` record for each tester, and end at the rec
 - The lots in a closing balance are ones that the next day's timesheet accepts as its opening lots. No two were earned on the same date.
 - Nobody who ends a day owing time lost credit or was paid that day.
 - A day is refused exactly when its payout is more than the balance, or its lot would expire after the year 9999.
-- A timesheet is refused if it has an entry before `from`, work after `through`, two opening lots earned on one date, or an opening lot that expired before `from` or wasn't earned before it. Otherwise it's accepted, if it has no payouts and no lot that would expire after 9999.
+- A timesheet is refused if it has an entry before `from`, work after `through`, a minute under two dates, two opening lots earned on one date, or an opening lot that expired before `from` or wasn't earned before it. Otherwise it's accepted, if it has no payouts and no lot that would expire after 9999.
 
 **Proved of the advice.** It assumes that booked time off uses its whole length, up to the day's target, that the rest of each future target is worked exactly, and that every planned payout is made in full. If less is spent, or more is earned, credit can be lost that the advice didn't list.
 

@@ -1,7 +1,7 @@
 // Sets one day's work against what was asked of it.
 import ./span {
-  ClockTime, DaySpans, Span, are_apart, covered_count, covers, end_of, gaps, minutes_outside,
-  minutes_per_day, minutes_within, whole_day,
+  DaySpans, Span, are_apart, covered_count, covers, end_of, gaps, minutes_covered, minutes_per_day,
+  minutes_within, whole_day,
 }
 
 pub type DayMinutes = Int where 0 <= it <= minutes_per_day
@@ -18,10 +18,6 @@ pub data Workday {
   off: DaySpans,  // Approved time off, which excuses core hours.
 }
 
-// How far into a date's morning the night before was worked, and how far it was credited. The
-// date's own spans may repeat those minutes, which mustn't count again.
-pub data LastNight { worked_until: ClockTime = 0, credited_until: ClockTime = 0 }
-
 pub data Attendance {
   credited: DayMinutes,       // Worked within the outer hours.
   uncredited: WorkedMinutes,  // Worked outside them.
@@ -31,13 +27,9 @@ pub data Attendance {
   missed_core: List<Span>,
 }
 
-pub fn assess(day: Workday, last_night: LastNight = LastNight {}) -> Attendance {
-  spec opens = day.outer_hours.start
-  spec closes = end_of(day.outer_hours)
-  claim result.credited == covered_count(day.worked, max(opens, last_night.credited_until), closes)
-  claim result.uncredited
-    == covered_count(day.worked, last_night.worked_until, 48 * 60)
-      - covered_count(day.worked, max(opens, last_night.worked_until), closes)
+pub fn assess(day: Workday) -> Attendance {
+  claim result.credited == covered_count(day.worked, day.outer_hours.start, end_of(day.outer_hours))
+  claim result.credited + result.uncredited == covered_count(day.worked, 0, 48 * 60)
   claim result.earned_ordinary + result.earned_crunch == max(result.credited - day.target, 0)
   claim result.used == max(day.target - result.credited, 0)
   claim if day.is_crunch { result.earned_ordinary == 0 } else { result.earned_crunch == 0 }
@@ -51,11 +43,11 @@ pub fn assess(day: Workday, last_night: LastNight = LastNight {}) -> Attendance 
   // No missed minute is listed twice.
   claim are_apart(result.missed_core)
 
-  credited = minutes_within(day.outer_hours, day.worked, from: last_night.credited_until)
+  credited = minutes_within(day.outer_hours, day.worked)
   surplus = max(credited - day.target, 0)
   Attendance {
     credited,
-    uncredited: minutes_outside(day.outer_hours, day.worked, from: last_night.worked_until),
+    uncredited: minutes_covered(day.worked) - credited,
     earned_ordinary: if day.is_crunch { 0 } else { surplus },
     earned_crunch: if day.is_crunch { surplus } else { 0 },
     used: max(day.target - credited, 0),

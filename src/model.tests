@@ -7,16 +7,13 @@ import ./span { Span }
 import ./statement { Line, Statement, Totals, statements }
 import ./story { Crew, Plan, Story, after, weekday_duty }
 import ./team { Cover, RosterDay, TeamPlan, TesterAdvice, TimeOff, plan_team }
-import ./timesheet { Duty, Entry, Opening, Timesheet }
+import ./timesheet { Duty, Entry, Mistake, Opening, Timesheet }
 
 // One minute of crunch credit. Lots are numbered in the order that they reach the bank.
 data Token { lot: Int, earned: Date, expires: Date }
 
 // The crunch minute that's next to be drawn is at the end of the list.
 data Model { ordinary: Int, crunch: List<Token>, cap: Int, lots_seen: Int = 0 }
-
-// The minutes that have been worked so far, and credited, numbered along the whole calendar.
-data Counted { worked: Set<Int> = Set(), credited: Set<Int> = Set() }
 
 // What a day comes to.
 data Outcome {
@@ -108,7 +105,7 @@ fn outer_hours_on(sheet: Timesheet, date: Date) -> Span {
   if sheet.crunch_dates.has(date) { sheet.policy.crunch_outer_hours else usual } else { usual }
 }
 
-fn Model.live(edit self, sheet: Timesheet, date: Date, edit counted: Counted) -> Outcome {
+fn Model.live(edit self, sheet: Timesheet, date: Date) -> Outcome {
   entry = sheet.days.get(date) else Entry {}
   is_crunch = sheet.crunch_dates.has(date)
   outer = outer_hours_on(sheet, date)
@@ -123,13 +120,9 @@ fn Model.live(edit self, sheet: Timesheet, date: Date, edit counted: Counted) ->
       continue
     }
 
-    moment = date.day_number() * 1440 + minute
-    is_repeated = counted.worked.has(moment)
-    counted.worked.add(moment)
     if not has_minute([outer], minute) {
-      if not is_repeated { day.uncredited += 1 }
-    } else if not counted.credited.has(moment) {
-      counted.credited.add(moment)
+      day.uncredited += 1
+    } else {
       day.credited += 1
       if day.used > 0 {
         day.used -= 1
@@ -171,9 +164,8 @@ data Month {
 // Lives through the whole timesheet. It fails as the library should if a payout is too large.
 fn Model.months(edit self, sheet: Timesheet) -> List<Month> {
   var months = List<Month>(), opening = @holdings(), days = List<Outcome>()
-  var counted = Counted {}
   for date in sheet.from.through(sheet.through) {
-    days.push(@live(sheet, date, edit counted))
+    days.push(@live(sheet, date))
     if date < sheet.through and after(date, 1).day != 1 { continue }
     totals = Totals {
       earned_ordinary: days.sum(day => day.ordinary),
@@ -229,8 +221,27 @@ fn month_of(statement: Statement) -> Month {
   }
 }
 
+fn has_mistake(sheet: Timesheet) -> Bool {
+  var moments = Set<Int>()
+  for date, entry in sheet.days {
+    for minute in 0..2880 {
+      if not has_minute(entry.worked, minute) { continue }
+      moment = date.day_number() * 1440 + minute
+      if moments.has(moment) { return true }
+      moments.add(moment)
+    }
+  }
+
+  false
+}
+
 test "statements agree with the model" (story: Story) {
-  sheet = story.sheet()
+  var sheet = story.draft()
+  if has_mistake(sheet) {
+    expect statements(sheet) fails Mistake(_)
+    sheet = story.sheet()
+  }
+
   var model = Model.open(sheet)
   expected = model.months(sheet) catch refusal {
     expect statements(sheet) fails Overdrawn(actual) and actual == refusal

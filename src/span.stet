@@ -116,8 +116,26 @@ pub fn gaps(period: DaySpan, spans: [Span]) -> List<Span> {
   found
 }
 
+// Returns the parts of a date, up to its midnight, that both lists cover.
+pub fn overlaps(first: [Span], second: [Span]) -> List<Span> {
+  claim every minute: Int {
+    covers(result, minute)
+      == (minute < 24 * 60 and covers(first, minute) and covers(second, minute))
+  }
+
+  gaps(whole_day, gaps(whole_day, first) + gaps(whole_day, second))
+}
+
+// Returns what the spans cover of the next date, as that date would write it.
+pub fn past_midnight(spans: [Span]) -> List<Span> {
+  claim every minute in 0..24 * 60 { covers(result, minute) == covers(spans, 24 * 60 + minute) }
+
+  end = morning_end(spans)
+  if end == 0 { [] } else { [Span { start: 0, end }] }
+}
+
 // The time on the next morning at which the last night ends, or 0 if there's none.
-pub fn morning_end(spans: [Span]) -> ClockTime {
+fn morning_end(spans: [Span]) -> ClockTime {
   claim every minute: Int {
     if minute >= 24 * 60 { covers(spans, minute) == (minute < 24 * 60 + result) }
   }
@@ -130,16 +148,14 @@ pub fn morning_end(spans: [Span]) -> ClockTime {
   latest
 }
 
-// Counts a minute once, however many spans it's in. Those before `from` are left out.
-pub fn minutes_within(period: Span, spans: [Span], from: ClockTime = 0) -> Int {
-  claim result == covered_count(spans, max(period.start, from), end_of(period))
+// Counts a minute once, however many spans it's in.
+pub fn minutes_within(period: Span, spans: [Span]) -> Int {
+  claim result == covered_count(spans, period.start, end_of(period))
 
-  minutes_between(max(period.start, from), period.finish(), spans)
+  minutes_between(period.start, period.finish(), spans)
 }
 
-pub fn minutes_outside(period: Span, spans: [Span], from: ClockTime = 0) -> Int {
-  minutes_between(from, 2 * minutes_per_day, spans) - minutes_within(period, spans, from)
-}
+pub fn minutes_covered(spans: [Span]) -> Int { minutes_between(0, 2 * minutes_per_day, spans) }
 
 fn minutes_between(start: ClockTime, end: Int, spans: [Span]) -> Int {
   claim result == covered_count(spans, start, end)

@@ -6,8 +6,7 @@ import ./bank {
   Bank, Forfeit, Lot, Minutes, at_risk, balance, comes_from, count_earned, expiring_by, month_end,
 }
 import ./statement_rules as rules
-import ./timesheet { Timesheet, can_open_on, has_sound_dates }
-import ./work_rules
+import ./timesheet { Timesheet, can_open_on, has_no_mistake }
 
 pub data Line {
   date: Date,
@@ -58,9 +57,8 @@ pub ExpiryOutOfRange is Shown {
 
 // Returns a statement for each month, in order. There's always at least one.
 pub fn statements(sheet: Timesheet) -> List<Statement> {
-  claim if not has_sound_dates(sheet) { fails }
-  claim if succeeds { work_rules.has_each_minute_once(sheet) }
-  claim if has_sound_dates(sheet) and rules.has_nothing_to_refuse(sheet) { succeeds }
+  claim if not has_no_mistake(sheet) { fails }
+  claim if has_no_mistake(sheet) and rules.has_nothing_to_refuse(sheet) { succeeds }
   claim if succeeds {
     result[0].opening == Bank(sheet.opening.ordinary, sheet.opening.lots)
   }
@@ -102,7 +100,7 @@ pub fn statements(sheet: Timesheet) -> List<Statement> {
     }
   }
 
-  sheet.check_dates()
+  sheet.check()
   var months = List<Statement>()
   var bank = Bank(sheet.opening.ordinary, sheet.opening.lots), from = sheet.from
   spec first = bank
@@ -185,10 +183,7 @@ fn post_day(edit bank: Bank, sheet: Timesheet, date: Date) -> Line {
 
   cap = sheet.policy.carryover_cap
   day = sheet.workday(date)
-  last_night = sheet.night_before(date)
-  attendance = assess(day, last_night)
-  proof work_rules.count_credited_from(sheet, date, last_night.credited_until, 48 * 60)
-  proof work_rules.count_uncredited_from(sheet, date, last_night.worked_until, 48 * 60)
+  attendance = assess(day)
   bank.earn_ordinary(attendance.earned_ordinary)
   if attendance.earned_crunch > 0 {
     expires = date.plus_days(sheet.policy.crunch_lasts_days)

@@ -1,6 +1,6 @@
 import ./bank { Overdrawn }
-import ./helpers { has_minute, lot_of, on, sheet_for, span_of, spans_of, work_weekdays }
-import ./span { DaySpan, Span }
+import ./helpers { lot_of, on, sheet_for, span_of, spans_of, work_weekdays }
+import ./span { Span }
 import ./story { Story, after }
 import ./timesheet { Entry, Mistake, Opening }
 
@@ -101,49 +101,21 @@ test "a night does nothing toward the next date's target or core hours" {
   expect friday.used == 480 and friday.missed_core == spans_of("10:00-12:00 14:00-16:00")
 }
 
-test "a morning that repeats the night isn't shown again as outside the outer hours" {
-  days = night_and_next_day("20:00-05:00", "00:00-05:30")
-  expect days.map(day => day.credited) == [480, 0]
-  expect days.map(day => day.uncredited) == [60, 30]
+test "a morning that repeats the night is refused, whichever date's outer hours take it in" {
+  (night, next) = each(
+    ("20:00-05:00", "00:00-05:30"),
+    ("20:00-11:00", "09:00-17:00"),
+    ("20:00-05:00", "04:59-05:00"),
+  )
+  expect night_and_next_day(night, next) fails Mistake(:worked_twice(_, _, _))
 }
 
-test "a night's uncredited end takes nothing from the next date's own work" {
-  days = night_and_next_day("20:00-11:00", "09:00-17:00")
-  expect (days[0].credited, days[0].uncredited) == (480, 420)
-  expect days[1] == night_and_next_day("", "09:00-17:00")[1]
-}
-
-test "a minute that two dates could credit goes to the night, even across a month's end" {
+test "a minute under two dates is refused across a month's end" {
   var sheet = sheet_for("03-31", "04-01")
-  sheet.policy.crunch_outer_hours = span_of("12:00-11:00")
-  sheet.crunch_dates.add(on("03-31"))
-  sheet.days[on("03-31")] = Entry { worked: spans_of("20:00-10:30") }
+  sheet.days[on("03-31")] = Entry { worked: spans_of("23:00-10:30") }
   sheet.days[on("04-01")] = Entry { worked: spans_of("09:00-17:00") }
-  days = statements(sheet).map(month => month.lines[0].attendance)
-  expect days.map(day => day.credited) == [870, 390]
-  expect days[1].uncredited == 0 and days[1].missed_core.is_empty()
-}
-
-test "each minute within a date's outer hours is credited once, however the nights overlap" (
-  days: [(List<Span>, Bool); 3],
-  outer_hours: DaySpan,
-  crunch_outer_hours: Span,
-) {
-  var sheet = sheet_for("03-01", "03-03"), minutes = Set<Int>()
-  sheet.policy.outer_hours = outer_hours
-  sheet.policy.crunch_outer_hours = crunch_outer_hours
-  for at, (worked, is_crunch) in days {
-    sheet.days[after(sheet.from, at)] = Entry { worked }
-    if is_crunch { sheet.crunch_dates.add(after(sheet.from, at)) }
-    hours = if is_crunch { crunch_outer_hours } else { outer_hours }
-    for minute in 0..2880 {
-      if has_minute(worked, minute) and has_minute([hours], minute) {
-        minutes.add(at * 1440 + minute)
-      }
-    }
-  }
-
-  expect statements(sheet)[0].lines.sum(line => line.attendance.credited) == minutes.size
+  expect statements(sheet) fails Mistake(mistake)
+    and mistake == :worked_twice(on("03-31"), on("04-01"), span_of("09:00-10:30"))
 }
 
 test "the calendar's first and last days can each have a night" {

@@ -2,10 +2,14 @@
 // they judge.
 import time { Date, epoch_day }
 import ./bank { Bank, Forfeit, at_risk, balance, comes_from, count_earned, expiring_by, month_end }
-import ./span { are_apart, covers }
+import ./span { are_apart, covered_count, covers, end_of }
 import ./statement { Line, Statement, Totals }
-import ./timesheet { Timesheet, duty_on, off_on, paid_on, worked_on }
-import ./work_rules { credited_count, uncredited_count }
+import ./timesheet { Timesheet, duty_on, off_on, outer_hours_for, paid_on, worked_on }
+
+pub spec fn credited_on(sheet: Timesheet, date: Date) -> Int {
+  hours = outer_hours_for(sheet, date)
+  covered_count(worked_on(sheet, date), hours.start, end_of(hours))
+}
 
 // The line reports what the timesheet says about its date.
 pub spec fn matches_timesheet(line: Line, sheet: Timesheet) -> Bool {
@@ -16,8 +20,8 @@ pub spec fn matches_timesheet(line: Line, sheet: Timesheet) -> Bool {
   line.target == duty.target
     and line.is_crunch == sheet.crunch_dates.has(line.date)
     and line.paid == paid_on(sheet, line.date)
-    and day.credited == credited_count(sheet, line.date, 48 * 60)
-    and day.uncredited == uncredited_count(sheet, line.date, 48 * 60)
+    and day.credited == credited_on(sheet, line.date)
+    and day.credited + day.uncredited == covered_count(worked, 0, 48 * 60)
     and day.earned_crunch == (if line.is_crunch { surplus } else { 0 })
     and day.earned_ordinary == (if line.is_crunch { 0 } else { surplus })
     and day.used == max(duty.target - day.credited, 0)
@@ -133,7 +137,7 @@ pub spec fn is_statement_of(month: Statement, sheet: Timesheet) -> Bool {
 
 // The minutes by which the day's credited work is above its target, or below it if negative.
 spec fn net_minutes(sheet: Timesheet, date: Date) -> Int {
-  credited_count(sheet, date, 48 * 60) - duty_on(sheet, date).target
+  credited_on(sheet, date) - duty_on(sheet, date).target
 }
 
 pub spec fn overdraws(before: Bank, sheet: Timesheet, date: Date) -> Bool {

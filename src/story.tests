@@ -123,7 +123,8 @@ fn Story.timeline(self) -> List<(Int, Event)> {
   timeline
 }
 
-pub fn Story.sheet(self) -> Timesheet {
+// The timesheet as it was first written, which may have mistakes.
+pub fn Story.draft(self) -> Timesheet {
   from = after(Date { year: 2028, month: 1, day: 25 }, @start)
   var lots = List<Lot>()
   for (age, days, minutes) in @lots {
@@ -152,6 +153,27 @@ pub fn Story.sheet(self) -> Timesheet {
 
   for (days, event) in @timeline() { event.apply(edit sheet, after(from, days)) }
   sheet
+}
+
+pub fn Story.sheet(self) -> Timesheet {
+  var sheet = @draft()
+  mend(edit sheet)
+  sheet
+}
+
+// Corrects what a timesheet's hours would be refused for, as its manager might.
+pub fn mend(edit sheet: Timesheet) {
+  var night_end = 0
+  for date in sheet.from.through(sheet.through) {
+    worked = sheet.entry(date).worked.filter_map(span => part_from(night_end, span))
+    night_end = worked.map(span => if span.end < span.start { span.end } else { 0 }).max() else 0
+    if edit sheet.days.get(date) is some(entry) { entry.worked = worked }
+  }
+}
+
+fn part_from(start: Int, span: Span) -> Span? {
+  if start <= span.start { return span }
+  if span.start < span.end <= start { none } else { Span { start, end: span.end } }
 }
 
 // The same timesheet, with the time off that's planned cut down to each date's outer hours.

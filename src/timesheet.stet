@@ -2,10 +2,10 @@
 import json { Json }
 import system
 import time { Date }
-import ./attendance { DayMinutes, LastNight, Workday }
+import ./attendance { DayMinutes, Workday }
 import ./bank { Lot, Minutes, SignedMinutes, count_earned }
-import ./span { DaySpan, DaySpans, Span, morning_end, whole_day }
-import ./work_rules { was_worked, was_worked_within }
+import ./span { DaySpan, DaySpans, Span, overlaps, past_midnight, whole_day }
+import ./work_rules { has_each_minute_once }
 
 pub data Timesheet {
   tester: Text,
@@ -57,6 +57,7 @@ pub type Mistake =
   | opening_lot_repeated(Date)
   | opening_lot_expired(Lot)
   | opening_lot_too_new(Lot)
+  | worked_twice(eve: Date, date: Date, span: Span)
 
 pub Mistake is Shown {
   fn text(self) -> Text {
@@ -67,6 +68,7 @@ pub Mistake is Shown {
         "two opening lots were earned on {date}, but a date earns one at most"
       :opening_lot_expired(lot) => "an opening lot expired on {lot.expires}, before `from`"
       :opening_lot_too_new(lot) => "an opening lot was earned on {lot.earned}, not before `from`"
+      :worked_twice(eve, date, span) => "{span} on {date} is also worked in the night of {eve}"
     }
   }
 }
@@ -84,7 +86,19 @@ fn with_entry_date(take error: json.Error) -> json.Error {
   error.with_logged_path(system.unquoted_line(place))
 }
 
-pub spec fn has_sound_dates(sheet: Timesheet) -> Bool {
+pub spec fn has_no_mistake(sheet: Timesheet) -> Bool {
+  has_sound_dates(sheet) and has_each_minute_once(sheet)
+}
+
+// Fails with the first `Mistake`.
+pub fn Timesheet.check(self) {
+  claim succeeds == has_no_mistake(self)
+
+  @check_dates()
+  @check_overlaps()
+}
+
+spec fn has_sound_dates(sheet: Timesheet) -> Bool {
   (every date, entry in sheet.days {
     sheet.from <= date and (date <= sheet.through or entry.worked.is_empty())
   }) and can_open_on(sheet.from, sheet.opening.lots)
@@ -117,6 +131,20 @@ pub fn Timesheet.check_dates(self) {
   for lot in @opening.lots {
     if lot.expires < @from { fail Mistake.opening_lot_expired(lot) }
     if lot.earned >= @from { fail Mistake.opening_lot_too_new(lot) }
+  }
+}
+
+// No span outlasts the next date, so only neighbors can share a minute.
+fn Timesheet.check_overlaps(self) {
+  claim succeeds == has_each_minute_once(self)
+
+  for eve, entry in @days {
+    night = past_midnight(entry.worked)
+    if night.is_empty() { continue }
+    date = eve.plus_days(1) else continue
+    if overlaps(night, @entry(date).worked).first() is some(span) {
+      fail Mistake.worked_twice(eve, date, span)
+    }
   }
 }
 
@@ -187,22 +215,6 @@ pub fn Timesheet.workday(self, date: Date) -> Workday {
     worked: entry.worked,
     off: if entry.day_off { [whole_day] } else { entry.off },
   }
-}
-
-pub fn Timesheet.night_before(self, date: Date) -> LastNight {
-  claim every minute in 0..48 * 60 {
-    was_worked(self, date, minute) == (minute < result.worked_until)
-  }
-
-  claim every minute in 0..48 * 60 {
-    was_worked_within(self, date, minute) == (minute < result.credited_until)
-  }
-
-  eve = date.plus_days(-1) else return LastNight {}
-  entry = @days.get(eve) else return LastNight {}
-  worked_until = morning_end(entry.worked)
-  outer_hours = @policy.outer_hours_on(@crunch_dates.has(eve))
-  LastNight { worked_until, credited_until: min(worked_until, morning_end([outer_hours])) }
 }
 
 fn Policy.outer_hours_on(self, is_crunch: Bool) -> Span {

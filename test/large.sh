@@ -29,8 +29,8 @@ grep -q '^Closing balance  *32559:00$' out
 "$PROGRAM" suggest career.json > out
 grep -q '^At risk: 32559:00$' out
 
-# The same career with no rest at all. Each night repeats nearly all of the next date's own work.
-sed -e 's/"09:00-11:00"/"00:00-24:00", "23:59-23:58"/' \
+# The same career with no rest at all. Each night ends just as the next date's work begins.
+sed -e 's/"09:00-11:00"/"07:00-24:00", "23:00-07:00"/' \
   -e 's/"outer_hours"/"crunch_outer_hours": "07:00-06:00", &/' career.json > nights.json
 "$PROGRAM" statement nights.json --month 2048-12 > out
 grep -q "^Closing balance  *$((17532 * 23 - 2505)):00\$" out
