@@ -571,6 +571,30 @@ test "the next date's work may begin just as the night ends" with scenarios {
   })
 }
 
+test "crunch outer hours that leave out any of the usual ones are refused" with scenarios {
+  (crunch, usual) = each(
+    ("20:00-04:00", "07:00-20:00"),
+    ("07:01-24:00", "07:00-20:00"),
+    ("07:00-19:59", "07:00-20:00"),
+    ("07:00-04:00", "00:00-24:00"),
+  )
+  input = mina.replace("07:00-20:00", usual).replace("07:00-24:00", crunch)
+  message = "`crunch_outer_hours`, {crunch}, must take in all of `outer_hours`, {usual}, "
+    + "on the crunch date itself"
+  with_tool(() => expect_mistake(input, message))
+
+  unapproved = Timesheet { ..Timesheet.from_json(input), crunch_dates: Set() }
+  expect statements(unapproved) fails Mistake(mistake) and "{mistake}" == message
+}
+
+test "crunch outer hours may be the usual ones, or wider" with scenarios {
+  (crunch, closing) = each(("07:00-20:00", "13:20"), ("06:00-05:00", "23:50"))
+  with_tool(() => {
+    expect printed_rows("statement -", mina.replace("07:00-24:00", crunch))
+      .has("Closing balance {closing}")
+  })
+}
+
 test "a reader that goes away ends the tool with 141" with scenarios {
   with_tool(() => {
     process = start_command("statement mina.json")
