@@ -1,8 +1,10 @@
 // What must hold of the time that's worked. Only claims use these, and they're kept apart from the
 // code that they judge.
 import time { Date, epoch_day }
-import ./span { covers }
-import ./timesheet { Timesheet, worked_on }
+import ./span { covers, end_of }
+import ./statement { statements }
+import ./statement_rules { credited_on }
+import ./timesheet { Timesheet, outer_hours_for, worked_on }
 
 // The date's entry has this `moment`, which is a minute that's numbered along the whole calendar.
 spec fn has_moment(sheet: Timesheet, date: Date, moment: Int) -> Bool {
@@ -12,5 +14,32 @@ spec fn has_moment(sheet: Timesheet, date: Date, moment: Int) -> Bool {
 pub spec fn has_each_minute_once(sheet: Timesheet) -> Bool {
   every first: Date, second: Date, moment: Int {
     if has_moment(sheet, first, moment) and has_moment(sheet, second, moment) { first == second }
+  }
+}
+
+// `credited_on` is what a statement's line shows.
+pub proof fn approval_lowers_no_credit(sheet: Timesheet, approved: Timesheet, date: Date) {
+  require approved.policy == sheet.policy, worked_on(approved, date) == worked_on(sheet, date)
+  require approved.crunch_dates.has(date)
+  claim if statements(approved) returns _ {
+    credited_on(approved, date) >= credited_on(sheet, date)
+  }
+}
+
+spec fn is_credited(sheet: Timesheet, date: Date, moment: Int) -> Bool {
+  hours = outer_hours_for(sheet, date)
+  has_moment(sheet, date, moment)
+    and hours.start <= moment - 24 * 60 * epoch_day(date) < end_of(hours)
+}
+
+// Under one policy no two dates credit the same minute, even if they're in different timesheets.
+pub proof fn no_minute_is_credited_twice(sheet: Timesheet, other: Timesheet, moment: Int) {
+  require other.policy == sheet.policy
+  claim if statements(sheet) returns _ {
+    every first: Date, second: Date {
+      if is_credited(sheet, first, moment) and is_credited(other, second, moment) {
+        first == second
+      }
+    }
   }
 }
