@@ -18,6 +18,7 @@ None.
 12. With no cover needed, my advice in a team's plan is just what `suggest` gives.
 13. What I earn on an approved night goes into that date's lot, and expires with it. Like any credit, it first makes up time that I owe.
 14. A timesheet that was accepted before, and still is, gets the same figures.
+15. Approving a date never lowers my credited time. Under one policy no minute is credited to two dates, even if they're in different timesheets.
 
 ## Other rules
 - Ordinary credit above the cap counts as credit that expires, since it's lost when the month ends. So time off draws on lots that expire by the month's last day, then on ordinary credit above the cap, then on later lots, and last on the ordinary credit that carries over.
@@ -27,7 +28,7 @@ None.
 - A working day with no record is an absence: it uses the day's target, and its core hours are missed.
 - A crunch date before `from` is ignored, so that one list can serve many timesheets.
 - A refusal for a minute under two dates names the first such night in the file, and the first stretch that they share.
-- A timesheet knows nothing of a night before `from`, so it can't tell if its first morning repeats the end of the last timesheet's night.
+- A first morning that repeats the last timesheet's night isn't refused. It can be shown in both, though at most one credits it.
 - Only `worked` and `crunch_outer_hours` may end at `00:00`. In `core`, `off` and `outer_hours` that's an end before the start, so write `24:00`.
 - Overlapping worked spans count once. Times are by the wall clock, with no allowance for clock changes.
 - Any shortfall against the target is "used", whether or not the time off was approved. Approved time off that's made up on the same day uses nothing.

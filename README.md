@@ -76,7 +76,7 @@ A timesheet is one tester's JSON file, such as [examples/mina.json](examples/min
 | `from`, `through` | The first and last days to account for. Entries for later days are plans, which only `suggest` and `team` read. |
 | `policy.week` | For each weekday that's worked, its `target` and any `core` spans. |
 | `policy.outer_hours` | The span in which work earns credit. |
-| `policy.crunch_outer_hours` | Optional. Replaces that span on crunch dates, and may end on the next morning. |
+| `policy.crunch_outer_hours` | Optional. Replaces that span on crunch dates, and may end on the next morning. It must take in all of `outer_hours` on the crunch date itself, even if there are no crunch dates. |
 | `policy.carryover_cap` | The most ordinary credit that's kept when a month ends. |
 | `policy.crunch_lasts_days` | A lot can be used through this many days after the day it's earned. |
 | `opening` | Optional. The `ordinary` balance and the `lots` to start with, each earned on a different date. A statement's `closing` has the same form. |
@@ -140,6 +140,7 @@ The proofs start from one `Timesheet` record for each tester, and end at the rec
 - A minute of core hours is missed exactly when that date's own entry has it neither as worked nor as time off, and it's listed once. Work at any other time doesn't change that. Nor does the night before, even if it runs on through those hours.
 - A worked minute is credited once if it's within the outer hours of the date that it's written under, and is otherwise shown as outside them. That includes a night's minutes after midnight.
 - No accepted timesheet has the same worked minute under two dates.
+- Approving a date never lowers its credited time. Under one policy no minute is credited to two dates, even if they're in different timesheets.
 - A shortfall against the target uses credit. What's above the target is crunch credit on a crunch date, and ordinary credit on any other. Either kind first makes up time that's owed.
 - Time off, payouts and an opening balance that owes time all draw first on the credit that expires soonest. That includes ordinary credit above the cap, which expires with the month.
 - A date's crunch credit, its night's included, expires `crunch_lasts_days` after that date, and no lot's dates change.
@@ -147,7 +148,7 @@ The proofs start from one `Timesheet` record for each tester, and end at the rec
 - The lots in a closing balance are ones that the next day's timesheet accepts as its opening lots. No two were earned on the same date.
 - Nobody who ends a day owing time lost credit or was paid that day.
 - A day is refused exactly when its payout is more than the balance, or its lot would expire after the year 9999.
-- A timesheet is refused if it has an entry before `from`, work after `through`, a minute under two dates, two opening lots earned on one date, or an opening lot that expired before `from` or wasn't earned before it. Otherwise it's accepted, if it has no payouts and no lot that would expire after 9999.
+- A timesheet is refused if it has an entry before `from`, work after `through`, crunch outer hours that leave out any of the usual ones, a minute under two dates, two opening lots earned on one date, or an opening lot that expired before `from` or wasn't earned before it. Otherwise it's accepted, if it has no payouts and no lot that would expire after 9999.
 
 **Proved of the advice.** It assumes that booked time off uses its whole length, up to the day's target, that the rest of each future target is worked exactly, and that every planned payout is made in full. If less is spent, or more is earned, credit can be lost that the advice didn't list.
 

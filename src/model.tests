@@ -222,6 +222,11 @@ fn month_of(statement: Statement) -> Month {
 }
 
 fn has_mistake(sheet: Timesheet) -> Bool {
+  if sheet.policy.crunch_outer_hours is some(hours)
+      and minutes_of([sheet.policy.outer_hours]).any(minute => not has_minute([hours], minute)) {
+    return true
+  }
+
   var moments = Set<Int>()
   for date, entry in sheet.days {
     for minute in 0..2880 {

@@ -163,12 +163,21 @@ pub fn Story.sheet(self) -> Timesheet {
 
 // Corrects what a timesheet's hours would be refused for, as its manager might.
 pub fn mend(edit sheet: Timesheet) {
+  usual = sheet.policy.outer_hours
+  sheet.policy.crunch_outer_hours =
+    sheet.policy.crunch_outer_hours.map(hours => widened(hours, usual))
   var night_end = 0
   for date in sheet.from.through(sheet.through) {
     worked = sheet.entry(date).worked.filter_map(span => part_from(night_end, span))
     night_end = worked.map(span => if span.end < span.start { span.end } else { 0 }).max() else 0
     if edit sheet.days.get(date) is some(entry) { entry.worked = worked }
   }
+}
+
+fn widened(hours: Span, usual: DaySpan) -> Span {
+  start = min(hours.start, usual.start)
+  if hours.start < hours.end { return Span { start, end: max(hours.end, usual.end) } }
+  Span { start, end: if start == 0 { 1440 } else { min(hours.end, start - 1) } }
 }
 
 fn part_from(start: Int, span: Span) -> Span? {

@@ -4,8 +4,8 @@ import system
 import time { Date }
 import ./attendance { DayMinutes, Workday }
 import ./bank { Lot, Minutes, SignedMinutes, count_earned }
-import ./span { DaySpan, DaySpans, Span, overlaps, past_midnight, whole_day }
-import ./work_rules { has_each_minute_once }
+import ./span { DaySpan, DaySpans, Span, all_within, overlaps, past_midnight, whole_day }
+import ./work_rules { has_each_minute_once, has_wider_crunch_hours }
 
 pub data Timesheet {
   tester: Text,
@@ -20,7 +20,7 @@ pub data Timesheet {
 pub data Policy {
   week: Week,
   outer_hours: DaySpan,
-  crunch_outer_hours: Span? = none,  // Replaces `outer_hours` on crunch dates.
+  crunch_outer_hours: Span? = none,  // Widens `outer_hours` on crunch dates.
   carryover_cap: Minutes,
   crunch_lasts_days: Size,  // A lot expires this many days after the day it's earned.
 }
@@ -57,6 +57,7 @@ pub type Mistake =
   | opening_lot_repeated(Date)
   | opening_lot_expired(Lot)
   | opening_lot_too_new(Lot)
+  | narrow_crunch_hours(crunch: Span, usual: Span)
   | worked_twice(eve: Date, date: Date, span: Span)
 
 pub Mistake is Shown {
@@ -68,6 +69,9 @@ pub Mistake is Shown {
         "two opening lots were earned on {date}, but a date earns one at most"
       :opening_lot_expired(lot) => "an opening lot expired on {lot.expires}, before `from`"
       :opening_lot_too_new(lot) => "an opening lot was earned on {lot.earned}, not before `from`"
+      :narrow_crunch_hours(crunch, usual) =>
+        "`crunch_outer_hours`, {crunch}, must take in all of `outer_hours`, {usual}, "
+          + "on the crunch date itself"
       :worked_twice(eve, date, span) => "{span} on {date} is also worked in the night of {eve}"
     }
   }
@@ -87,7 +91,7 @@ fn with_entry_date(take error: json.Error) -> json.Error {
 }
 
 pub spec fn has_no_mistake(sheet: Timesheet) -> Bool {
-  has_sound_dates(sheet) and has_each_minute_once(sheet)
+  has_sound_dates(sheet) and has_wider_crunch_hours(sheet.policy) and has_each_minute_once(sheet)
 }
 
 // Fails with the first `Mistake`.
@@ -95,6 +99,7 @@ pub fn Timesheet.check(self) {
   claim succeeds == has_no_mistake(self)
 
   @check_dates()
+  @policy.check()
   @check_overlaps()
 }
 
@@ -131,6 +136,14 @@ pub fn Timesheet.check_dates(self) {
   for lot in @opening.lots {
     if lot.expires < @from { fail Mistake.opening_lot_expired(lot) }
     if lot.earned >= @from { fail Mistake.opening_lot_too_new(lot) }
+  }
+}
+
+fn Policy.check(self) {
+  claim succeeds == has_wider_crunch_hours(self)
+
+  if @crunch_outer_hours is some(hours) and not all_within(hours, [@outer_hours]) {
+    fail Mistake.narrow_crunch_hours(hours, @outer_hours)
   }
 }
 

@@ -4,7 +4,7 @@ import time { Date, epoch_day }
 import ./span { covers, end_of }
 import ./statement { statements }
 import ./statement_rules { credited_on }
-import ./timesheet { Timesheet, outer_hours_for, worked_on }
+import ./timesheet { Policy, Timesheet, outer_hours_for, worked_on }
 
 // The date's entry has this `moment`, which is a minute that's numbered along the whole calendar.
 spec fn has_moment(sheet: Timesheet, date: Date, moment: Int) -> Bool {
@@ -15,6 +15,11 @@ pub spec fn has_each_minute_once(sheet: Timesheet) -> Bool {
   every first: Date, second: Date, moment: Int {
     if has_moment(sheet, first, moment) and has_moment(sheet, second, moment) { first == second }
   }
+}
+
+pub spec fn has_wider_crunch_hours(policy: Policy) -> Bool {
+  hours = policy.crunch_outer_hours else return true
+  hours.start <= policy.outer_hours.start and policy.outer_hours.end <= end_of(hours)
 }
 
 // `credited_on` is what a statement's line shows.
