@@ -595,6 +595,62 @@ test "crunch outer hours may be the usual ones, or wider" with scenarios {
   })
 }
 
+const evening_until_a_break = "09:00-12:30 13:00-00:15"
+
+test "work after a break past midnight is part of the approved night" with scenarios {
+  input = with_work("03-11", "{evening_until_a_break} +00:30-03:00")
+  with_tool(() => {
+    rows = printed_rows("statement -", input)
+    expect rows.has("Thu 2027-03-11 8:00 17:15 34:05 9:15 earned in crunch")
+    expect rows.has("Fri 2027-03-12 8:00 8:00 34:05")
+    expect rows.has("Closing balance 26:35")
+    expect rows.has("Crunch of 2027-03-11 9:15 use by 2027-04-10")
+    expect printed_rows("suggest -", input)[8..12] == [
+      "Thu 2027-03-18 8:00 whole day",
+      "Tue 2027-03-23 8:00 whole day",
+      "Wed 2027-03-24 0:35 part of the day",
+      "",
+    ]
+  })
+}
+
+test "a + span has its night's outer hours, and one without is that date's morning" with scenarios {
+  (last, figures) = each(
+    ("+00:30-05:00", "18:15 35:05 10:15 earned in crunch; 1:00"),
+    ("00:30-03:00", "14:45 31:35 6:45 earned in crunch; 2:30"),
+  )
+  with_tool(() => {
+    expect printed_rows("statement -", with_work("03-11", "{evening_until_a_break} {last}"))
+      .has("Thu 2027-03-11 8:00 {figures} outside the outer hours")
+  })
+}
+
+test "a + span has the approval of the date that it's under, and not the next's" with scenarios {
+  with_tool(() => {
+    saturday = printed_rows("statement -", with_work("03-13", "+01:00-03:00"))
+    expect saturday.has("Sat 2027-03-13 0:00 2:00 33:20 2:00 earned in crunch")
+    expect not saturday.any(row => row.contains("2027-03-14"))
+    expect saturday.has("Closing balance 19:50")
+
+    friday = printed_rows("statement -", with_work("03-12", "09:00-12:30 13:00-17:30 +01:00-03:00"))
+    expect friday.has("Fri 2027-03-12 8:00 8:00 31:20 2:00 outside the outer hours")
+    expect friday.has("Sat 2027-03-13 0:00 6:00 37:20 6:00 earned in crunch")
+  })
+}
+
+test "the next date's work may fill a night's break, but not repeat its + span" with scenarios {
+  night = with_work("03-11", "{evening_until_a_break} +00:30-03:00")
+  with_tool(() => {
+    rows = printed_rows("statement -", with_work("03-12", "00:15-00:30 09:00-17:00", night))
+    expect rows.has("Fri 2027-03-12 8:00 8:00 34:05 0:15 outside the outer hours")
+    expect rows.has("Closing balance 26:35")
+    expect_mistake(
+      with_work("03-12", "02:59-10:00", night),
+      "02:59-03:00 on 2027-03-12 is also worked in the night of 2027-03-11",
+    )
+  })
+}
+
 test "a reader that goes away ends the tool with 141" with scenarios {
   with_tool(() => {
     process = start_command("statement mina.json")
