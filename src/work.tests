@@ -1,6 +1,7 @@
 // What must hold of the time that's worked, whatever the spans and the policy are.
 import time { Date }
-import ./helpers { has_minute, sheet_for }
+import ./attendance { Attendance }
+import ./helpers { has_minute, sheet_for, spans_of }
 import ./span { DaySpan, Span }
 import ./statement { statements }
 import ./story { after, mend }
@@ -62,4 +63,47 @@ test "each minute within a date's outer hours is credited once" (
   }
 
   expect statements(sheet)[0].lines.sum(line => line.attendance.credited) == minutes.size
+}
+
+fn clock(minute: Int) -> Text { "{(minute / 60).zero_pad(2)}:{(minute % 60).zero_pad(2)}" }
+
+// How a manager writes a stretch of work, whose minutes from 1440 on are the next morning's.
+fn written(start: Int, end: Int) -> Text {
+  if end <= start { return "" }
+  if end <= 1440 { return "{clock(start)}-{clock(end)}" }
+  if start >= 1440 { return "+{clock(start - 1440)}-{clock(end - 1440)}" }
+  if end - start <= 12 * 60 { return "{clock(start)}-{clock(end - 1440)}" }
+  "{written(start, 1440)} {written(1440, end)}"
+}
+
+fn days_with(take sheet: Timesheet, worked: Str) -> List<Attendance> {
+  sheet.days[sheet.from] = Entry { worked: spans_of(worked) }
+  statements(sheet)[0].lines.map(line => line.attendance)
+}
+
+type Minute = Int where 0 <= it <= 1439
+type Rest = Int where 1 <= it <= 180
+
+test "a break costs only its own minutes, at whatever hour it's taken" (
+  start: Minute,
+  early_by: Minute,
+  rest: Rest,
+  crunch_outer_hours: Span,
+  is_crunch: Bool,
+) {
+  var sheet = sheet_for("03-11", "03-12")
+  sheet.policy.crunch_outer_hours = crunch_outer_hours
+  if is_crunch { sheet.crunch_dates.add(sheet.from) }
+  mend(edit sheet)
+  hours = sheet.workday(sheet.from).outer_hours
+  end = 2880 - early_by
+  unbroken = days_with(sheet, written(start, end))
+  expect unbroken[0].credited + unbroken[0].uncredited == end - start
+  for stop in start..=end - rest by 30 {
+    broken = days_with(sheet, "{written(start, stop)} {written(stop + rest, end)}")
+    within = List.filled_by(rest, at => stop + at).count(minute => has_minute([hours], minute))
+    expect broken[0].credited == unbroken[0].credited - within
+    expect broken[0].uncredited == unbroken[0].uncredited - (rest - within)
+    expect broken[1] == unbroken[1]
+  }
 }
