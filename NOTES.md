@@ -19,6 +19,7 @@ None.
 13. What I earn on an approved night goes into that date's lot, and expires with it. Like any credit, it first makes up time that I owe.
 14. A timesheet that was accepted before, and still is, gets the same figures.
 15. Approving a date never lowers my credited time. Under one policy no minute is credited to two dates, even if they're in different timesheets.
+16. A break costs me only its own minutes, at whatever hour I take it.
 
 ## Other rules
 - Ordinary credit above the cap counts as credit that expires, since it's lost when the month ends. So time off draws on lots that expire by the month's last day, then on ordinary credit above the cap, then on later lots, and last on the ordinary credit that carries over.
@@ -29,7 +30,7 @@ None.
 - A crunch date before `from` is ignored, so that one list can serve many timesheets.
 - A refusal for a minute under two dates names the first such night in the file, and the first stretch that they share.
 - A first morning that repeats the last timesheet's night isn't refused. It can be shown in both, though at most one credits it.
-- Only `worked` and `crunch_outer_hours` may end at `00:00`. In `core`, `off` and `outer_hours` that's an end before the start, so write `24:00`.
+- Only `worked` and `crunch_outer_hours` may end at `00:00`. In `core`, `off` and `outer_hours` that's an end before the start, so write `24:00`. So it is in a `+` span, where `24:00` is the end of the next date.
 - Overlapping worked spans count once. Times are by the wall clock, with no allowance for clock changes.
 - Any shortfall against the target is "used", whether or not the time off was approved. Approved time off that's made up on the same day uses nothing.
 - Work outside the outer hours earns nothing, but the statement shows it. It still counts as attending any core hours there.

@@ -85,7 +85,7 @@ A timesheet is one tester's JSON file, such as [examples/mina.json](examples/min
 
 | In an entry | Meaning |
 |-|-|
-| `worked` | The spans that were worked, without breaks. They may end on the next morning. |
+| `worked` | The spans that were worked, without breaks. They may end on the next morning, or with a `+`, begin then too. |
 | `off`, `day_off` | Approved time off, as spans or as `true` for the whole day. It excuses core hours. In a plan, give just the time that would have been worked. |
 | `duty` | A `target` and `core` in place of the weekday's. For a holiday or a sick day, write `{"target": 0}`. |
 | `paid` | Credit to pay out that day. |
@@ -98,10 +98,14 @@ A `worked` span, or `crunch_outer_hours`, that ends earlier on the clock than it
 
     "2027-03-11": {"worked": ["09:00-12:30", "13:00-03:00"]}
 
+Work that resumes after midnight stays under the same date, with a `+`. Both of that span's times are on the next date's clock, and it must end later than it starts. Only `worked` takes a `+`. With a quarter-hour's break, the same night has 17:15 credited:
+
+    "2027-03-11": {"worked": ["09:00-12:30", "13:00-00:15", "+00:30-03:00"]}
+
 A night is the work of the date on which it starts, and is shown on that date's line. It has that date's target, outer hours and crunch approval, and does nothing toward the next date's target or core hours. If the next date's own spans repeat any minute of it, the timesheet is refused. Spans that only touch are fine, and overlaps within one entry count once.
 
 - `22:00-00:00` means `22:00-24:00`. A span with equal ends, or that starts at `24:00`, is refused. So is a `core`, `off` or `outer_hours` span that ends before it starts.
-- `00:00-03:00` means the morning of the date that it's written under. So work that resumes after a break past midnight goes under the next date, and has that date's rules.
+- Without a `+`, `00:30-03:00` means the morning of the date that it's written under.
 - Outer hours of `07:00-04:00` don't take in the crunch date's own early morning, for work or for a planned booking.
 
 [NOTES.md](NOTES.md) has the finer rules.
@@ -125,7 +129,7 @@ fn main() {
 
 For a team, make an `advice.Outlook` of each timesheet, which fails if `suggest` would. Then pass the list to `team.plan_team`, as in `plan_team(sheets.map(sheet => Outlook(sheet)), Cover { usual: 2 })`. It fails with a `Clash` if two timesheets differ in `through` or have the same `tester`.
 
-A `Span` holds clock times in minutes, so the night `13:00-03:00` is `Span { start: 13 * 60, end: 3 * 60 }`. The types of `core`, `off` and `outer_hours` don't allow one.
+A `Span` holds clock times in minutes, so the night `13:00-03:00` is `Span { start: 13 * 60, end: 3 * 60 }`. The types of `core`, `off` and `outer_hours` don't allow one. `+00:30-03:00` is `Span { start: 30, end: 3 * 60, is_next_day: true }`, which only the type of `worked` allows.
 
 Beneath those, `attendance.assess` judges one day, and `bank.Bank` holds the credit.
 
@@ -138,7 +142,7 @@ The proofs start from one `Timesheet` record for each tester, and end at the rec
 - In every statement, the opening balance plus the minutes earned, less those used, paid and forfeited, is the closing balance. Each of those totals is the sum of the statement's lines. The first opens with the timesheet's balance, and each later one with the closing balance before it.
 - There's a statement for each calendar month, and exactly one line for each date from `from` to `through`, in order. A line has that date's target, crunch approval and payout, and a date's own `duty` replaces its weekday's.
 - A minute of core hours is missed exactly when that date's own entry has it neither as worked nor as time off, and it's listed once. Work at any other time doesn't change that. Nor does the night before, even if it runs on through those hours.
-- A worked minute is credited once if it's within the outer hours of the date that it's written under, and is otherwise shown as outside them. That includes a night's minutes after midnight.
+- A worked minute is credited once if it's within the outer hours of the date that it's written under, and is otherwise shown as outside them. That includes a night's minutes after midnight, with or without a `+`.
 - No accepted timesheet has the same worked minute under two dates.
 - Approving a date never lowers its credited time. Under one policy no minute is credited to two dates, even if they're in different timesheets.
 - A shortfall against the target uses credit. What's above the target is crunch credit on a crunch date, and ordinary credit on any other. Either kind first makes up time that's owed.

@@ -1,7 +1,7 @@
 // Sets one day's work against what was asked of it.
 import ./span {
-  DaySpans, Span, are_apart, covered_count, covers, end_of, gaps, minutes_covered, minutes_per_day,
-  minutes_within, whole_day,
+  DaySpans, OuterHours, Span, are_apart, covered_count, covers, end_of, gaps, minutes_covered,
+  minutes_per_day, minutes_within, whole_day,
 }
 
 pub type DayMinutes = Int where 0 <= it <= minutes_per_day
@@ -12,7 +12,7 @@ pub type WorkedMinutes = Int where 0 <= it <= 2 * minutes_per_day
 pub data Workday {
   target: DayMinutes,
   core: DaySpans,
-  outer_hours: Span,
+  outer_hours: OuterHours,
   is_crunch: Bool,
   worked: List<Span>,
   off: DaySpans,  // Approved time off, which excuses core hours.
@@ -63,6 +63,6 @@ fn missed_core(day: Workday) -> List<Span> {
 // Extra work at another time of day never erases a missed minute of core hours.
 pub proof fn extra_work_erases_nothing(day: Workday, longer: Workday, extra: Span, minute: Int) {
   require longer.core == day.core, longer.off == day.off, longer.worked == day.worked + [extra]
-  require not (extra.start <= minute < end_of(extra))
+  require not covers([extra], minute)
   claim covers(assess(longer).missed_core, minute) == covers(assess(day).missed_core, minute)
 }

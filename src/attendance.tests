@@ -57,6 +57,10 @@ test "a night doesn't attend the core hours of its own date's morning" {
   expect assess(workday("15:00-14:30")).missed_core == spans_of("10:00-12:00 14:00-15:00")
 }
 
+test "nor does a + span" {
+  expect assess(workday("+10:00-16:00")).missed_core == spans_of("10:00-12:00 14:00-16:00")
+}
+
 test "more than 24 hours can be outside a date's outer hours" {
   longest = assess(workday("00:00-24:00 23:59-23:58"))
   expect (longest.credited, longest.uncredited) == (13 * 60, 35 * 60 - 2)

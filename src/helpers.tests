@@ -11,7 +11,9 @@ pub fn spans_of(text: Str) -> List<Span> { text.words().map(word => span_of(word
 
 // Minutes from 1440 on are the next morning's.
 pub fn has_minute(spans: [Span], minute: Int) -> Bool {
-  spans.any(span => if span.start < span.end {
+  spans.any(span => if span.is_next_day {
+    span.start <= minute - 1440 < span.end
+  } else if span.start < span.end {
     span.start <= minute < span.end
   } else {
     span.start <= minute < 1440 or 0 <= minute - 1440 < span.end

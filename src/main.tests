@@ -11,6 +11,9 @@ const mina: Str = embed "../examples/mina.json"
 const mina_statement: Str = embed "../examples/mina-statement.txt"
 const mina_advice: Str = embed "../examples/mina-advice.txt"
 
+const not_a_span: Text = "must be a span such as 09:00-17:30 or 22:00-24:00, "
+  + "or 22:00-03:00 for a night's work, or +00:30-03:00 for its part after midnight"
+
 fn with_tool(scene: fn()) {
   scenarios.run(main, autostart: false, files: [("mina.json", mina)], scene)
 }
@@ -164,18 +167,14 @@ test "a wrong timesheet exits with 1, and prints no statement or advice" with sc
       == refused("can't pay 1551 minutes on 2027-03-17, when the balance is 1550")
     expect run_command(command, input: mina.replace(`"2027-03-17",`, `"2027-03-16",`))
       == refused("2027-03-17 has worked spans, but is after `through`")
-    expect run_command(command, input: mina.replace("13:00-24:00", "13:00-26:00")) == refused(
-      `"days.2027-03-11.worked[1], line 32": must be a span such as 09:00-17:30 or 22:00-24:00, or 22:00-03:00 for a night's work`
-    )
+    expect run_command(command, input: mina.replace("13:00-24:00", "13:00-26:00"))
+      == refused(`"days.2027-03-11.worked[1], line 32": ` + not_a_span)
   })
 }
 
 test "an error in an entry names its date, even in JSON that's on one line" with scenarios {
   (entry, message) = each(
-    (
-      `"worked": ["13:00-13:00"]`,
-      `"days.2027-03-11.worked[0]": must be a span such as 09:00-17:30 or 22:00-24:00, or 22:00-03:00 for a night's work`,
-    ),
+    (`"worked": ["13:00-13:00"]`, `"days.2027-03-11.worked[0]": ` + not_a_span),
     (
       `"wroked": []`,
       `"days.2027-03-11.wroked": line 1: wroked isn't allowed here. Did you mean worked?`,
@@ -521,10 +520,29 @@ test "outer hours that pass midnight leave out their own date's early morning" w
 test "a worked span with equal ends, a start at 24:00 or a later end is refused" with scenarios {
   input = with_work("03-11", each("09:00-09:00", "00:00-00:00", "24:00-03:00", "22:00-27:00"))
   with_tool(() => {
-    expect run_command("statement -", input: input) == refused(
-      `"days.2027-03-11.worked[0], line 32": must be a span such as 09:00-17:30 or 22:00-24:00, `
-        + "or 22:00-03:00 for a night's work"
-    )
+    expect run_command("statement -", input: input)
+      == refused(`"days.2027-03-11.worked[0], line 32": ` + not_a_span)
+  })
+}
+
+test "a + span that doesn't end later than it starts is refused" with scenarios {
+  input = with_work("03-11", each("+03:00-01:00", "+01:00-01:00", "+22:00-00:00"))
+  with_tool(() => {
+    expect run_command("statement -", input: input)
+      == refused(`"days.2027-03-11.worked[0], line 32": ` + not_a_span)
+  })
+}
+
+test "only a worked span may have a +" with scenarios {
+  (right, wrong, place) = each(
+    (`"13:00-24:00"]`, `"13:00-24:00"], "off": ["+01:00-02:00"]`, "days.2027-03-11.off, line 32"),
+    ("10:00-12:00", "+01:00-02:00", "policy.week.monday.core"),
+    ("07:00-20:00", "+01:00-02:00", "policy.outer_hours"),
+    ("07:00-04:00", "+01:00-02:00", "policy.crunch_outer_hours"),
+  )
+  with_tool(() => {
+    expect run_command("statement -", input: late_mina.replace(right, wrong))
+      == refused("\"{place}\": can't have a +, which is only for `worked`")
   })
 }
 

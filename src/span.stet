@@ -7,39 +7,55 @@ pub const minutes_per_day = 24 * 60
 pub type ClockTime = Int where 0 <= it <= minutes_per_day
 
 // Includes the minute that begins at `start`, but not the one that begins at `end`. A night has
-// an `end` that's earlier on the clock, and ends on the next morning.
-pub data Span { start: ClockTime, end: ClockTime } where start != end and start < minutes_per_day
+// an `end` that's earlier on the clock, and ends on the next morning. If `is_next_day`, which is
+// written as in +00:30-03:00, both times are on the next date's clock.
+pub data Span { start: ClockTime, end: ClockTime, is_next_day: Bool = false }
+  where start < end or end < start < minutes_per_day and not is_next_day
 
-pub type DaySpan = Span
+pub type OuterHours = Span where not it.is_next_day, "can't have a +, which is only for `worked`"
+
+pub type DaySpan = OuterHours
   where it.start < it.end, "must be a span within one day, such as 09:00-17:30 or 22:00-24:00"
 
 pub type DaySpans = List<Span>
-  where it.all(span => span.start < span.end),
+  where it.all(span => not span.is_next_day), "can't have a +, which is only for `worked`",
+    it.all(span => span.start < span.end),
     "must be spans within one day, such as 09:00-17:30 or 22:00-24:00"
 
 pub const whole_day = Span { start: 0, end: minutes_per_day }
 
 fn Span.is_night(self) -> Bool { @end < @start }
 
-// The number of the first minute after the span.
-fn Span.finish(self) -> Int {
-  if @is_night() { @end + minutes_per_day } else { @end }
+// The number of the span's first minute.
+fn Span.begin(self) -> Int {
+  if @is_next_day { @start + minutes_per_day } else { @start }
 }
 
-pub fn Span.minutes(self) -> Int { @finish() - @start }
+// The number of the first minute after the span.
+fn Span.finish(self) -> Int {
+  if @is_night() or @is_next_day { @end + minutes_per_day } else { @end }
+}
+
+pub fn Span.minutes(self) -> Int { @finish() - @begin() }
 
 pub Span is Shown {
-  fn text(self) -> Text { "{clock_text(@start)}-{clock_text(@end)}" }
+  fn text(self) -> Text {
+    sign = if @is_next_day { "+" } else { "" }
+    "{sign}{clock_text(@start)}-{clock_text(@end)}"
+  }
 }
 
 pub Span is FromText {
-  misfit = "must be a span such as 09:00-17:30 or 22:00-24:00, or 22:00-03:00 for a night's work"
+  misfit = "must be a span such as 09:00-17:30 or 22:00-24:00, or 22:00-03:00 for a night's work, "
+    + "or +00:30-03:00 for its part after midnight"
 
   fn read(text: Str) -> Span? {
-    (first, second) = text.cut('-')
+    is_next_day = text.starts_with("+")
+    (first, second) = text.trim_prefix("+").cut('-')
     start = try read_clock(first)
     end = try read_clock(try second)
-    if start != end and start < minutes_per_day { Span { start, end } } else { none }
+    is_night = end < start < minutes_per_day and not is_next_day
+    if start < end or is_night { Span { start, end, is_next_day } } else { none }
   }
 }
 
@@ -54,19 +70,21 @@ fn read_clock(text: Str) -> ClockTime? {
   ClockTime.of(hour * 60 + minute)
 }
 
-// Claims use this in place of the code's `finish`.
+// Claims use these in place of the code's `begin` and `finish`.
+pub spec fn start_of(span: Span) -> Int { span.start + 24 * 60 * Int(span.is_next_day) }
+
 pub spec fn end_of(span: Span) -> Int {
-  if span.start < span.end { span.end } else { 24 * 60 + span.end }
+  if span.start < span.end { start_of(span) + span.end - span.start } else { 24 * 60 + span.end }
 }
 
 pub spec fn covers(spans: [Span], minute: Int) -> Bool {
-  any span in spans { span.start <= minute < end_of(span) }
+  any span in spans { start_of(span) <= minute < end_of(span) }
 }
 
 // The spans are in order, and no two share a minute.
 pub spec fn are_apart(spans: [Span]) -> Bool {
   every later in 0..spans.size {
-    every sooner in 0..later { end_of(spans[sooner]) <= spans[later].start }
+    every sooner in 0..later { end_of(spans[sooner]) <= start_of(spans[later]) }
   }
 }
 
@@ -90,7 +108,7 @@ pub fn gaps(period: DaySpan, spans: [Span]) -> List<Span> {
   claim result.sum(gap => gap.minutes())
     == period.minutes() - covered_count(spans, period.start, period.end)
 
-  sorted = spans.sorted_by(span => span.start)
+  sorted = spans.sorted_by(span => span.begin())
   var found = List<Span>(), reached = period.start
   for at, span in sorted {
     invariant every done in sorted[..at] { min(end_of(done), period.end) <= reached }
@@ -101,7 +119,7 @@ pub fn gaps(period: DaySpan, spans: [Span]) -> List<Span> {
     invariant found.sum(gap => gap.minutes())
       == reached - period.start - covered_count(spans, period.start, reached)
 
-    gap_end = max(reached, min(span.start, period.end))
+    gap_end = max(reached, min(span.begin(), period.end))
     span_end = max(reached, min(span.finish(), period.end))
 
     // The gap adds no covered minutes, and the span then adds each of its own.
@@ -130,26 +148,13 @@ pub fn overlaps(first: [Span], second: [Span]) -> List<Span> {
 pub fn past_midnight(spans: [Span]) -> List<Span> {
   claim every minute in 0..24 * 60 { covers(result, minute) == covers(spans, 24 * 60 + minute) }
 
-  end = morning_end(spans)
-  if end == 0 { [] } else { [Span { start: 0, end }] }
-}
-
-// The time on the next morning at which the last night ends, or 0 if there's none.
-fn morning_end(spans: [Span]) -> ClockTime {
-  claim every minute: Int {
-    if minute >= 24 * 60 { covers(spans, minute) == (minute < 24 * 60 + result) }
-  }
-
-  var latest: ClockTime = 0
-  for span in spans {
-    if span.is_night() { latest = max(latest, span.end) }
-  }
-
-  latest
+  spans
+    .filter(span => span.finish() > minutes_per_day)
+    .map(span => Span { start: if span.is_next_day { span.start } else { 0 }, end: span.end })
 }
 
 // Counts a minute once, however many spans it's in.
-pub fn minutes_within(period: Span, spans: [Span]) -> Int {
+pub fn minutes_within(period: OuterHours, spans: [Span]) -> Int {
   claim result == covered_count(spans, period.start, end_of(period))
 
   minutes_between(period.start, period.finish(), spans)
@@ -158,32 +163,33 @@ pub fn minutes_within(period: Span, spans: [Span]) -> Int {
 pub fn minutes_covered(spans: [Span]) -> Int { minutes_between(0, 2 * minutes_per_day, spans) }
 
 fn minutes_between(start: ClockTime, end: Int, spans: [Span]) -> Int {
+  require start < minutes_per_day, start < end <= 2 * minutes_per_day
   claim result == covered_count(spans, start, end)
 
-  if spans.is_empty() { return 0 }
-  day_end = min(end, minutes_per_day)
-  next_morning = min(end - day_end, morning_end(spans))
-
-  // Every night covers the next morning from its start, so together they cover one run of it.
-  prove if end > day_end {
-    covered_count(spans, start, end) == covered_count(spans, start, day_end) + next_morning
-  }
-
-  if day_end <= start { return next_morning }
-  same_day = Span { start, end: day_end }
-  same_day.minutes() - gaps(same_day, spans).sum(gap => gap.minutes()) + next_morning
+  same_day = minutes_by_day(Span { start, end: min(end, minutes_per_day) }, spans)
+  if end <= minutes_per_day { return same_day }
+  next_day = past_midnight(spans)
+  proof count_past_midnight(spans, next_day, start, end - minutes_per_day)
+  same_day + minutes_by_day(Span { start: 0, end: end - minutes_per_day }, next_day)
 }
 
-pub fn all_within(period: Span, spans: [Span]) -> Bool {
+fn minutes_by_day(period: DaySpan, spans: [Span]) -> Int {
+  claim result == covered_count(spans, period.start, period.end)
+
+  if spans.is_empty() { return 0 }
+  period.minutes() - gaps(period, spans).sum(gap => gap.minutes())
+}
+
+pub fn all_within(period: OuterHours, spans: [Span]) -> Bool {
   claim result == every minute: Int {
     if covers(spans, minute) { period.start <= minute < end_of(period) }
   }
 
   prove every span in spans {
-    covers(spans, span.start) and covers(spans, end_of(span) - 1)
+    covers(spans, start_of(span)) and covers(spans, end_of(span) - 1)
   }
 
-  spans.all(span => period.start <= span.start and span.finish() <= period.finish())
+  spans.all(span => period.start <= span.begin() and span.finish() <= period.finish())
 }
 
 proof fn count_of_gap(spans: [Span], start: Int, middle: Int, end: Int) {
@@ -200,4 +206,13 @@ proof fn count_of_run(spans: [Span], start: Int, middle: Int, end: Int) {
   decreases end - middle
 
   if middle < end { count_of_run(spans, start, middle, end - 1) }
+}
+
+proof fn count_past_midnight(spans: [Span], next_day: [Span], start: ClockTime, end: ClockTime) {
+  require every minute in 0..end { covers(next_day, minute) == covers(spans, 24 * 60 + minute) }
+  claim covered_count(spans, start, 24 * 60 + end)
+    == covered_count(spans, start, 24 * 60) + covered_count(next_day, 0, end)
+  decreases end
+
+  if end > 0 { count_past_midnight(spans, next_day, start, end - 1) }
 }

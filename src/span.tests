@@ -12,6 +12,13 @@ test "a span that ends earlier on the clock ends on the next morning" {
     == [840, 120, 1439, 1439]
 }
 
+test "a span that begins with + has both its times on the next date" {
+  expect Span.read("+00:30-03:00") == Span { start: 30, end: 180, is_next_day: true }
+  expect spans_of("+0:30-03:00 +00:00-24:00").map(span => span.minutes()) == [150, 1440]
+  expect past_midnight(spans_of("09:00-00:00 13:00-00:15 +00:30-03:00"))
+    == spans_of("00:00-00:15 00:30-03:00")
+}
+
 test "a span that is malformed or empty, or starts at 24:00, is refused" {
   text = each(
     "",
@@ -19,7 +26,12 @@ test "a span that is malformed or empty, or starts at 24:00, is refused" {
     "9-17",
     "09:0-10:00",
     "09:60-11:00",
-    "+9:00-10:00",
+    "++9:00-10:00",
+    "9:00-+10:00",
+    "+03:00-01:00",
+    "+01:00-01:00",
+    "+22:00-00:00",
+    "+24:00-24:00",
     ":00-10:00",
     "09:00-09:00",
     "00:00-00:00",
@@ -57,7 +69,7 @@ test "gaps agree with a look at every minute" (period: DaySpan, spans: List<Span
 }
 
 test "a period that may be a night agrees with a look at every minute" (
-  period: Span,
+  period: OuterHours,
   spans: List<Span>,
 ) {
   var inside = 0, outside = 0

@@ -97,7 +97,7 @@ fn night_and_next_day(night: Str, next: Str) -> List<Attendance> {
 }
 
 test "a night does nothing toward the next date's target or core hours" {
-  friday = night_and_next_day("20:00-17:00", "")[1]
+  friday = night_and_next_day(each("20:00-17:00", "+09:00-17:00"), "")[1]
   expect friday.used == 480 and friday.missed_core == spans_of("10:00-12:00 14:00-16:00")
 }
 

@@ -3,7 +3,7 @@ import time { Date }
 import ./attendance { DayMinutes }
 import ./bank { Lot, Overdrawn }
 import ./helpers { sheet_for, span_of, spans_of }
-import ./span { DaySpan, Span }
+import ./span { DaySpan, OuterHours, Span }
 import ./statement { statements }
 import ./team { Cover }
 import ./timesheet { Duty, Entry, Opening, Timesheet, Week }
@@ -18,7 +18,13 @@ type Ordinary = Int where -600 <= it <= 1500
 type Stretch = exactly(DaySpan) | morning | midday | afternoon | daytime
 
 // Work and the crunch outer hours may also run past midnight.
-type Shift = by_day(Stretch) | exactly(Span) | night | night_and_morning | small_hours
+type Shift =
+  | by_day(Stretch)
+  | exactly(Span)
+  | night
+  | night_and_morning
+  | small_hours
+  | after_a_break
 
 // What's asked of a day.
 data Demand { target: DayMinutes, core: List<Stretch> }
@@ -80,6 +86,7 @@ fn Shift.span(self) -> Span {
     :exactly(span) => span
     :night => span_of("13:00-03:00")
     :night_and_morning => span_of("20:00-10:30")
+    :after_a_break => span_of("+00:30-05:00")
     :small_hours => span_of("01:00-07:30")
   }
 }
@@ -103,7 +110,8 @@ fn Terms.apply(self, edit sheet: Timesheet) {
   }
 
   if @outer_hours is some(hours) { sheet.policy.outer_hours = hours.span() }
-  sheet.policy.crunch_outer_hours = @crunch_outer_hours.map(hours => hours.span())
+  sheet.policy.crunch_outer_hours =
+    @crunch_outer_hours.map(hours => Span { ..hours.span(), is_next_day: false })
 }
 
 // Meets the target if the outer hours allow it, starting as near to 09:00 as will fit.
@@ -169,20 +177,23 @@ pub fn mend(edit sheet: Timesheet) {
   var night_end = 0
   for date in sheet.from.through(sheet.through) {
     worked = sheet.entry(date).worked.filter_map(span => part_from(night_end, span))
-    night_end = worked.map(span => if span.end < span.start { span.end } else { 0 }).max() else 0
+    night_end = worked
+        .map(span => if span.is_next_day or span.end < span.start { span.end } else { 0 })
+        .max()
+      else 0
     if edit sheet.days.get(date) is some(entry) { entry.worked = worked }
   }
 }
 
-fn widened(hours: Span, usual: DaySpan) -> Span {
+fn widened(hours: OuterHours, usual: DaySpan) -> OuterHours {
   start = min(hours.start, usual.start)
   if hours.start < hours.end { return Span { start, end: max(hours.end, usual.end) } }
   Span { start, end: if start == 0 { 1440 } else { min(hours.end, start - 1) } }
 }
 
 fn part_from(start: Int, span: Span) -> Span? {
-  if start <= span.start { return span }
-  if span.start < span.end <= start { none } else { Span { start, end: span.end } }
+  if span.is_next_day or start <= span.start { return span }
+  if start == 1440 or span.start < span.end <= start { none } else { Span { start, end: span.end } }
 }
 
 // The same timesheet, with the time off that's planned cut down to each date's outer hours.

@@ -4,8 +4,13 @@ import system
 import time { Date }
 import ./attendance { DayMinutes, Workday }
 import ./bank { Lot, Minutes, SignedMinutes, count_earned }
-import ./span { DaySpan, DaySpans, Span, all_within, overlaps, past_midnight, whole_day }
-import ./work_rules { has_each_minute_once, has_wider_crunch_hours }
+import ./span {
+  DaySpan, DaySpans, OuterHours, Span, all_within, covers, overlaps, past_midnight, start_of,
+  whole_day,
+}
+import ./work_rules {
+  has_each_minute_once, is_night_repeated, only_neighbors_overlap, has_wider_crunch_hours,
+}
 
 pub data Timesheet {
   tester: Text,
@@ -20,7 +25,7 @@ pub data Timesheet {
 pub data Policy {
   week: Week,
   outer_hours: DaySpan,
-  crunch_outer_hours: Span? = none,  // Widens `outer_hours` on crunch dates.
+  crunch_outer_hours: OuterHours? = none,  // Widens `outer_hours` on crunch dates.
   carryover_cap: Minutes,
   crunch_lasts_days: Size,  // A lot expires this many days after the day it's earned.
 }
@@ -147,17 +152,24 @@ fn Policy.check(self) {
   }
 }
 
-// No span outlasts the next date, so only neighbors can share a minute.
 fn Timesheet.check_overlaps(self) {
   claim succeeds == has_each_minute_once(self)
 
-  for eve, entry in @days {
-    night = past_midnight(entry.worked)
-    if night.is_empty() { continue }
-    date = eve.plus_days(1) else continue
-    if overlaps(night, @entry(date).worked).first() is some(span) {
-      fail Mistake.worked_twice(eve, date, span)
-    }
+  proof only_neighbors_overlap(self)
+  for eve, entry in @days { @check_night(eve, entry.worked) }
+}
+
+fn Timesheet.check_night(self, eve: Date, worked: [Span]) {
+  proved require worked == worked_on(self, eve)
+  claim fails == is_night_repeated(self, eve)
+
+  night = past_midnight(worked)
+  if night.is_empty() { return }
+  date = eve.plus_days(1) else return
+  repeated = overlaps(night, @entry(date).worked)
+  if repeated.first() is some(span) {
+    prove covers(repeated, start_of(span))
+    fail Mistake.worked_twice(eve, date, span)
   }
 }
 
@@ -177,7 +189,7 @@ pub spec fn duty_on(sheet: Timesheet, date: Date) -> Duty {
   duties[date.weekday() - 1] else Duty { target: 0, core: [] }
 }
 
-pub spec fn outer_hours_for(sheet: Timesheet, date: Date) -> Span {
+pub spec fn outer_hours_for(sheet: Timesheet, date: Date) -> OuterHours {
   if not sheet.crunch_dates.has(date) { return sheet.policy.outer_hours }
   sheet.policy.crunch_outer_hours else sheet.policy.outer_hours
 }
@@ -230,7 +242,7 @@ pub fn Timesheet.workday(self, date: Date) -> Workday {
   }
 }
 
-fn Policy.outer_hours_on(self, is_crunch: Bool) -> Span {
+fn Policy.outer_hours_on(self, is_crunch: Bool) -> OuterHours {
   if is_crunch and @crunch_outer_hours is some(hours) { hours } else { @outer_hours }
 }
 

@@ -114,6 +114,7 @@ const wrong_entries: List<Text> = [
   `{"duty": {"target": 0, "core": ["13:00-12:00"]}}`,
   `{"worked": ["\ud800"]}`,
   `{"off": "09:00-10:00"}`,
+  `{"duty": {"target": 0, "core": ["+01:00-02:00"]}}`,
   `{"day_off": 1}`,
   `{"duty": {}}`,
   `{"duty": {"target": 1441}}`,

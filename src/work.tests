@@ -2,7 +2,7 @@
 import time { Date }
 import ./attendance { Attendance }
 import ./helpers { has_minute, sheet_for, spans_of }
-import ./span { DaySpan, Span }
+import ./span { DaySpan, OuterHours, Span }
 import ./statement { statements }
 import ./story { after, mend }
 import ./timesheet { Entry, Mistake, Timesheet }
@@ -42,7 +42,7 @@ test "the lines show each minute at work once, or two dates that share one are n
 test "each minute within a date's outer hours is credited once" (
   days: [(List<Span>, Bool); 3],
   outer_hours: DaySpan,
-  crunch_outer_hours: Span,
+  crunch_outer_hours: OuterHours,
 ) {
   var sheet = sheet_for("03-01", "03-03"), minutes = Set<Int>()
   sheet.policy.outer_hours = outer_hours
@@ -88,7 +88,7 @@ test "a break costs only its own minutes, at whatever hour it's taken" (
   start: Minute,
   early_by: Minute,
   rest: Rest,
-  crunch_outer_hours: Span,
+  crunch_outer_hours: OuterHours,
   is_crunch: Bool,
 ) {
   var sheet = sheet_for("03-11", "03-12")

@@ -17,6 +17,25 @@ pub spec fn has_each_minute_once(sheet: Timesheet) -> Bool {
   }
 }
 
+pub spec fn is_night_repeated(sheet: Timesheet, eve: Date) -> Bool {
+  eve.plus_days(1) is some(date) and any minute in 0..24 * 60 {
+    covers(worked_on(sheet, eve), 24 * 60 + minute) and covers(worked_on(sheet, date), minute)
+  }
+}
+
+// No span outlasts the next date, so the code only has to compare each night with that date.
+pub proof fn only_neighbors_overlap(sheet: Timesheet) {
+  claim has_each_minute_once(sheet) == every eve: Date { not is_night_repeated(sheet, eve) }
+
+  prove every eve: Date, date: Date, minute: Int {
+    if eve.plus_days(1) == date {
+      moment = 24 * 60 * epoch_day(date) + minute
+      has_moment(sheet, eve, moment) == covers(worked_on(sheet, eve), 24 * 60 + minute)
+        and has_moment(sheet, date, moment) == covers(worked_on(sheet, date), minute)
+    }
+  }
+}
+
 pub spec fn has_wider_crunch_hours(policy: Policy) -> Bool {
   hours = policy.crunch_outer_hours else return true
   hours.start <= policy.outer_hours.start and policy.outer_hours.end <= end_of(hours)
