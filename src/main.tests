@@ -669,6 +669,32 @@ test "the next date's work may fill a night's break, but not repeat its + span" 
   })
 }
 
+test "a night of over 12 hours that outlasts its outer hours is refused" with scenarios {
+  (date, start, end) = each(
+    ("03-11", "09:00", "05:30"),
+    ("03-11", "13:00", "04:01"),
+    ("03-12", "13:00", "05:00"),
+    ("03-12", "13:00", "01:01"),
+    ("03-13", "17:30", "13:00"),
+  )
+  message = "2027-{date} has {start}-{end}, which lasts over 12 hours and ends after the outer "
+    + "hours; if that's true, split it at midnight, as {start}-24:00 and +00:00-{end}"
+  with_tool(() => expect_mistake(with_work(date, "{start}-{end}"), message))
+}
+
+test "a long span is accepted if it's split, or ends by the outer hours or by midnight" {
+  (date, worked, credited, outside) = each(
+    ("03-11", "13:00-04:00", 15 * 60, 0),
+    ("03-11", "09:00-24:00 +00:00-05:30", 19 * 60, 90),
+    ("03-12", "13:00-01:00", 7 * 60, 5 * 60),
+    ("03-12", "09:00-00:00", 11 * 60, 4 * 60),
+    ("03-13", "17:30-24:00 +00:00-13:00", 10 * 60 + 30, 9 * 60),
+  )
+  month = statements(Timesheet.from_json(with_work(date, worked)))[0]
+  day = month.lines[on(date).day - 1].attendance
+  expect day.credited == credited and day.uncredited == outside
+}
+
 test "a reader that goes away ends the tool with 141" with scenarios {
   with_tool(() => {
     process = start_command("statement mina.json")
