@@ -107,3 +107,48 @@ test "a break costs only its own minutes, at whatever hour it's taken" (
     expect broken[1] == unbroken[1]
   }
 }
+
+// A timesheet for one date, with these hours made to fit together.
+fn sheet_with(outer_hours: DaySpan, crunch_outer_hours: OuterHours?, is_crunch: Bool) -> Timesheet {
+  var sheet = sheet_for("03-11", "03-11")
+  sheet.policy.outer_hours = outer_hours
+  sheet.policy.crunch_outer_hours = crunch_outer_hours
+  if is_crunch { sheet.crunch_dates.add(sheet.from) }
+  mend(edit sheet)
+  sheet
+}
+
+test "an afternoon's end that's typed as the morning's is refused, unless the hours take it in" (
+  start: Minute,
+  outer_hours: DaySpan,
+  crunch_outer_hours: OuterHours?,
+  is_crunch: Bool,
+) {
+  sheet = sheet_with(outer_hours, crunch_outer_hours, is_crunch)
+  for end in max(start, 720) + 1..min(start + 720, 1440) by 7 {
+    typed = "{clock(start)}-{clock(end - 720)}"
+    last_minute = end + 720 - 1
+    if has_minute([sheet.workday(sheet.from).outer_hours], last_minute) {
+      _ = days_with(sheet, typed)
+    } else {
+      expect days_with(sheet, typed) fails Mistake(mistake)
+        and "{mistake}".starts_with("{sheet.from} has {typed}")
+    }
+  }
+}
+
+test "a span that's refused is accepted when it's split as the message says" (
+  span: Span,
+  outer_hours: DaySpan,
+  crunch_outer_hours: OuterHours?,
+  is_crunch: Bool,
+) {
+  sheet = sheet_with(outer_hours, crunch_outer_hours, is_crunch)
+  days = days_with(sheet, "{span}") catch Mistake(mistake) {
+    message = "{mistake}"
+    (_, some(parts)) = message.cut_text("midnight, as ") else panic("it says how to split it")
+    days_with(sheet, parts.replace(" and ", " "))
+  }
+
+  expect days[0].credited + days[0].uncredited == span.minutes()
+}
