@@ -28,7 +28,7 @@ None.
 - Minutes are paid only when the manager records a payout. Expired lots and credit above the cap are forfeited, and never paid by themselves.
 - A working day with no record is an absence: it uses the day's target, and its core hours are missed.
 - A crunch date before `from` is ignored, so that one list can serve many timesheets.
-- A refusal for a minute under two dates names the first such night in the file, and the first stretch that they share.
+- If a timesheet has several mistakes, those in its dates and opening balance come first, then crunch outer hours that are too narrow, a likely slip, and a minute under two dates. Of several slips or overlaps, the first in the file is named. A payout is only judged if there are none of these.
 - A first morning that repeats the last timesheet's night isn't refused. It can be shown in both, though at most one credits it.
 - Only `worked` and `crunch_outer_hours` may end at `00:00`. In `core`, `off` and `outer_hours` that's an end before the start, so write `24:00`. So it is in a `+` span, where `24:00` is the end of the next date.
 - Overlapping worked spans count once. Times are by the wall clock, with no allowance for clock changes.

@@ -105,6 +105,7 @@ Work that resumes after midnight stays under the same date, with a `+`. Both of 
 A night is the work of the date on which it starts, and is shown on that date's line. It has that date's target, outer hours and crunch approval, and does nothing toward the next date's target or core hours. If the next date's own spans repeat any minute of it, the timesheet is refused. Spans that only touch are fine, and overlaps within one entry count once.
 
 - `22:00-00:00` means `22:00-24:00`. A span with equal ends, or that starts at `24:00`, is refused. So is a `core`, `off` or `outer_hours` span that ends before it starts.
+- A single `worked` span is refused as a likely slip if it runs past midnight, lasts more than 12 hours, and ends after its date's outer hours do, as when `09:00-05:30` is typed for 17:30. If it's true, split it at midnight: `["09:00-24:00", "+00:00-05:30"]`.
 - Without a `+`, `00:30-03:00` means the morning of the date that it's written under.
 - Outer hours of `07:00-04:00` don't take in the crunch date's own early morning, for work or for a planned booking.
 
@@ -152,7 +153,7 @@ The proofs start from one `Timesheet` record for each tester, and end at the rec
 - The lots in a closing balance are ones that the next day's timesheet accepts as its opening lots. No two were earned on the same date.
 - Nobody who ends a day owing time lost credit or was paid that day.
 - A day is refused exactly when its payout is more than the balance, or its lot would expire after the year 9999.
-- A timesheet is refused if it has an entry before `from`, work after `through`, crunch outer hours that leave out any of the usual ones, a minute under two dates, two opening lots earned on one date, or an opening lot that expired before `from` or wasn't earned before it. Otherwise it's accepted, if it has no payouts and no lot that would expire after 9999.
+- A timesheet is refused if it has an entry before `from`, work after `through`, crunch outer hours that leave out any of the usual ones, a span that's a likely slip, a minute under two dates, two opening lots earned on one date, or an opening lot that expired before `from` or wasn't earned before it. Otherwise it's accepted, if it has no payouts and no lot that would expire after 9999.
 
 **Proved of the advice.** It assumes that booked time off uses its whole length, up to the day's target, that the rest of each future target is worked exactly, and that every planned payout is made in full. If less is spent, or more is earned, credit can be lost that the advice didn't list.
 

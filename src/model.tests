@@ -221,6 +221,12 @@ fn month_of(statement: Statement) -> Month {
   }
 }
 
+fn is_slip(span: Span, outer_hours: Span) -> Bool {
+  if not has_minute([span], 1439) or not has_minute([span], 1440) { return false }
+  minutes = List.filled_by(2880, minute => minute).filter(minute => has_minute([span], minute))
+  minutes.size > 720 and not has_minute([outer_hours], minutes[minutes.size - 1])
+}
+
 fn has_mistake(sheet: Timesheet) -> Bool {
   if sheet.policy.crunch_outer_hours is some(hours)
       and minutes_of([sheet.policy.outer_hours]).any(minute => not has_minute([hours], minute)) {
@@ -229,6 +235,7 @@ fn has_mistake(sheet: Timesheet) -> Bool {
 
   var moments = Set<Int>()
   for date, entry in sheet.days {
+    if entry.worked.any(span => is_slip(span, outer_hours_on(sheet, date))) { return true }
     for minute in 0..2880 {
       if not has_minute(entry.worked, minute) { continue }
       moment = date.day_number() * 1440 + minute

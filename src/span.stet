@@ -38,6 +38,11 @@ fn Span.finish(self) -> Int {
 
 pub fn Span.minutes(self) -> Int { @finish() - @begin() }
 
+// An afternoon's end that's typed as the morning's makes a night of more than 12 hours.
+pub fn Span.is_likely_slip(self, outer_hours: OuterHours) -> Bool {
+  @is_night() and @end > 0 and @minutes() > 12 * 60 and @finish() > outer_hours.finish()
+}
+
 pub Span is Shown {
   fn text(self) -> Text {
     sign = if @is_next_day { "+" } else { "" }
@@ -59,7 +64,7 @@ pub Span is FromText {
   }
 }
 
-fn clock_text(at: ClockTime) -> Text { "{(at / 60).zero_pad(2)}:{(at % 60).zero_pad(2)}" }
+pub fn clock_text(at: ClockTime) -> Text { "{(at / 60).zero_pad(2)}:{(at % 60).zero_pad(2)}" }
 
 fn read_clock(text: Str) -> ClockTime? {
   (hour_digits, some(minute_digits)) = text.cut(':') else return none

@@ -97,17 +97,22 @@ fn night_and_next_day(night: Str, next: Str) -> List<Attendance> {
 }
 
 test "a night does nothing toward the next date's target or core hours" {
-  friday = night_and_next_day(each("20:00-17:00", "+09:00-17:00"), "")[1]
+  friday =
+    night_and_next_day(each("20:00-24:00 +00:00-17:00", "23:00-11:00", "+09:00-17:00"), "")[1]
   expect friday.used == 480 and friday.missed_core == spans_of("10:00-12:00 14:00-16:00")
 }
 
 test "a morning that repeats the night is refused, whichever date's outer hours take it in" {
   (night, next) = each(
     ("20:00-05:00", "00:00-05:30"),
-    ("20:00-11:00", "09:00-17:00"),
+    ("23:00-11:00", "09:00-17:00"),
     ("20:00-05:00", "04:59-05:00"),
   )
   expect night_and_next_day(night, next) fails Mistake(:worked_twice(_, _, _))
+}
+
+test "a slip is named ahead of the overlap that it causes" {
+  expect night_and_next_day("17:30-13:00", "09:00-17:00") fails Mistake(:likely_slip(_, _))
 }
 
 test "a minute under two dates is refused across a month's end" {

@@ -183,6 +183,20 @@ pub fn mend(edit sheet: Timesheet) {
       else 0
     if edit sheet.days.get(date) is some(entry) { entry.worked = worked }
   }
+
+  split_long_nights(edit sheet)
+}
+
+// Splits each span that would be taken for a slip.
+pub fn split_long_nights(edit sheet: Timesheet) {
+  for date in sheet.days.keys() {
+    day = sheet.workday(date)
+    sheet.days[date].worked = day.worked.flat_map(span => if span.is_likely_slip(day.outer_hours) {
+      [Span { ..span, end: 1440 }, Span { start: 0, end: span.end, is_next_day: true }]
+    } else {
+      [span]
+    })
+  }
 }
 
 fn widened(hours: OuterHours, usual: DaySpan) -> OuterHours {

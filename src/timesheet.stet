@@ -5,11 +5,12 @@ import time { Date }
 import ./attendance { DayMinutes, Workday }
 import ./bank { Lot, Minutes, SignedMinutes, count_earned }
 import ./span {
-  DaySpan, DaySpans, OuterHours, Span, all_within, covers, overlaps, past_midnight, start_of,
-  whole_day,
+  DaySpan, DaySpans, OuterHours, Span, all_within, clock_text, covers, overlaps, past_midnight,
+  start_of, whole_day,
 }
 import ./work_rules {
-  has_each_minute_once, is_night_repeated, only_neighbors_overlap, has_wider_crunch_hours,
+  has_each_minute_once, has_no_slip, is_night_repeated, only_neighbors_overlap,
+  has_wider_crunch_hours,
 }
 
 pub data Timesheet {
@@ -55,7 +56,7 @@ pub data Entry {
 
 pub Timesheet is Json
 
-// Each of these would otherwise drop a record, or count one twice.
+// Each of these would otherwise drop a record, count one twice or make a balance wrong.
 pub type Mistake =
   | entry_before_start(Date)
   | work_after_end(Date)
@@ -63,6 +64,7 @@ pub type Mistake =
   | opening_lot_expired(Lot)
   | opening_lot_too_new(Lot)
   | narrow_crunch_hours(crunch: Span, usual: Span)
+  | likely_slip(date: Date, span: Span)
   | worked_twice(eve: Date, date: Date, span: Span)
 
 pub Mistake is Shown {
@@ -77,6 +79,10 @@ pub Mistake is Shown {
       :narrow_crunch_hours(crunch, usual) =>
         "`crunch_outer_hours`, {crunch}, must take in all of `outer_hours`, {usual}, "
           + "on the crunch date itself"
+      :likely_slip(date, span) =>
+        "{date} has {span}, which lasts over 12 hours and ends after the outer hours; "
+          + "if that's true, split it at midnight, as {clock_text(span.start)}-24:00 "
+          + "and +00:00-{clock_text(span.end)}"
       :worked_twice(eve, date, span) => "{span} on {date} is also worked in the night of {eve}"
     }
   }
@@ -96,7 +102,10 @@ fn with_entry_date(take error: json.Error) -> json.Error {
 }
 
 pub spec fn has_no_mistake(sheet: Timesheet) -> Bool {
-  has_sound_dates(sheet) and has_wider_crunch_hours(sheet.policy) and has_each_minute_once(sheet)
+  has_sound_dates(sheet)
+    and has_wider_crunch_hours(sheet.policy)
+    and has_no_slip(sheet)
+    and has_each_minute_once(sheet)
 }
 
 // Fails with the first `Mistake`.
@@ -105,6 +114,7 @@ pub fn Timesheet.check(self) {
 
   @check_dates()
   @policy.check()
+  @check_slips()  // A slip can cause an overlap, so it's named first.
   @check_overlaps()
 }
 
@@ -149,6 +159,17 @@ fn Policy.check(self) {
 
   if @crunch_outer_hours is some(hours) and not all_within(hours, [@outer_hours]) {
     fail Mistake.narrow_crunch_hours(hours, @outer_hours)
+  }
+}
+
+fn Timesheet.check_slips(self) {
+  claim succeeds == has_no_slip(self)
+
+  for date, entry in @days {
+    outer_hours = @policy.outer_hours_on(@crunch_dates.has(date))
+    for span in entry.worked {
+      if span.is_likely_slip(outer_hours) { fail Mistake.likely_slip(date, span) }
+    }
   }
 }
 

@@ -4,7 +4,7 @@ import ./attendance { Attendance }
 import ./helpers { has_minute, sheet_for, spans_of }
 import ./span { DaySpan, OuterHours, Span }
 import ./statement { statements }
-import ./story { after, mend }
+import ./story { after, mend, split_long_nights }
 import ./timesheet { Entry, Mistake, Timesheet }
 
 // Each date's minutes, numbered along the whole calendar.
@@ -27,6 +27,7 @@ test "the lines show each minute at work once, or two dates that share one are n
     at_work.add_all(moments_worked(sheet, after(sheet.from, at)))
   }
 
+  split_long_nights(edit sheet)
   months = statements(sheet) catch Mistake(mistake) {
     [first, second] = sheet.days.keys().filter(date => "{mistake}".contains("{date}"))
       else panic("two dates are named")
@@ -76,6 +77,16 @@ fn written(start: Int, end: Int) -> Text {
   "{written(start, 1440)} {written(1440, end)}"
 }
 
+// A timesheet for a date and the next, with these hours made to fit together.
+fn sheet_with(outer_hours: DaySpan, crunch_outer_hours: OuterHours?, is_crunch: Bool) -> Timesheet {
+  var sheet = sheet_for("03-11", "03-12")
+  sheet.policy.outer_hours = outer_hours
+  sheet.policy.crunch_outer_hours = crunch_outer_hours
+  if is_crunch { sheet.crunch_dates.add(sheet.from) }
+  mend(edit sheet)
+  sheet
+}
+
 fn days_with(take sheet: Timesheet, worked: Str) -> List<Attendance> {
   sheet.days[sheet.from] = Entry { worked: spans_of(worked) }
   statements(sheet)[0].lines.map(line => line.attendance)
@@ -88,13 +99,11 @@ test "a break costs only its own minutes, at whatever hour it's taken" (
   start: Minute,
   early_by: Minute,
   rest: Rest,
+  outer_hours: DaySpan,
   crunch_outer_hours: OuterHours,
   is_crunch: Bool,
 ) {
-  var sheet = sheet_for("03-11", "03-12")
-  sheet.policy.crunch_outer_hours = crunch_outer_hours
-  if is_crunch { sheet.crunch_dates.add(sheet.from) }
-  mend(edit sheet)
+  sheet = sheet_with(outer_hours, crunch_outer_hours, is_crunch)
   hours = sheet.workday(sheet.from).outer_hours
   end = 2880 - early_by
   unbroken = days_with(sheet, written(start, end))
@@ -106,16 +115,6 @@ test "a break costs only its own minutes, at whatever hour it's taken" (
     expect broken[0].uncredited == unbroken[0].uncredited - (rest - within)
     expect broken[1] == unbroken[1]
   }
-}
-
-// A timesheet for one date, with these hours made to fit together.
-fn sheet_with(outer_hours: DaySpan, crunch_outer_hours: OuterHours?, is_crunch: Bool) -> Timesheet {
-  var sheet = sheet_for("03-11", "03-11")
-  sheet.policy.outer_hours = outer_hours
-  sheet.policy.crunch_outer_hours = crunch_outer_hours
-  if is_crunch { sheet.crunch_dates.add(sheet.from) }
-  mend(edit sheet)
-  sheet
 }
 
 test "an afternoon's end that's typed as the morning's is refused, unless the hours take it in" (

@@ -1,7 +1,7 @@
 // What must hold of the time that's worked. Only claims use these, and they're kept apart from the
 // code that they judge.
 import time { Date, epoch_day }
-import ./span { covers, end_of }
+import ./span { covers, end_of, start_of }
 import ./statement { statements }
 import ./statement_rules { credited_on }
 import ./timesheet { Policy, Timesheet, outer_hours_for, worked_on }
@@ -32,6 +32,17 @@ pub proof fn only_neighbors_overlap(sheet: Timesheet) {
       moment = 24 * 60 * epoch_day(date) + minute
       has_moment(sheet, eve, moment) == covers(worked_on(sheet, eve), 24 * 60 + minute)
         and has_moment(sheet, date, moment) == covers(worked_on(sheet, date), minute)
+    }
+  }
+}
+
+// A span that runs past midnight lasts at most 12 hours, or ends by the end of its outer hours.
+pub spec fn has_no_slip(sheet: Timesheet) -> Bool {
+  every date, entry in sheet.days {
+    every span in entry.worked {
+      if start_of(span) < 24 * 60 < end_of(span) {
+        end_of(span) <= max(start_of(span) + 12 * 60, end_of(outer_hours_for(sheet, date)))
+      }
     }
   }
 }
