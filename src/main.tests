@@ -695,6 +695,60 @@ test "a long span is accepted if it's split, or ends by the outer hours or by mi
   expect day.credited == credited and day.uncredited == outside
 }
 
+// A timesheet under Mina's policy, whose only entry meets the target on its last day.
+fn summer_sheet(from: Str, through: Str, opening: Str) -> Text {
+  json.object()
+    .put("tester", "Mina")
+    .put("from", on(from))
+    .put("through", on(through))
+    .put("policy", json.parse(late_mina).at("policy").tree())
+    .put("opening", json.parse(opening).tree())
+    .put(
+      "days",
+      json.parse(`{"DATE": {"worked": ["09:00-17:00"]}}`.replace("DATE", "2027-{through}")).tree(),
+    )
+    .finish()
+}
+
+fn balances_in_json(name: Str, input: Str) -> List<Text> {
+  months = json.parse(run_command("statement - --json", input: input).stdout)
+  months.root().list(f: month => month.at(name).json())
+}
+
+const july_closing = `{"ordinary":1800,"lots":[],"as_of":"2027-07-30"}`
+
+test "a closing balance in JSON is dated, and an opening one isn't" with scenarios {
+  july = summer_sheet("07-30", "07-30", `{"ordinary": 1800}`)
+  with_tool(() => {
+    expect balances_in_json("closing", july) == [july_closing]
+    expect balances_in_json("opening", july) == [`{"ordinary":1800,"lots":[]}`]
+  })
+}
+
+test "an opening balance that isn't as of the day before is refused" with scenarios {
+  from = each("08-01", "07-30")
+  with_tool(
+    () => expect_mistake(
+      summer_sheet(from, "08-02", july_closing),
+      "`opening` is as of 2027-07-30, which isn't the day before `from`, 2027-{from}",
+    )
+  )
+}
+
+test "a timesheet that follows on applies the cap, and an undated one is trusted" with scenarios {
+  next = summer_sheet("07-31", "08-02", july_closing)
+  undated = summer_sheet("08-01", "08-02", `{"ordinary":1800,"lots":[]}`)
+  with_tool(() => {
+    expect printed_rows("statement -", next)
+      .has("Sat 2027-07-31 0:00 0:00 10:00 20:00 forfeited above the cap")
+    expect balances_in_json("closing", next) == [
+      `{"ordinary":600,"lots":[],"as_of":"2027-07-31"}`,
+      `{"ordinary":600,"lots":[],"as_of":"2027-08-02"}`,
+    ]
+    expect printed_rows("statement -", undated).has("Closing balance 30:00")
+  })
+}
+
 test "a reader that goes away ends the tool with 141" with scenarios {
   with_tool(() => {
     process = start_command("statement mina.json")
