@@ -20,6 +20,7 @@ None.
 14. A timesheet that was accepted before, and still is, gets the same figures.
 15. Approving a date never lowers my credited time. Under one policy no minute is credited to two dates, even if they're in different timesheets.
 16. A break costs me only its own minutes, at whatever hour I take it.
+17. Cutting my timesheet in two, with the first part's `closing` opening the second, never changes my last balance.
 
 ## Other rules
 - Ordinary credit above the cap counts as credit that expires, since it's lost when the month ends. So time off draws on lots that expire by the month's last day, then on ordinary credit above the cap, then on later lots, and last on the ordinary credit that carries over.
@@ -28,7 +29,7 @@ None.
 - Minutes are paid only when the manager records a payout. Expired lots and credit above the cap are forfeited, and never paid by themselves.
 - A working day with no record is an absence: it uses the day's target, and its core hours are missed.
 - A crunch date before `from` is ignored, so that one list can serve many timesheets.
-- If a timesheet has several mistakes, those in its dates and opening balance come first, then crunch outer hours that are too narrow, a likely slip, and a minute under two dates. Of several slips or overlaps, the first in the file is named. A payout is only judged if there are none of these.
+- If a timesheet has several mistakes, a wrong `as_of` comes first, then those in its other dates and its opening lots, crunch outer hours that are too narrow, a likely slip, and a minute under two dates. Of several slips or overlaps, the first in the file is named. A payout is only judged if there are none of these.
 - A first morning that repeats the last timesheet's night isn't refused. It can be shown in both, though at most one credits it.
 - Only `worked` and `crunch_outer_hours` may end at `00:00`. In `core`, `off` and `outer_hours` that's an end before the start, so write `24:00`. So it is in a `+` span, where `24:00` is the end of the next date.
 - Overlapping worked spans count once. Times are by the wall clock, with no allowance for clock changes.

@@ -79,7 +79,7 @@ A timesheet is one tester's JSON file, such as [examples/mina.json](examples/min
 | `policy.crunch_outer_hours` | Optional. Replaces that span on crunch dates, and may end on the next morning. It must take in all of `outer_hours` on the crunch date itself, even if there are no crunch dates. |
 | `policy.carryover_cap` | The most ordinary credit that's kept when a month ends. |
 | `policy.crunch_lasts_days` | A lot can be used through this many days after the day it's earned. |
-| `opening` | Optional. The `ordinary` balance and the `lots` to start with, each earned on a different date. A statement's `closing` has the same form. |
+| `opening` | Optional. The `ordinary` balance and the `lots` to start with, each earned on a different date. If it has `as_of`, that must be the day before `from`. In the JSON, a statement's `closing` has the same form, with its last day as `as_of`. |
 | `crunch_dates` | The approved crunch dates. |
 | `days` | An entry for each date, with any of the fields below. A working day with no entry is an absence. |
 
@@ -128,6 +128,8 @@ fn main() {
 }
 ```
 
+To carry on from a statement, open the next timesheet with `Opening { ordinary: month.closing.ordinary, lots: month.closing.lots, as_of: month.through }`. `statements` fails with a `timesheet.Mistake` for a wrong date, policy or span, as the command does.
+
 For a team, make an `advice.Outlook` of each timesheet, which fails if `suggest` would. Then pass the list to `team.plan_team`, as in `plan_team(sheets.map(sheet => Outlook(sheet)), Cover { usual: 2 })`. It fails with a `Clash` if two timesheets differ in `through` or have the same `tester`.
 
 A `Span` holds clock times in minutes, so the night `13:00-03:00` is `Span { start: 13 * 60, end: 3 * 60 }`. The types of `core`, `off` and `outer_hours` don't allow one. `+00:30-03:00` is `Span { start: 30, end: 3 * 60, is_next_day: true }`, which only the type of `worked` allows.
@@ -153,7 +155,7 @@ The proofs start from one `Timesheet` record for each tester, and end at the rec
 - The lots in a closing balance are ones that the next day's timesheet accepts as its opening lots. No two were earned on the same date.
 - Nobody who ends a day owing time lost credit or was paid that day.
 - A day is refused exactly when its payout is more than the balance, or its lot would expire after the year 9999.
-- A timesheet is refused if it has an entry before `from`, work after `through`, crunch outer hours that leave out any of the usual ones, a span that's a likely slip, a minute under two dates, two opening lots earned on one date, or an opening lot that expired before `from` or wasn't earned before it. Otherwise it's accepted, if it has no payouts and no lot that would expire after 9999.
+- A timesheet is refused if it has an opening balance that's dated any day but the one before `from`, an entry before `from`, work after `through`, crunch outer hours that leave out any of the usual ones, a span that's a likely slip, a minute under two dates, two opening lots earned on one date, or an opening lot that expired before `from` or wasn't earned before it. Otherwise it's accepted, if it has no payouts and no lot that would expire after 9999.
 
 **Proved of the advice.** It assumes that booked time off uses its whole length, up to the day's target, that the rest of each future target is worked exactly, and that every planned payout is made in full. If less is spent, or more is earned, credit can be lost that the advice didn't list.
 
@@ -181,6 +183,7 @@ These rules are proved of a forecast, the formula `gone_by`, and not of the stat
 **Only tested,** on generated timesheets and by examples:
 
 - Which of two lots that expire on the same day is drawn first. A model that moves one minute at a time checks that, along with the rest of each statement and the advice.
+- That cutting a timesheet in two, with the first part's `closing` opening the second, leaves the last balance the same.
 - That a whole timesheet is accepted when its payouts are all covered, and the dates and figures in a refusal.
 - That the suggested days are the earliest free ones.
 - That a tester in a team gets all the time off that they want on a date, or none. The model checks that, along with the rest of the team's plan.

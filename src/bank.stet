@@ -23,7 +23,7 @@ pub type Bank { pub readonly ordinary: Int, pub readonly lots: List<Lot> }
   // Nobody owes time while holding credit that could expire.
   claim @ordinary >= 0 or @lots.is_empty()
 
-// It's written in the same form as a timesheet's opening balance.
+// It's written in the same form as a timesheet's undated opening balance.
 pub Bank is Json
 
 pub data Forfeit { expired: Int, over_cap: Int }

@@ -228,6 +228,7 @@ fn is_slip(span: Span, outer_hours: Span) -> Bool {
 }
 
 fn has_mistake(sheet: Timesheet) -> Bool {
+  if sheet.opening.as_of is some(as_of) and after(as_of, 1) != sheet.from { return true }
   if sheet.policy.crunch_outer_hours is some(hours)
       and minutes_of([sheet.policy.outer_hours]).any(minute => not has_minute([hours], minute)) {
     return true

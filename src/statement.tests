@@ -159,7 +159,12 @@ test "each closing balance can open the next timesheet" (story: Story) {
   months = statements(sheet) catch Overdrawn { .. } { return }
   for month in months {
     from = after(month.through, 1)
-    opening = Opening { ordinary: month.closing.ordinary, lots: month.closing.lots }
+    opening = Opening {
+      ordinary: month.closing.ordinary,
+      lots: month.closing.lots,
+      as_of: month.through,
+    }
+
     next = Timesheet { ..sheet, from, through: from, opening, days: Map(), crunch_dates: Set() }
     expect statements(next)[0].opening == month.closing
   }

@@ -6,6 +6,12 @@ import ./span { are_apart, covered_count, covers, end_of }
 import ./statement { Line, Statement, Totals }
 import ./timesheet { Timesheet, duty_on, off_on, outer_hours_for, paid_on, worked_on }
 
+pub spec fn adds_up(opening: Bank, totals: Totals, closing: Bank) -> Bool {
+  earned = totals.earned_ordinary + totals.earned_crunch
+  balance(opening) + earned - totals.used - totals.paid - totals.expired - totals.over_cap
+    == balance(closing)
+}
+
 pub spec fn credited_on(sheet: Timesheet, date: Date) -> Int {
   hours = outer_hours_for(sheet, date)
   covered_count(worked_on(sheet, date), hours.start, end_of(hours))

@@ -54,6 +54,7 @@ pub type Story {
   cap: Days,  // In quarters of an hour.
   lasts: Days,
   ordinary: Ordinary,
+  opening_age: Few?,                 // How many days before the first the opening balance is dated.
   lots: List<(Days, Days, Amount)>,  // Each lot's age, its days left and its minutes.
   events: List<(Days, Event)>,
   period: Period,  // Events other than payouts come again after this many days.
@@ -145,7 +146,11 @@ pub fn Story.draft(self) -> Timesheet {
     ..sheet_for("01-01", "01-01"),
     from,
     through: after(from, @length),
-    opening: Opening { ordinary: @ordinary, lots },
+    opening: Opening {
+      ordinary: @ordinary,
+      lots,
+      as_of: @opening_age.map(age => after(from, -age)),
+    },
   }
 
   sheet.policy.carryover_cap = @cap * 15
@@ -169,8 +174,9 @@ pub fn Story.sheet(self) -> Timesheet {
   sheet
 }
 
-// Corrects what a timesheet's hours would be refused for, as its manager might.
+// Corrects a timesheet's mistakes, as its manager might.
 pub fn mend(edit sheet: Timesheet) {
+  if sheet.opening.as_of is not none { sheet.opening.as_of = after(sheet.from, -1) }
   usual = sheet.policy.outer_hours
   sheet.policy.crunch_outer_hours =
     sheet.policy.crunch_outer_hours.map(hours => widened(hours, usual))

@@ -1,7 +1,7 @@
 // All that a manager supplies about one tester.
 import json { Json }
 import system
-import time { Date }
+import time { Date, epoch_day }
 import ./attendance { DayMinutes, Workday }
 import ./bank { Lot, Minutes, SignedMinutes, count_earned }
 import ./span {
@@ -9,8 +9,8 @@ import ./span {
   start_of, whole_day,
 }
 import ./work_rules {
-  has_each_minute_once, has_no_slip, is_night_repeated, only_neighbors_overlap,
-  has_wider_crunch_hours,
+  has_each_minute_once, has_no_slip, has_wider_crunch_hours, is_night_repeated,
+  only_neighbors_overlap,
 }
 
 pub data Timesheet {
@@ -44,7 +44,11 @@ pub data Week {
 
 pub data Duty { target: DayMinutes, core: DaySpans = [] }
 
-pub data Opening { ordinary: SignedMinutes = 0, lots: List<Lot> = [] }
+pub data Opening {
+  ordinary: SignedMinutes = 0,
+  lots: List<Lot> = [],
+  as_of: Date? = none,  // The last day that this balance accounts for. Without it, it's trusted.
+}
 
 pub data Entry {
   worked: List<Span> = [],
@@ -58,6 +62,7 @@ pub Timesheet is Json
 
 // Each of these would otherwise drop a record, count one twice or make a balance wrong.
 pub type Mistake =
+  | opening_of_wrong_day(as_of: Date, from: Date)
   | entry_before_start(Date)
   | work_after_end(Date)
   | opening_lot_repeated(Date)
@@ -70,6 +75,8 @@ pub type Mistake =
 pub Mistake is Shown {
   fn text(self) -> Text {
     match self {
+      :opening_of_wrong_day(as_of, from) =>
+        "`opening` is as of {as_of}, which isn't the day before `from`, {from}"
       :entry_before_start(date) => "{date} has an entry, but is before `from`"
       :work_after_end(date) => "{date} has worked spans, but is after `through`"
       :opening_lot_repeated(date) =>
@@ -121,7 +128,9 @@ pub fn Timesheet.check(self) {
 spec fn has_sound_dates(sheet: Timesheet) -> Bool {
   (every date, entry in sheet.days {
     sheet.from <= date and (date <= sheet.through or entry.worked.is_empty())
-  }) and can_open_on(sheet.from, sheet.opening.lots)
+  })
+    and can_open_on(sheet.from, sheet.opening.lots)
+    and if sheet.opening.as_of is some(as_of) { epoch_day(as_of) + 1 == epoch_day(sheet.from) }
 }
 
 // Each lot was earned before that day, on a date of its own, and lasts until then.
@@ -132,6 +141,11 @@ pub spec fn can_open_on(from: Date, lots: [Lot]) -> Bool {
 
 pub fn Timesheet.check_dates(self) {
   claim succeeds == has_sound_dates(self)
+
+  // This comes first, since a wrong `from` can make the lots and the entries look wrong too.
+  if @opening.as_of is some(as_of) and as_of.plus_days(1) != @from {
+    fail Mistake.opening_of_wrong_day(as_of, @from)
+  }
 
   for date, entry in @days {
     if date < @from { fail Mistake.entry_before_start(date) }

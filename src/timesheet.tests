@@ -100,6 +100,17 @@ test "an opening lot was earned before the first day, and lasts until then" {
   expect sheet.check_dates() fails :opening_lot_too_new(_)
 }
 
+test "an opening balance of the wrong day is named ahead of its lots, even at the calendar's ends" {
+  (as_of, from) = each(
+    (on("02-26"), on("03-01")),
+    (Date { year: 9999, month: 12, day: 31 }, Date { year: 9999, month: 12, day: 31 }),
+    (Date { year: 0, month: 1, day: 1 }, Date { year: 0, month: 1, day: 1 }),
+  )
+  opening = Opening { lots: [lot_of(5, "02-28")], as_of }
+  sheet = Timesheet { ..sheet_for("03-01", "03-01"), from, through: from, opening }
+  expect sheet.check_dates() fails mistake and mistake == :opening_of_wrong_day(as_of, from)
+}
+
 test "a repeated opening lot is named as that, even if it has expired" {
   var sheet = sheet_for("03-01", "03-07")
   sheet.opening.lots = [lot_of(5, "02-28"), lot_of(6, "03-01")]
