@@ -35,6 +35,32 @@ sed -e 's/"09:00-11:00"/"07:00-24:00", "23:00-07:00"/' \
 "$PROGRAM" statement nights.json --month 2048-12 > out
 grep -q "^Closing balance  *$((17532 * 23 - 2505)):00\$" out
 
+# The same again with a break at 00:15, which the next date's entry fills outside its outer hours.
+sed 's/"23:00-07:00"/"23:00-00:15", "+00:30-07:00", "00:15-00:30"/' nights.json > breaks.json
+"$PROGRAM" statement breaks.json --month 2048-12 > out
+grep -q "^Closing balance  *$((17532 * 91 / 4 - 2505)):00\$" out
+
+# Two dates of 100,000 spans each, which take turns minute by minute and never share one.
+awk 'function spans(sign, odd,   at, minute) {
+  for (at = 0; at < 100000; at++) {
+    minute = at % 700 * 2 + odd
+    printf "%s\"%s%02d:%02d-", at ? "," : "", sign, minute / 60, minute % 60
+    printf "%02d:%02d\"", (minute + 1) / 60, (minute + 1) % 60
+  }
+}
+BEGIN {
+  print "{\"tester\": \"Mina\", \"from\": \"2027-03-11\", \"through\": \"2027-03-12\","
+  print "\"policy\": {\"week\": {}, \"outer_hours\": \"00:00-24:00\", \"carryover_cap\": 600,"
+  print "\"crunch_lasts_days\": 30}, \"days\": {\"2027-03-11\": {\"worked\": ["
+  spans("+", 0)
+  print "]}, \"2027-03-12\": {\"worked\": ["
+  spans("", 1)
+  print "]}}}"
+}' > turns.json
+"$PROGRAM" statement turns.json > out
+grep -q '^Thu 2027-03-11 .* 11:40 outside the outer hours$' out
+grep -q '^Closing balance  *11:40$' out
+
 # The same career with its last 47 years as plans. The first year leaves 677:00, so an hour's payout
 # on each of the other 17,167 days is covered just 677 times.
 sed -e 's/"through": "2048/"through": "2001/' \
