@@ -30,9 +30,7 @@ None.
 - A working day with no record is an absence: it uses the day's target, and its core hours are missed.
 - A crunch date before `from` is ignored, so that one list can serve many timesheets.
 - If a timesheet has several mistakes, a wrong `as_of` comes first, then those in its other dates and its opening lots, crunch outer hours that are too narrow, a likely slip, and a minute under two dates. Of several slips or overlaps, the first in the file is named. A payout is only judged if there are none of these.
-- A first morning that repeats the last timesheet's night isn't refused. It can be shown in both, though at most one credits it.
 - Only `worked` and `crunch_outer_hours` may end at `00:00`. In `core`, `off` and `outer_hours` that's an end before the start, so write `24:00`. So it is in a `+` span, where `24:00` is the end of the next date.
-- Overlapping worked spans count once. Times are by the wall clock, with no allowance for clock changes.
 - Any shortfall against the target is "used", whether or not the time off was approved. Approved time off that's made up on the same day uses nothing.
 - Work outside the outer hours earns nothing, but the statement shows it. It still counts as attending any core hours there.
 - A day's work is posted first, then its payout, and last what's forfeited. Of lots that expire together, the one that the bank has held longer is drawn first, and opening lots in the order given.
@@ -47,5 +45,4 @@ None.
 - A tester counts as at work on a crunch date if they have a target, and goes on counting after their own credit is safe. A date's cover applies to weekends and holidays too.
 - The roster's "who's off" is the suggested time off alone. Booked time off only lowers the number at work.
 - If `team` has several things to refuse, a wrong command line comes first, then the first unreadable file, then the first timesheet that `suggest` would refuse. Last comes the first file that clashes with an earlier one, by `through` and then by `tester`.
-- Two testers are the same only if their names are spelled exactly alike.
 - A repeated `--cover-on` date is refused even if the numbers agree, or the date is outside the roster's range. If `--cover` is repeated, the last one counts.

@@ -68,7 +68,7 @@ The exit code is 0 even if a date is short. It's 1 if `suggest` would refuse a t
 
 ## The timesheet
 
-A timesheet is one tester's JSON file, such as [examples/mina.json](examples/mina.json). Amounts are whole minutes. A span is written `"09:00-12:30"`, and lies within one date unless it's [a night](#writing-a-night).
+A timesheet is one tester's JSON file, such as [examples/mina.json](examples/mina.json). Amounts are whole minutes. A span is written `"09:00-12:30"`, and lies within one date unless it's [a night or has a `+`](#writing-a-night).
 
 | Field | Meaning |
 |-|-|
@@ -110,6 +110,14 @@ A night is the work of the date on which it starts, and is shown on that date's 
 - Outer hours of `07:00-04:00` don't take in the crunch date's own early morning, for work or for a planned booking.
 
 [NOTES.md](NOTES.md) has the finer rules.
+
+## Limits
+
+- An `opening` without `as_of` isn't checked, so a gap or an overlap between two timesheets goes unnoticed. And a timesheet can't see a night before `from`, so a first morning that repeats one isn't refused. Both may show those minutes, though at most one credits them.
+- A slip in an end time that ends within the outer hours is taken as a night. With crunch outer hours of `07:00-04:00`, `09:00-03:30` typed for 15:30 has 18:30 credited.
+- Clock changes are ignored, so `20:00-04:00` is always 8:00. A crunch date or a `--cover-on` date that a mistyped year puts in the past is ignored too, with no warning.
+- Names are compared exactly, so `"Mina"` and `"Mina "` are two testers.
+- Credit that lasts for centuries makes advice slow, above all for a large team.
 
 ## The library
 
@@ -183,6 +191,7 @@ These rules are proved of a forecast, the formula `gone_by`, and not of the stat
 **Only tested,** on generated timesheets and by examples:
 
 - Which of two lots that expire on the same day is drawn first. A model that moves one minute at a time checks that, along with the rest of each statement and the advice.
+- That a break at any hour can be written, and costs only its own minutes.
 - That cutting a timesheet in two, with the first part's `closing` opening the second, leaves the last balance the same.
 - That a whole timesheet is accepted when its payouts are all covered, and the dates and figures in a refusal.
 - That the suggested days are the earliest free ones.
@@ -191,4 +200,4 @@ These rules are proved of a forecast, the formula `gone_by`, and not of the stat
 
 That an error in an entry names its date is tested on generated files. The rest of reading and writing JSON, `--month`, the team's options, which files a refusal names and the exit codes are tested by examples alone.
 
-**Checked at run time:** the ranges of a timesheet's numbers and which of its spans may be nights, as it's read, and that sums don't overflow. It isn't proved that the program always finishes or never panics, though it's tested on damaged input.
+**Checked at run time:** the ranges of a timesheet's numbers and which of its spans may be nights or have a `+`, as it's read, and that sums don't overflow. It isn't proved that the program always finishes or never panics, though it's tested on damaged input.
