@@ -173,9 +173,7 @@ fn minutes_between(start: ClockTime, end: Int, spans: [Span]) -> Int {
 
   same_day = minutes_by_day(Span { start, end: min(end, minutes_per_day) }, spans)
   if end <= minutes_per_day { return same_day }
-  next_day = past_midnight(spans)
-  proof count_past_midnight(spans, next_day, start, end - minutes_per_day)
-  same_day + minutes_by_day(Span { start: 0, end: end - minutes_per_day }, next_day)
+  same_day + minutes_by_day(Span { start: 0, end: end - minutes_per_day }, past_midnight(spans))
 }
 
 fn minutes_by_day(period: DaySpan, spans: [Span]) -> Int {
@@ -211,13 +209,4 @@ proof fn count_of_run(spans: [Span], start: Int, middle: Int, end: Int) {
   decreases end - middle
 
   if middle < end { count_of_run(spans, start, middle, end - 1) }
-}
-
-proof fn count_past_midnight(spans: [Span], next_day: [Span], start: ClockTime, end: ClockTime) {
-  require every minute in 0..end { covers(next_day, minute) == covers(spans, 24 * 60 + minute) }
-  claim covered_count(spans, start, 24 * 60 + end)
-    == covered_count(spans, start, 24 * 60) + covered_count(next_day, 0, end)
-  decreases end
-
-  if end > 0 { count_past_midnight(spans, next_day, start, end - 1) }
 }

@@ -26,14 +26,6 @@ pub spec fn is_night_repeated(sheet: Timesheet, eve: Date) -> Bool {
 // No span outlasts the next date, so the code only has to compare each night with that date.
 pub proof fn only_neighbors_overlap(sheet: Timesheet) {
   claim has_each_minute_once(sheet) == every eve: Date { not is_night_repeated(sheet, eve) }
-
-  prove every eve: Date, date: Date, minute: Int {
-    if eve.plus_days(1) == date {
-      moment = 24 * 60 * epoch_day(date) + minute
-      has_moment(sheet, eve, moment) == covers(worked_on(sheet, eve), 24 * 60 + minute)
-        and has_moment(sheet, date, moment) == covers(worked_on(sheet, date), minute)
-    }
-  }
 }
 
 // A span that runs past midnight lasts at most 12 hours, or ends by the end of its outer hours.
