@@ -7,7 +7,7 @@ None.
 1. My opening balance plus the minutes I earned, less those used, paid and forfeited, is exactly my closing balance.
 2. My time off draws first on the credit that expires soonest.
 3. Extra evening work never erases a core period that I missed.
-4. Each minute that I work within the outer hours counts once, and no other minute counts. No minute is shown under two dates. Only approved dates earn crunch credit.
+4. Each minute that I work within the outer hours counts once, and no other minute counts. No timesheet shows a minute under two dates. Only approved dates earn crunch credit.
 5. I lose only crunch credit whose last day has ended, and ordinary credit above the cap when a month ends. I never lose credit while I owe time.
 6. I'm never paid for credit that I don't have.
 7. A suggested day off is one that I'd otherwise work, and it costs me only credit that I'd otherwise lose.
@@ -30,7 +30,7 @@ None.
 - A working day with no record is an absence: it uses the day's target, and its core hours are missed.
 - A crunch date before `from` is ignored, so that one list can serve many timesheets.
 - If a timesheet has several mistakes, a wrong `as_of` comes first, then those in its other dates and its opening lots, crunch outer hours that are too narrow, a likely slip, and a minute under two dates. Of several slips or overlaps, the first in the file is named. A payout is only judged if there are none of these.
-- Only `worked` and `crunch_outer_hours` may end at `00:00`. In `core`, `off` and `outer_hours` that's an end before the start, so write `24:00`. So it is in a `+` span, where `24:00` is the end of the next date.
+- Only `worked` and `crunch_outer_hours` may end at `00:00`. In `core`, `off` and `outer_hours` that's an end before the start, so write `24:00`. The same goes for a `+` span, where `24:00` is the end of the next date.
 - Any shortfall against the target is "used", whether or not the time off was approved. Approved time off that's made up on the same day uses nothing.
 - Work outside the outer hours earns nothing, but the statement shows it. It still counts as attending any core hours there.
 - A day's work is posted first, then its payout, and last what's forfeited. Of lots that expire together, the one that the bank has held longer is drawn first, and opening lots in the order given.

@@ -113,7 +113,7 @@ A night is the work of the date on which it starts, and is shown on that date's 
 
 ## Limits
 
-- An `opening` without `as_of` isn't checked, so a gap or an overlap between two timesheets goes unnoticed. And a timesheet can't see a night before `from`, so a first morning that repeats one isn't refused. Both may show those minutes, though at most one credits them.
+- An `opening` without `as_of` isn't checked, so a gap or an overlap between two timesheets goes unnoticed. And a timesheet can't see a night before `from`, so a first morning that repeats one isn't refused. The two timesheets may then both show those minutes, though at most one credits them.
 - A slip in an end time that ends within the outer hours is taken as a night. With crunch outer hours of `07:00-04:00`, `09:00-03:30` typed for 15:30 has 18:30 credited.
 - Clock changes are ignored, so `20:00-04:00` is always 8:00. A crunch date or a `--cover-on` date that a mistyped year puts in the past is ignored too, with no warning.
 - Names are compared exactly, so `"Mina"` and `"Mina "` are two testers.
