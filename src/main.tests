@@ -4,43 +4,40 @@ import server/scenarios { CommandResult, run_command, start_command, write_file 
 import ./advice { Advice, Loss, UncoveredPayout }
 import ./bank { Lot }
 import ./helpers { on, spans_of }
+import ./mina { SheetFile, late_mina, mina, mina_advice, mina_statement }
 import ./statement { Statement }
 import ./timesheet { Entry, Mistake, Opening }
-
-const mina: Str = embed "../examples/mina.json"
-const mina_statement: Str = embed "../examples/mina-statement.txt"
-const mina_advice: Str = embed "../examples/mina-advice.txt"
 
 const not_a_span: Text = "must be a span such as 09:00-17:30 or 22:00-24:00, "
   + "or 22:00-03:00 for a night's work, or +00:30-03:00 for its part after midnight"
 
 fn with_tool(scene: fn()) {
-  scenarios.run(main, autostart: false, files: [("mina.json", mina)], scene)
+  scenarios.run(main, autostart: false, files: [("mina.json", mina.text)], scene)
+}
+
+// Runs a command with the timesheet on standard input.
+fn run_on(arguments: Str, file: SheetFile) -> CommandResult {
+  run_command("{arguments} -", input: file.text)
 }
 
 fn refused(message: Str) -> CommandResult {
   CommandResult { exit_code: 1, stderr: "hours: {message}\n" }
 }
 
-// Mina's timesheet, with these entries ahead of her own.
-fn mina_with(entries: Str) -> Text { mina.replace(`"days": {`, `"days": {` + entries + ",") }
-
-fn advice_with(entries: Str) -> Advice { suggest(Timesheet.from_json(mina_with(entries))) }
-
 test "a statement is printed from a file or from standard input" with scenarios {
   with_tool(() => {
     expect run_command("statement mina.json") == CommandResult { stdout: mina_statement }
-    expect run_command("statement -", input: mina) == CommandResult { stdout: mina_statement }
+    expect run_on("statement", mina) == CommandResult { stdout: mina_statement }
   })
 }
 
 test "--month chooses one of the statements" with scenarios {
-  longer = mina.replace(`"through": "2027-03-17"`, `"through": "2027-04-01"`)
+  longer = mina.ending_on("04-01")
   with_tool(() => {
-    march = run_command("statement - --month 2027-03", input: longer).stdout
-    april = run_command("statement - --month 2027-04", input: longer).stdout
+    march = run_on("statement --month 2027-03", longer).stdout
+    april = run_on("statement --month 2027-04", longer).stdout
     expect april.starts_with("Mina: 2027-04-01 to 2027-04-01\n")
-    expect run_command("statement -", input: longer).stdout == "{march}\n{april}"
+    expect run_on("statement", longer).stdout == "{march}\n{april}"
     expect run_command("statement mina.json --month 2027-04")
       == refused("the timesheet doesn't cover 2027-04")
     expect run_command("statement mina.json --month 2028-03")
@@ -56,35 +53,35 @@ test "days off are suggested" with scenarios {
 
 test "advice says when nothing is at risk, and when credit can't be saved" with scenarios {
   with_tool(() => {
-    safe = mina.replace(`"paid": 120`, `"paid": 950`)
-    expect run_command("suggest -", input: safe).stdout
+    safe = mina.with_payout(950)
+    expect run_on("suggest", safe).stdout
       == "Mina: looking ahead from 2027-03-17\n\nNo credit is at risk.\n"
-    tight = mina.replace(`"crunch_lasts_days": 30`, `"crunch_lasts_days": 8`)
-    expect run_command("suggest -", input: tight).stdout
+    tight = mina.with_field("crunch_lasts_days", "8")
+    expect run_on("suggest", tight).stdout
       .ends_with("\nCan't be taken off in time: 5:00\n  Sun 2027-03-21  5:00\n")
   })
 }
 
 test "time off that's booked outside the outer hours gets no advice" with scenarios {
   off = each("12:00-24:00", "16:00-20:01", "06:59-09:00")
-  input = mina_with(`"2027-03-23": {"off": ["SPAN"]}`.replace("SPAN", off))
+  input = mina.with_booking("03-23", off)
   with_tool(() => {
-    expect run_command(each("suggest -", "suggest - --json"), input: input) == refused(
+    expect run_on(each("suggest", "suggest --json"), input) == refused(
       "2027-03-23 has time off outside its outer hours, 07:00-20:00; "
         + "give just the time that would have been worked"
     )
-    expect run_command("statement -", input: input) == CommandResult { stdout: mina_statement }
+    expect run_on("statement", input) == CommandResult { stdout: mina_statement }
   })
 }
 
 test "time off that's booked within that date's outer hours counts in full" {
-  entry = each(`"2027-03-23": {"off": ["16:00-20:00"]}`, `"2027-03-22": {"off": ["20:00-24:00"]}`)
-  expect advice_with(entry).at_risk
+  (date, off) = each(("03-23", "16:00-20:00"), ("03-22", "20:00-24:00"))
+  expect suggest(mina.with_booking(date, off).sheet()).at_risk
     == [Loss { date: on("04-10"), minutes: 230 }, Loss { date: on("04-12"), minutes: 360 }]
 }
 
 test "a payout that can't be made is printed first, as a warning" with scenarios {
-  input = mina_with(`"2027-03-25": {"paid": 12000}`)
+  input = mina.with_entry("03-25", `{"paid": 12000}`)
   stdout = """
     Mina: looking ahead from 2027-03-17
 
@@ -95,31 +92,37 @@ test "a payout that can't be made is printed first, as a warning" with scenarios
 
     """
   with_tool(() => {
-    expect run_command("suggest -", input: input) == CommandResult { stdout }
+    expect run_on("suggest", input) == CommandResult { stdout }
     expect uncovered_in_json(input) == `[{"date":"2027-03-25","minutes":12000,"balance":1430}]`
     expect uncovered_in_json(mina) == "[]"
   })
 }
 
-fn uncovered_in_json(input: Str) -> Text {
-  json.parse(run_command("suggest - --json", input: input).stdout).at("uncovered_payouts").json()
+fn uncovered_in_json(input: SheetFile) -> Text {
+  json.parse(run_on("suggest --json", input).stdout).at("uncovered_payouts").json()
 }
 
 test "a payout meets the balance after that day's time off, and before its forfeits" {
-  expect advice_with(`"2027-03-25": {"day_off": true, "paid": 950}`).uncovered_payouts.is_empty()
-  expect advice_with(`"2027-03-25": {"day_off": true, "paid": 951}`).uncovered_payouts
-    == [UncoveredPayout { date: on("03-25"), minutes: 951, balance: 950 }]
+  expect suggest(
+    mina.with_entry("03-25", `{"day_off": true, "paid": 950}`).sheet()
+  ).uncovered_payouts.is_empty()
+  expect suggest(
+    mina.with_entry("03-25", `{"day_off": true, "paid": 951}`).sheet()
+  ).uncovered_payouts == [UncoveredPayout { date: on("03-25"), minutes: 951, balance: 950 }]
 
-  advice = advice_with(`"2027-04-12": {"paid": 960}`)
+  advice = suggest(mina.with_entry("04-12", `{"paid": 960}`).sheet())
   expect advice.uncovered_payouts.is_empty()
   expect advice.at_risk
     == [Loss { date: on("04-09"), minutes: 80 }, Loss { date: on("04-10"), minutes: 390 }]
 }
 
 test "payouts after the last loss are listed by date, and the rest of the advice is the same" {
-  entries = `"2027-06-02": {"paid": 60}, "2027-06-03": {"paid": 0}, "2027-06-01": {"paid": 601}`
-  expect advice_with(entries) == Advice {
-    ..suggest(Timesheet.from_json(mina)),
+  out_of_order = mina
+    .with_entry("06-01", `{"paid": 601}`)
+    .with_entry("06-03", `{"paid": 0}`)
+    .with_entry("06-02", `{"paid": 60}`)
+  expect suggest(out_of_order.sheet()) == Advice {
+    ..suggest(mina.sheet()),
     uncovered_payouts: [
       UncoveredPayout { date: on("06-01"), minutes: 601, balance: 600 },
       UncoveredPayout { date: on("06-02"), minutes: 60, balance: -1 },
@@ -128,7 +131,7 @@ test "payouts after the last loss are listed by date, and the rest of the advice
 }
 
 test "--json prints all that the library returns" with scenarios {
-  sheet = Timesheet.from_json(mina)
+  sheet = mina.sheet()
   with_tool(() => {
     months = run_command("statement mina.json --json").stdout
     expect json.decode<List<Statement>>(months) == statements(sheet)
@@ -137,63 +140,60 @@ test "--json prints all that the library returns" with scenarios {
 }
 
 test "--json prints every month, or the one that's chosen" with scenarios {
-  longer = mina.replace(`"through": "2027-03-17"`, `"through": "2027-05-01"`)
-  months = statements(Timesheet.from_json(longer))
+  longer = mina.ending_on("05-01")
+  months = statements(longer.sheet())
   with_tool(() => {
-    all = run_command("statement - --json", input: longer).stdout
+    all = run_on("statement --json", longer).stdout
     expect months.size == 3 and json.decode<List<Statement>>(all) == months
-    april = run_command("statement - --month 2027-04 --json", input: longer).stdout
+    april = run_on("statement --month 2027-04 --json", longer).stdout
     expect json.decode<List<Statement>>(april) == [months[1]]
   })
 }
 
 test "a closing balance in JSON can open the next timesheet" {
-  sheet = Timesheet.from_json(mina)
-  closing = statements(sheet)[0].closing
-  next = json.object()
-    .put("tester", sheet.tester)
-    .put("from", "2027-03-18")
-    .put("through", "2027-03-18")
-    .put("policy", json.parse(mina).at("policy").tree())
-    .put("opening", closing)
-    .finish()
-  expect statements(Timesheet.from_json(next))[0].opening == closing
+  closing = statements(mina.sheet())[0].closing
+  next = mina.starting_on("03-18")
+    .ending_on("03-18")
+    .with_field("opening", json.encode(closing))
+    .with_field("days", `{}`)
+  expect statements(next.sheet())[0].opening == closing
 }
 
 test "a wrong timesheet exits with 1, and prints no statement or advice" with scenarios {
-  command = each("statement -", "suggest -")
+  command = each("statement", "suggest")
   with_tool(() => {
-    expect run_command(command, input: mina.replace(`"paid": 120`, `"paid": 1551`))
+    expect run_on(command, mina.with_payout(1551))
       == refused("can't pay 1551 minutes on 2027-03-17, when the balance is 1550")
-    expect run_command(command, input: mina.replace(`"2027-03-17",`, `"2027-03-16",`))
+    expect run_on(command, mina.ending_on("03-16"))
       == refused("2027-03-17 has worked spans, but is after `through`")
-    expect run_command(command, input: mina.replace("13:00-24:00", "13:00-26:00"))
+    expect run_on(command, mina.with_work("03-11", "09:00-12:30 13:00-26:00"))
       == refused(`"days.2027-03-11.worked[1], line 32": ` + not_a_span)
   })
 }
 
 test "an error in an entry names its date, even in JSON that's on one line" with scenarios {
   (entry, message) = each(
-    (`"worked": ["13:00-13:00"]`, `"days.2027-03-11.worked[0]": ` + not_a_span),
+    (`{"worked": ["13:00-13:00"]}`, `"days.2027-03-11.worked[0]": ` + not_a_span),
     (
-      `"wroked": []`,
+      `{"wroked": []}`,
       `"days.2027-03-11.wroked": line 1: wroked isn't allowed here. Did you mean worked?`,
     ),
-    (`"paid": -1`, `"days.2027-03-11.paid": must be 0 to 5259492000`),
+    (`{"paid": -1}`, `"days.2027-03-11.paid": must be 0 to 5259492000`),
   )
-  input = mina.replace(`"worked": ["09:00-12:30", "13:00-24:00"]`, entry).replace("\n", "")
+  input = mina.with_entry("03-11", entry).on_one_line()
   with_tool(() => {
-    expect run_command(each("statement -", "suggest -"), input: input) == refused(message)
+    expect run_on(each("statement", "suggest"), input) == refused(message)
   })
 }
 
 test "two opening lots that were earned on one date are refused" with scenarios {
-  second = `45}, {"earned": "2027-02-03", "expires": "2027-03-31", "minutes": 60}]`
-  pasted = mina.replace(`45}]`, second)
-  redated = mina.replace(`45}]`, second.replace("02-03", "02-04"))
-  expect statements(Timesheet.from_json(redated))[0].opening.total() == 10 * 60 + 45
+  own = Lot { earned: on("02-03"), expires: on("03-05"), minutes: 45 }
+  second = Lot { ..own, expires: on("03-31"), minutes: 60 }
+  pasted = mina.with_field("lots", json.encode([own, second]))
+  redated = mina.with_field("lots", json.encode([own, Lot { ..second, earned: on("02-04") }]))
+  expect statements(redated.sheet())[0].opening.total() == 10 * 60 + 45
   with_tool(() => {
-    expect run_command(each("statement -", "suggest -"), input: pasted)
+    expect run_on(each("statement", "suggest"), pasted)
       == refused("two opening lots were earned on 2027-02-03, but a date earns one at most")
   })
 }
@@ -209,16 +209,15 @@ test "a wrong command line or a missing file exits with 2" with scenarios {
 
 test "a tester's name can't send commands to the terminal" with scenarios {
   with_tool(() => {
-    printed =
-      run_command(each("statement -", "suggest -"), input: mina.replace("Mina", `\u001b[2J`))
+    printed = run_on(each("statement", "suggest"), mina.named("\u{1b}[2J"))
     expect printed.exit_code == 0 and not printed.stdout.has(27)
   })
 }
 
 test "nor can a name that's quoted in an error" with scenarios {
-  input = mina_with("\"2027-03-23\": \{\"\u{9b}2J\": 1}")
+  input = mina.with_entry("03-23", "\{\"\u{9b}2J\": 1}")
   with_tool(() => {
-    printed = run_command("statement -", input: input)
+    printed = run_on("statement", input)
     expect printed.stderr.contains("2027-03-23") and printed.stderr.is_ascii()
   })
 }
@@ -227,7 +226,7 @@ test "nor can a name that's quoted in an error" with scenarios {
 // loop that stops making progress fails this test.
 test "damaged input doesn't crash or hang the program" (position: u16, new_byte: u8?) {
   set_time_limit(120s)  // One changed digit can make the timesheet thousands of years long.
-  var input = copy mina.bytes
+  var input = copy mina.text.bytes
   index = Int(position) % input.size
   if new_byte is some(byte) { input[index] = byte } else { input.truncate(index) }
   _ = tasks.isolated(limits: tasks.Limits { cpu: :total(60s), memory: 1 << 32 }, () => {
@@ -238,9 +237,9 @@ test "damaged input doesn't crash or hang the program" (position: u16, new_byte:
 }
 
 // Runs `team` on copies of Mina's timesheet. Ben's and Cho's are these, with their own names.
-fn run_team(arguments: Str, ben: Str = mina, cho: Str = mina) -> CommandResult {
-  write_file("ben.json", ben.replace("Mina", "Ben"))
-  write_file("cho.json", cho.replace("Mina", "Cho"))
+fn run_team(arguments: Str, ben: SheetFile = mina, cho: SheetFile = mina) -> CommandResult {
+  write_file("ben.json", ben.named("Ben").text)
+  write_file("cho.json", cho.named("Cho").text)
   run_command("team {arguments}")
 }
 
@@ -287,7 +286,7 @@ test "a team's roster is printed, and then each tester's advice" with scenarios 
   ].join("\n")
   with_tool(() => {
     expect run_team("--cover 2 mina.json ben.json cho.json") == CommandResult { stdout }
-    expect run_command("team --cover 2 - ben.json cho.json", input: mina)
+    expect run_command("team --cover 2 - ben.json cho.json", input: mina.text)
       == CommandResult { stdout }
   })
 }
@@ -301,7 +300,7 @@ test "--cover-on can be given for several dates" with scenarios {
 }
 
 test "a short date is shown, and still exits with 0" with scenarios {
-  ben = mina_with(`"2027-03-18": {"off": ["09:00-10:00"]}`)
+  ben = mina.with_booking("03-18", "09:00-10:00")
   arguments = "--cover 2 --cover-on 2027-03-18=3 mina.json ben.json cho.json"
   with_tool(() => {
     printed = run_team(arguments, ben)
@@ -339,26 +338,26 @@ test "a team's JSON has the roster and each tester's advice" with scenarios {
 }
 
 test "a team is refused for the first file that suggest refuses, with its reason" with scenarios {
-  slips: List<Text> = [
-    mina_with(`"2027-03-23": {"off": ["12:00-24:00"]}`),
-    mina.replace(`"paid": 120`, `"paid": 1551`),
-    mina.replace("13:00-24:00", "13:00-26:00"),
+  slips = [
+    mina.with_booking("03-23", "12:00-24:00"),
+    mina.with_payout(1551),
+    mina.with_work("03-11", "09:00-12:30 13:00-26:00"),
   ]
   ben = slips[each(0..3)]
-  cho = each(mina, slips[0], slips[2], mina.replace(`"2027-03-17",`, `"2027-03-18",`))
+  cho = each(mina, slips[0], slips[2], mina.ending_on("03-18"))
   with_tool(() => {
-    reason = run_command("suggest -", input: ben).stderr.trim_prefix("hours: ").trim_end()
+    reason = run_on("suggest", ben).stderr.trim_prefix("hours: ").trim_end()
     expect run_team("--cover 1 mina.json ben.json cho.json", ben, cho)
       == refused("ben.json: {reason}")
   })
 }
 
 test "two timesheets that clash are both named" with scenarios {
-  later = mina.replace(`"2027-03-17",`, `"2027-03-18",`)
+  later = mina.ending_on("03-18")
   with_tool(() => {
     expect run_team("--cover 1 mina.json ben.json", later)
       == refused("mina.json and ben.json: they differ in `through`, 2027-03-17 and 2027-03-18")
-    write_file("again.json", mina)
+    write_file("again.json", mina.text)
     expect run_team("--cover 1 ben.json mina.json cho.json again.json")
       == refused("mina.json and again.json: they have the same `tester`, Mina")
   })
@@ -375,17 +374,18 @@ test "a team's wrong command line or missing file exits with 2, and prints no pl
     "--cover 1 --cover-on 2027-02-30=1 mina.json",
     "--cover 1 --cover-on 2027-03-18=-1 mina.json",
     "--cover 1 --cover-on 2027-03-18 mina.json",
-    "--cover 1 mina.json ben.json missing.json",
+    "--cover 1 mina.json wrong.json missing.json",
   )
   with_tool(() => {
-    printed = run_team(arguments, ben: "not JSON")
+    write_file("wrong.json", "not JSON")
+    printed = run_team(arguments)
     expect printed.exit_code == 2 and printed.stdout.is_empty()
   })
 }
 
 test "a name can't send commands to the terminal from a roster or a clash" with scenarios {
   with_tool(() => {
-    write_file("x.json", mina.replace("Mina", `\u001b[2J`))
+    write_file("x.json", mina.named("\u{1b}[2J").text)
     printed = run_team("--cover 0 x.json")
     expect printed.stdout.contains("[2J 8:00") and not printed.stdout.has(27)
     clash = run_team("--cover 0 x.json x.json")
@@ -393,42 +393,31 @@ test "a name can't send commands to the terminal from a roster or a clash" with 
   })
 }
 
-// Mina's timesheet, with crunch outer hours that last until 04:00.
-const late_mina: Text = mina.replace("07:00-24:00", "07:00-04:00")
-
-// Replaces the spans that were worked on a date. The new ones have spaces between them.
-fn with_work(date: Str, worked: Str, source: Str = late_mina) -> Text {
-  start = "\"2027-{date}\": \{\"worked\": "
-  (before, some(entry)) = source.cut_text(start) else panic("that date has no work")
-  (_, some(rest)) = entry.cut(']') else panic("that list has no end")
-  "{before}{start}[\"{worked.replace(" ", `", "`)}\"]{rest}"
-}
-
 // The lines that a command prints, with a single space between words.
-fn printed_rows(arguments: Str, input: Str) -> List<Text> {
-  printed = run_command(arguments, input: input)
+fn printed_rows(arguments: Str, input: SheetFile) -> List<Text> {
+  printed = run_on(arguments, input)
   expect printed.exit_code == 0
   printed.stdout.lines().map(line => line.words().list().join(" "))
 }
 
 test "outer hours that pass midnight change nothing until work does" with scenarios {
-  input = each(late_mina, with_work("03-11", "09:00-12:30 13:00-00:00"))
+  input = each(late_mina, late_mina.with_work("03-11", "09:00-12:30 13:00-00:00"))
   with_tool(() => {
-    expect run_command("statement -", input: input) == CommandResult { stdout: mina_statement }
-    expect run_command("suggest -", input: input) == CommandResult { stdout: mina_advice }
+    expect run_on("statement", input) == CommandResult { stdout: mina_statement }
+    expect run_on("suggest", input) == CommandResult { stdout: mina_advice }
   })
 }
 
 test "an approved night goes into its date's lot, and is advised on" with scenarios {
-  input = with_work("03-11", "09:00-12:30 13:00-03:00")
+  input = late_mina.with_work("03-11", "09:00-12:30 13:00-03:00")
   with_tool(() => {
-    rows = printed_rows("statement -", input)
+    rows = printed_rows("statement", input)
     expect rows.has("Thu 2027-03-11 8:00 17:30 34:20 9:30 earned in crunch")
     expect rows.has("Fri 2027-03-12 8:00 8:00 34:20")
     expect rows.has("Closing balance 26:50")
     expect rows.has("Crunch of 2027-03-11 9:30 use by 2027-04-10")
 
-    advice = printed_rows("suggest -", input)
+    advice = printed_rows("suggest", input)
     expect advice.has("At risk: 16:50")
     expect advice[7..11] == [
       "Suggested time off: 16:50",
@@ -440,10 +429,10 @@ test "an approved night goes into its date's lot, and is advised on" with scenar
 }
 
 test "a team's plan counts a night's credit" with scenarios {
-  input = with_work("03-11", "09:00-12:30 13:00-03:00")
+  input = late_mina.with_work("03-11", "09:00-12:30 13:00-03:00")
   with_tool(() => {
-    write_file("ben.json", late_mina.replace("Mina", "Ben"))
-    expect printed_rows("team --cover 1 ben.json -", input)[3..9] == [
+    write_file("ben.json", late_mina.named("Ben").text)
+    expect printed_rows("team --cover 1 ben.json", input)[3..9] == [
       "Thu 2027-03-18 1 1 Mina 8:00",
       "Tue 2027-03-23 1 1 Ben 8:00",
       "Wed 2027-03-24 1 1 Mina 8:00",
@@ -457,10 +446,10 @@ test "a team's plan counts a night's credit" with scenarios {
 test "a night's end beyond the outer hours is shown on the date that it starts" with scenarios {
   (source, figures, closing) = each(
     (late_mina, "8:00 39:20 8:00 earned in crunch; 1:30", "25:50"),
-    (Text(mina), "4:00 35:20 4:00 earned in crunch; 5:30", "21:50"),
+    (mina, "4:00 35:20 4:00 earned in crunch; 5:30", "21:50"),
   )
   with_tool(() => {
-    rows = printed_rows("statement -", with_work("03-13", "20:00-05:30", source))
+    rows = printed_rows("statement", source.with_work("03-13", "20:00-05:30"))
     expect rows.has("Sat 2027-03-13 0:00 {figures} outside the outer hours")
     expect not rows.any(row => row.contains("2027-03-14"))
     expect rows.has("Closing balance {closing}")
@@ -469,7 +458,7 @@ test "a night's end beyond the outer hours is shown on the date that it starts" 
 
 test "a night doesn't get the next date's crunch approval" with scenarios {
   with_tool(() => {
-    rows = printed_rows("statement -", with_work("03-12", "09:00-12:30 13:00-01:00"))
+    rows = printed_rows("statement", late_mina.with_work("03-12", "09:00-12:30 13:00-01:00"))
     expect rows.has("Fri 2027-03-12 8:00 10:30 33:50 2:30 earned; 5:00 outside the outer hours")
     expect rows.has("Sat 2027-03-13 0:00 6:00 39:50 6:00 earned in crunch")
     expect rows.has("Closing balance 26:20")
@@ -479,7 +468,7 @@ test "a night doesn't get the next date's crunch approval" with scenarios {
 test "a night erases no missed core hours" with scenarios {
   notes = "missed core 10:00-12:00; missed core 14:00-15:00; 3:00 earned in crunch"
   with_tool(() => {
-    rows = printed_rows("statement -", with_work("03-11", "15:00-02:00"))
+    rows = printed_rows("statement", late_mina.with_work("03-11", "15:00-02:00"))
     expect rows.has("Thu 2027-03-11 8:00 11:00 27:50 {notes}")
     expect rows.has("Closing balance 20:20")
   })
@@ -488,7 +477,7 @@ test "a night erases no missed core hours" with scenarios {
 test "a night on the last day of a month and of the timesheet stays in that month" {
   last = on("03-31")
   sheet = Timesheet {
-    ..Timesheet.from_json(late_mina),
+    ..late_mina.sheet(),
     from: last,
     through: last,
     opening: Opening {},
@@ -503,85 +492,84 @@ test "a night on the last day of a month and of the timesheet stays in that mont
 }
 
 test "outer hours that pass midnight leave out their own date's early morning" with scenarios {
-  booked = late_mina.replace(`"days": {`, `"days": {"2027-03-22": {"off": ["01:00-02:00"]},`)
+  booked = late_mina.with_booking("03-22", "01:00-02:00")
   with_tool(() => {
-    expect printed_rows("statement -", with_work("03-13", "01:00-03:00 10:00-16:00"))
+    expect printed_rows("statement", late_mina.with_work("03-13", "01:00-03:00 10:00-16:00"))
       .has("Sat 2027-03-13 0:00 6:00 37:20 6:00 earned in crunch; 2:00 outside the outer hours")
-    expect run_command("statement -", input: booked) == CommandResult { stdout: mina_statement }
-    expect run_command("suggest -", input: booked) == refused(
+    expect run_on("statement", booked) == CommandResult { stdout: mina_statement }
+    expect run_on("suggest", booked) == refused(
       "2027-03-22 has time off outside its outer hours, 07:00-04:00; "
         + "give just the time that would have been worked"
     )
-    expect suggest(Timesheet.from_json(booked.replace("01:00-02:00", "20:00-24:00")))
-      == advice_with(`"2027-03-22": {"off": ["20:00-24:00"]}`)
+    expect suggest(late_mina.with_booking("03-22", "20:00-24:00").sheet())
+      == suggest(mina.with_booking("03-22", "20:00-24:00").sheet())
   })
 }
 
 test "a worked span with equal ends, a start at 24:00 or a later end is refused" with scenarios {
-  input = with_work("03-11", each("09:00-09:00", "00:00-00:00", "24:00-03:00", "22:00-27:00"))
+  input =
+    late_mina.with_work("03-11", each("09:00-09:00", "00:00-00:00", "24:00-03:00", "22:00-27:00"))
   with_tool(() => {
-    expect run_command("statement -", input: input)
+    expect run_on("statement", input)
       == refused(`"days.2027-03-11.worked[0], line 32": ` + not_a_span)
   })
 }
 
 test "a + span that doesn't end later than it starts is refused" with scenarios {
-  input = with_work("03-11", each("+03:00-01:00", "+01:00-01:00", "+22:00-00:00"))
+  input = late_mina.with_work("03-11", each("+03:00-01:00", "+01:00-01:00", "+22:00-00:00"))
   with_tool(() => {
-    expect run_command("statement -", input: input)
+    expect run_on("statement", input)
       == refused(`"days.2027-03-11.worked[0], line 32": ` + not_a_span)
   })
 }
 
 test "only a worked span may have a +" with scenarios {
-  (right, wrong, place) = each(
-    (`"13:00-24:00"]`, `"13:00-24:00"], "off": ["+01:00-02:00"]`, "days.2027-03-11.off, line 32"),
-    ("10:00-12:00", "+01:00-02:00", "policy.week.monday.core"),
-    ("07:00-20:00", "+01:00-02:00", "policy.outer_hours"),
-    ("07:00-04:00", "+01:00-02:00", "policy.crunch_outer_hours"),
+  span = "+01:00-02:00"
+  (input, place) = each(
+    (late_mina.with_booking("03-11", span), "days.2027-03-11.off, line 32"),
+    (late_mina.with_monday_core(span), "policy.week.monday.core"),
+    (late_mina.with_outer_hours(span), "policy.outer_hours"),
+    (late_mina.with_crunch_hours(span), "policy.crunch_outer_hours"),
   )
   with_tool(() => {
-    expect run_command("statement -", input: late_mina.replace(right, wrong))
+    expect run_on("statement", input)
       == refused("\"{place}\": can't have a +, which is only for `worked`")
   })
 }
 
 test "time off, core hours and the usual outer hours can't be a night" with scenarios {
-  (right, wrong, message) = each(
-    (
-      `"13:00-24:00"]`,
-      `"13:00-24:00"], "off": ["22:00-03:00"]`,
-      `"days.2027-03-11.off, line 32": must be spans`,
-    ),
-    ("10:00-12:00", "22:00-03:00", `"policy.week.monday.core": must be spans`),
-    ("07:00-20:00", "22:00-03:00", `"policy.outer_hours": must be a span`),
+  night = "22:00-03:00"
+  (input, message) = each(
+    (late_mina.with_booking("03-11", night), `"days.2027-03-11.off, line 32": must be spans`),
+    (late_mina.with_monday_core(night), `"policy.week.monday.core": must be spans`),
+    (late_mina.with_outer_hours(night), `"policy.outer_hours": must be a span`),
   )
   with_tool(() => {
-    expect run_command("statement -", input: late_mina.replace(right, wrong))
+    expect run_on("statement", input)
       == refused("{message} within one day, such as 09:00-17:30 or 22:00-24:00")
   })
 }
 
 // Every command refuses the timesheet with this message, and so does the library.
-fn expect_mistake(input: Str, message: Str) {
-  write_file("wrong.json", input)
+fn expect_mistake(input: SheetFile, message: Str) {
+  write_file("wrong.json", input.text)
   expect run_command("statement wrong.json") == refused(message)
   expect run_command("suggest wrong.json") == refused(message)
   expect run_command("team --cover 1 wrong.json") == refused("wrong.json: {message}")
-  expect statements(Timesheet.from_json(input)) fails Mistake(mistake) and "{mistake}" == message
+  expect statements(input.sheet()) fails Mistake(mistake) and "{mistake}" == message
 }
 
 test "an hour that's worked under two dates is refused" with scenarios {
-  input = with_work("03-12", "07:00-15:00", with_work("03-11", "20:00-08:00"))
+  input = late_mina.with_work("03-11", "20:00-08:00").with_work("03-12", "07:00-15:00")
   with_tool(() => {
     expect_mistake(input, "07:00-08:00 on 2027-03-12 is also worked in the night of 2027-03-11")
   })
 }
 
 test "the next date's work may begin just as the night ends" with scenarios {
-  input = with_work("03-12", "08:00-16:00", with_work("03-11", "20:00-08:00"))
+  input = late_mina.with_work("03-11", "20:00-08:00").with_work("03-12", "08:00-16:00")
   with_tool(() => {
-    rows = printed_rows("statement -", input)
+    rows = printed_rows("statement", input)
     notes = "missed core 10:00-12:00; missed core 14:00-16:00; 4:00 outside the outer hours"
     expect rows.has("Thu 2027-03-11 8:00 8:00 24:50 {notes}")
     expect rows.has("Fri 2027-03-12 8:00 8:00 24:50")
@@ -596,19 +584,19 @@ test "crunch outer hours that leave out any of the usual ones are refused" with 
     ("07:00-19:59", "07:00-20:00"),
     ("07:00-04:00", "00:00-24:00"),
   )
-  input = mina.replace("07:00-20:00", usual).replace("07:00-24:00", crunch)
+  input = mina.with_outer_hours(usual).with_crunch_hours(crunch)
   message = "`crunch_outer_hours`, {crunch}, must take in all of `outer_hours`, {usual}, "
     + "on the crunch date itself"
   with_tool(() => expect_mistake(input, message))
 
-  unapproved = Timesheet { ..Timesheet.from_json(input), crunch_dates: Set() }
+  unapproved = Timesheet { ..input.sheet(), crunch_dates: Set() }
   expect statements(unapproved) fails Mistake(mistake) and "{mistake}" == message
 }
 
 test "crunch outer hours may be the usual ones, or wider" with scenarios {
   (crunch, closing) = each(("07:00-20:00", "13:20"), ("06:00-05:00", "23:50"))
   with_tool(() => {
-    expect printed_rows("statement -", mina.replace("07:00-24:00", crunch))
+    expect printed_rows("statement", mina.with_crunch_hours(crunch))
       .has("Closing balance {closing}")
   })
 }
@@ -616,14 +604,14 @@ test "crunch outer hours may be the usual ones, or wider" with scenarios {
 const evening_until_a_break = "09:00-12:30 13:00-00:15"
 
 test "work after a break past midnight is part of the approved night" with scenarios {
-  input = with_work("03-11", "{evening_until_a_break} +00:30-03:00")
+  input = late_mina.with_work("03-11", "{evening_until_a_break} +00:30-03:00")
   with_tool(() => {
-    rows = printed_rows("statement -", input)
+    rows = printed_rows("statement", input)
     expect rows.has("Thu 2027-03-11 8:00 17:15 34:05 9:15 earned in crunch")
     expect rows.has("Fri 2027-03-12 8:00 8:00 34:05")
     expect rows.has("Closing balance 26:35")
     expect rows.has("Crunch of 2027-03-11 9:15 use by 2027-04-10")
-    expect printed_rows("suggest -", input)[8..12] == [
+    expect printed_rows("suggest", input)[8..12] == [
       "Thu 2027-03-18 8:00 whole day",
       "Tue 2027-03-23 8:00 whole day",
       "Wed 2027-03-24 0:35 part of the day",
@@ -638,32 +626,35 @@ test "a + span has its night's outer hours, and one without is that date's morni
     ("00:30-03:00", "14:45 31:35 6:45 earned in crunch; 2:30"),
   )
   with_tool(() => {
-    expect printed_rows("statement -", with_work("03-11", "{evening_until_a_break} {last}"))
+    expect printed_rows("statement", late_mina.with_work("03-11", "{evening_until_a_break} {last}"))
       .has("Thu 2027-03-11 8:00 {figures} outside the outer hours")
   })
 }
 
 test "a + span has the approval of the date that it's under, and not the next's" with scenarios {
   with_tool(() => {
-    saturday = printed_rows("statement -", with_work("03-13", "+01:00-03:00"))
+    saturday = printed_rows("statement", late_mina.with_work("03-13", "+01:00-03:00"))
     expect saturday.has("Sat 2027-03-13 0:00 2:00 33:20 2:00 earned in crunch")
     expect not saturday.any(row => row.contains("2027-03-14"))
     expect saturday.has("Closing balance 19:50")
 
-    friday = printed_rows("statement -", with_work("03-12", "09:00-12:30 13:00-17:30 +01:00-03:00"))
+    friday = printed_rows(
+      "statement",
+      late_mina.with_work("03-12", "09:00-12:30 13:00-17:30 +01:00-03:00"),
+    )
     expect friday.has("Fri 2027-03-12 8:00 8:00 31:20 2:00 outside the outer hours")
     expect friday.has("Sat 2027-03-13 0:00 6:00 37:20 6:00 earned in crunch")
   })
 }
 
 test "the next date's work may fill a night's break, but not repeat its + span" with scenarios {
-  night = with_work("03-11", "{evening_until_a_break} +00:30-03:00")
+  night = late_mina.with_work("03-11", "{evening_until_a_break} +00:30-03:00")
   with_tool(() => {
-    rows = printed_rows("statement -", with_work("03-12", "00:15-00:30 09:00-17:00", night))
+    rows = printed_rows("statement", night.with_work("03-12", "00:15-00:30 09:00-17:00"))
     expect rows.has("Fri 2027-03-12 8:00 8:00 34:05 0:15 outside the outer hours")
     expect rows.has("Closing balance 26:35")
     expect_mistake(
-      with_work("03-12", "02:59-10:00", night),
+      night.with_work("03-12", "02:59-10:00"),
       "02:59-03:00 on 2027-03-12 is also worked in the night of 2027-03-11",
     )
   })
@@ -679,7 +670,7 @@ test "a night of over 12 hours that outlasts its outer hours is refused" with sc
   )
   message = "2027-{date} has {start}-{end}, which lasts over 12 hours and ends after the outer "
     + "hours; if that's true, split it at midnight, as {start}-24:00 and +00:00-{end}"
-  with_tool(() => expect_mistake(with_work(date, "{start}-{end}"), message))
+  with_tool(() => expect_mistake(late_mina.with_work(date, "{start}-{end}"), message))
 }
 
 test "a long span is accepted if it's split, or ends by the outer hours or by midnight" {
@@ -690,28 +681,21 @@ test "a long span is accepted if it's split, or ends by the outer hours or by mi
     ("03-12", "09:00-00:00", 11 * 60, 4 * 60),
     ("03-13", "17:30-24:00 +00:00-13:00", 10 * 60 + 30, 9 * 60),
   )
-  month = statements(Timesheet.from_json(with_work(date, worked)))[0]
+  month = statements(late_mina.with_work(date, worked).sheet())[0]
   day = month.lines[on(date).day - 1].attendance
   expect day.credited == credited and day.uncredited == outside
 }
 
 // A timesheet under Mina's policy, whose only entry meets the target on its last day.
-fn summer_sheet(from: Str, through: Str, opening: Str) -> Text {
-  json.object()
-    .put("tester", "Mina")
-    .put("from", on(from))
-    .put("through", on(through))
-    .put("policy", json.parse(late_mina).at("policy").tree())
-    .put("opening", json.parse(opening).tree())
-    .put(
-      "days",
-      json.parse(`{"DATE": {"worked": ["09:00-17:00"]}}`.replace("DATE", "2027-{through}")).tree(),
-    )
-    .finish()
+fn summer_sheet(from: Str, through: Str, opening: Str) -> SheetFile {
+  late_mina.starting_on(from)
+    .ending_on(through)
+    .with_field("opening", opening)
+    .with_only_work(through, "09:00-17:00")
 }
 
-fn balances_in_json(name: Str, input: Str) -> List<Text> {
-  months = json.parse(run_command("statement - --json", input: input).stdout)
+fn balances_in_json(name: Str, input: SheetFile) -> List<Text> {
+  months = json.parse(run_on("statement --json", input).stdout)
   months.root().list(f: month => month.at(name).json())
 }
 
@@ -739,13 +723,13 @@ test "a timesheet that follows on applies the cap, and an undated one is trusted
   next = summer_sheet("07-31", "08-02", july_closing)
   undated = summer_sheet("08-01", "08-02", `{"ordinary":1800,"lots":[]}`)
   with_tool(() => {
-    expect printed_rows("statement -", next)
+    expect printed_rows("statement", next)
       .has("Sat 2027-07-31 0:00 0:00 10:00 20:00 forfeited above the cap")
     expect balances_in_json("closing", next) == [
       `{"ordinary":600,"lots":[],"as_of":"2027-07-31"}`,
       `{"ordinary":600,"lots":[],"as_of":"2027-08-02"}`,
     ]
-    expect printed_rows("statement -", undated).has("Closing balance 30:00")
+    expect printed_rows("statement", undated).has("Closing balance 30:00")
   })
 }
 

@@ -1,18 +1,11 @@
 import ./advice { UncoveredPayout, suggest }
-import ./helpers { on, spans_of }
-import ./timesheet { Duty, Entry }
+import ./helpers { on }
+import ./mina { mina }
 
-const mina_json: Str = embed "../examples/mina.json"
+// A copy of Mina's timesheet, under this name.
+fn tester(name: Str) -> Timesheet { mina.named(name).sheet() }
 
-// A copy of Mina's timesheet. Alone, she has 1:20 at risk on 04-09, 6:30 on 04-10 and 6:00 on
-// 04-12.
-fn tester(name: Str) -> Timesheet { Timesheet { ..Timesheet.from_json(mina_json), tester: name } }
-
-fn ben_with(date: Str, entry: Entry) -> Timesheet {
-  var ben = tester("Ben")
-  ben.days[on(date)] = entry
-  ben
-}
+const ben = mina.named("Ben")
 
 fn plan_for(sheets: [Timesheet], usual: Headcount, except: [(Str, Headcount)] = []) -> TeamPlan {
   cover = Cover { usual, on: Map.of(except, ((date, needed)) => (on(date), needed)) }
@@ -53,7 +46,7 @@ test "with no cover needed, everyone gets their own advice" {
 }
 
 test "someone who's away for part of a day gets the rest of it, unless the date is short" {
-  team = [tester("Mina"), ben_with("03-18", Entry { off: spans_of("09:00-10:00") }), tester("Cho")]
+  team = [tester("Mina"), ben.with_booking("03-18", "09:00-10:00").sheet(), tester("Cho")]
   plan = plan_for(team, 2)
   expect days_off(plan) == ["03-23 480, 03-25 350", "03-18 420, 03-26 350", "03-24 480, 03-29 350"]
   expect not plan.testers[1].advice.days_off[0].is_whole_day
@@ -73,23 +66,22 @@ test "credit that cover leaves no time for is lost to cover" {
 }
 
 test "credit that would be lost anyway isn't lost to cover" {
-  var mina = tester("Mina")
-  mina.policy.crunch_lasts_days = 8
-  expect minutes_lost(suggest(mina)) == 300
-  expect lost_to_cover(plan_for([mina], 1)) == [830 - 300]
+  tight = mina.with_field("crunch_lasts_days", "8").sheet()
+  expect minutes_lost(suggest(tight)) == 300
+  expect lost_to_cover(plan_for([tight], 1)) == [830 - 300]
 }
 
 test "the soonest loss goes first, and then the most to lose" {
-  var ben = ben_with("03-13", Entry { worked: spans_of("10:00-17:00") })
-  expect days_off(plan_for([tester("Mina"), ben], 1))
+  var busier = ben.with_work("03-13", "10:00-17:00").sheet()
+  expect days_off(plan_for([tester("Mina"), busier], 1))
     == ["03-23 480, 03-25 350", "03-18 480, 03-24 410"]
-  ben.policy.crunch_lasts_days = 31
-  expect days_off(plan_for([tester("Mina"), ben], 1))
+  busier.policy.crunch_lasts_days = 31
+  expect days_off(plan_for([tester("Mina"), busier], 1))
     == ["03-18 480, 03-24 350", "03-23 480, 03-25 410"]
 }
 
 test "someone with nothing at risk keeps their warnings, and still gives cover" {
-  plan = plan_for([tester("Mina"), ben_with("03-25", Entry { paid: 12000 })], 1)
+  plan = plan_for([tester("Mina"), ben.with_entry("03-25", `{"paid": 12000}`).sheet()], 1)
   expect days_off(plan) == ["03-18 480, 03-23 350", ""]
   expect plan.testers[1].advice == Advice {
     uncovered_payouts: [UncoveredPayout { date: on("03-25"), minutes: 12000, balance: 1430 }],
@@ -134,7 +126,7 @@ test "the roster has each date with time off, and who's off in the team's order"
 }
 
 test "the briefest booking counts as away, and can leave a date short" {
-  team = [tester("Mina"), ben_with("03-18", Entry { off: spans_of("09:00-10:00") }), tester("Cho")]
+  team = [tester("Mina"), ben.with_booking("03-18", "09:00-10:00").sheet(), tester("Cho")]
   expect rows(plan_for(team, 2))
     == ["03-18 2/2 Ben 420", "03-23 2/2 Mina 480", "03-24 2/2 Cho 480"] + last_three_rows
   expect rows(plan_for(team, 2, [("03-18", 3)])) == [
@@ -146,15 +138,16 @@ test "the briefest booking counts as away, and can leave a date short" {
     "03-29 2/2 Cho 350",
     "03-30 2/2 Ben 290",
   ]
-  minute = ben_with("03-18", Entry { off: spans_of("19:59-20:00") })
+  minute = ben.with_booking("03-18", "19:59-20:00").sheet()
   expect rows(plan_for([tester("Mina"), minute], 2)) == ["03-18 1/2"]
 }
 
 test "a short date is listed if anyone has a target, up to the last date with credit at risk" {
   // Ben's payout comes after Mina's last loss, and uses all the credit that he could lose.
-  var ben = ben_with("03-20", Entry { duty: Duty { target: 60 }, day_off: true })
-  ben.policy.crunch_lasts_days = 90
-  ben.days[on("05-03")] = Entry { paid: 1000 }
+  safe = ben.with_field("crunch_lasts_days", "90")
+    .with_entry("03-20", `{"duty": {"target": 60}, "day_off": true}`)
+    .with_entry("05-03", `{"paid": 1000}`)
+    .sheet()
   dates: [(Str, Headcount)] = [
     ("03-17", 9),
     ("03-19", 9),
@@ -163,7 +156,7 @@ test "a short date is listed if anyone has a target, up to the last date with cr
     ("04-12", 9),
     ("04-13", 9),
   ]
-  expect rows(plan_for([tester("Mina"), ben], 1, dates))
+  expect rows(plan_for([tester("Mina"), safe], 1, dates))
     == ["03-18 1/1 Mina 480", "03-20 0/9", "03-22 2/9", "03-23 1/1 Mina 350", "04-12 2/9"]
-  expect rows(plan_for([ben], 9)).is_empty()
+  expect rows(plan_for([safe], 9)).is_empty()
 }
