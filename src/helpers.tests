@@ -46,3 +46,8 @@ pub fn work_weekdays(edit sheet: Timesheet, worked: Str) {
     if date.weekday() <= 5 { sheet.days[date] = Entry { worked: spans_of(worked) } }
   }
 }
+
+// A report's lines, with a single space between words.
+pub fn squeezed_lines(text: Str) -> List<Text> {
+  text.lines().map(line => line.words().list().join(" "))
+}

@@ -3,25 +3,41 @@ import tasks
 import server/scenarios { CommandResult, run_command, start_command, write_file }
 import ./advice { Advice, Loss, UncoveredPayout }
 import ./bank { Lot }
-import ./helpers { on, spans_of }
+import ./helpers { on, spans_of, squeezed_lines }
 import ./mina { SheetFile, late_mina, mina, mina_advice, mina_statement }
 import ./statement { Statement }
 import ./timesheet { Entry, Mistake, Opening }
 
-const not_a_span: Text = "must be a span such as 09:00-17:30 or 22:00-24:00, "
+pub const not_a_span: Text = "must be a span such as 09:00-17:30 or 22:00-24:00, "
   + "or 22:00-03:00 for a night's work, or +00:30-03:00 for its part after midnight"
 
-fn with_tool(scene: fn()) {
+pub fn with_tool(scene: fn()) {
   scenarios.run(main, autostart: false, files: [("mina.json", mina.text)], scene)
 }
 
 // Runs a command with the timesheet on standard input.
-fn run_on(arguments: Str, file: SheetFile) -> CommandResult {
+pub fn run_on(arguments: Str, file: SheetFile) -> CommandResult {
   run_command("{arguments} -", input: file.text)
 }
 
-fn refused(message: Str) -> CommandResult {
+pub fn refused(message: Str) -> CommandResult {
   CommandResult { exit_code: 1, stderr: "hours: {message}\n" }
+}
+
+// The lines that a command prints for a timesheet that it accepts.
+pub fn printed_rows(arguments: Str, file: SheetFile) -> List<Text> {
+  printed = run_on(arguments, file)
+  expect printed.exit_code == 0
+  squeezed_lines(printed.stdout)
+}
+
+// Every command refuses the timesheet with this message, and so does the library.
+pub fn expect_mistake(file: SheetFile, message: Str) {
+  write_file("wrong.json", file.text)
+  expect run_command("statement wrong.json") == refused(message)
+  expect run_command("suggest wrong.json") == refused(message)
+  expect run_command("team --cover 1 wrong.json") == refused("wrong.json: {message}")
+  expect statements(file.sheet()) fails Mistake(mistake) and "{mistake}" == message
 }
 
 test "a statement is printed from a file or from standard input" with scenarios {
@@ -393,190 +409,6 @@ test "a name can't send commands to the terminal from a roster or a clash" with 
   })
 }
 
-// The lines that a command prints, with a single space between words.
-fn printed_rows(arguments: Str, input: SheetFile) -> List<Text> {
-  printed = run_on(arguments, input)
-  expect printed.exit_code == 0
-  printed.stdout.lines().map(line => line.words().list().join(" "))
-}
-
-test "outer hours that pass midnight change nothing until work does" with scenarios {
-  input = each(late_mina, late_mina.with_work("03-11", "09:00-12:30 13:00-00:00"))
-  with_tool(() => {
-    expect run_on("statement", input) == CommandResult { stdout: mina_statement }
-    expect run_on("suggest", input) == CommandResult { stdout: mina_advice }
-  })
-}
-
-test "an approved night goes into its date's lot, and is advised on" with scenarios {
-  input = late_mina.with_work("03-11", "09:00-12:30 13:00-03:00")
-  with_tool(() => {
-    rows = printed_rows("statement", input)
-    expect rows.has("Thu 2027-03-11 8:00 17:30 34:20 9:30 earned in crunch")
-    expect rows.has("Fri 2027-03-12 8:00 8:00 34:20")
-    expect rows.has("Closing balance 26:50")
-    expect rows.has("Crunch of 2027-03-11 9:30 use by 2027-04-10")
-
-    advice = printed_rows("suggest", input)
-    expect advice.has("At risk: 16:50")
-    expect advice[7..11] == [
-      "Suggested time off: 16:50",
-      "Thu 2027-03-18 8:00 whole day",
-      "Tue 2027-03-23 8:00 whole day",
-      "Wed 2027-03-24 0:50 part of the day",
-    ]
-  })
-}
-
-test "a team's plan counts a night's credit" with scenarios {
-  input = late_mina.with_work("03-11", "09:00-12:30 13:00-03:00")
-  with_tool(() => {
-    write_file("ben.json", late_mina.named("Ben").text)
-    expect printed_rows("team --cover 1 ben.json", input)[3..9] == [
-      "Thu 2027-03-18 1 1 Mina 8:00",
-      "Tue 2027-03-23 1 1 Ben 8:00",
-      "Wed 2027-03-24 1 1 Mina 8:00",
-      "Thu 2027-03-25 1 1 Ben 5:50",
-      "Fri 2027-03-26 1 1 Mina 0:50",
-      "",
-    ]
-  })
-}
-
-test "a night's end beyond the outer hours is shown on the date that it starts" with scenarios {
-  (source, figures, closing) = each(
-    (late_mina, "8:00 39:20 8:00 earned in crunch; 1:30", "25:50"),
-    (mina, "4:00 35:20 4:00 earned in crunch; 5:30", "21:50"),
-  )
-  with_tool(() => {
-    rows = printed_rows("statement", source.with_work("03-13", "20:00-05:30"))
-    expect rows.has("Sat 2027-03-13 0:00 {figures} outside the outer hours")
-    expect not rows.any(row => row.contains("2027-03-14"))
-    expect rows.has("Closing balance {closing}")
-  })
-}
-
-test "a night doesn't get the next date's crunch approval" with scenarios {
-  with_tool(() => {
-    rows = printed_rows("statement", late_mina.with_work("03-12", "09:00-12:30 13:00-01:00"))
-    expect rows.has("Fri 2027-03-12 8:00 10:30 33:50 2:30 earned; 5:00 outside the outer hours")
-    expect rows.has("Sat 2027-03-13 0:00 6:00 39:50 6:00 earned in crunch")
-    expect rows.has("Closing balance 26:20")
-  })
-}
-
-test "a night erases no missed core hours" with scenarios {
-  notes = "missed core 10:00-12:00; missed core 14:00-15:00; 3:00 earned in crunch"
-  with_tool(() => {
-    rows = printed_rows("statement", late_mina.with_work("03-11", "15:00-02:00"))
-    expect rows.has("Thu 2027-03-11 8:00 11:00 27:50 {notes}")
-    expect rows.has("Closing balance 20:20")
-  })
-}
-
-test "a night on the last day of a month and of the timesheet stays in that month" {
-  last = on("03-31")
-  sheet = Timesheet {
-    ..late_mina.sheet(),
-    from: last,
-    through: last,
-    opening: Opening {},
-    crunch_dates: Set.of([last]),
-    days: Map.of_pairs([(last, Entry { worked: spans_of("10:00-02:00") })]),
-  }
-
-  months = statements(sheet)
-  expect months.size == 1 and months[0].lines.map(line => line.attendance.credited) == [16 * 60]
-  expect months[0].closing.lots == [Lot { earned: last, expires: on("04-30"), minutes: 480 }]
-  expect suggest(sheet).days_off.map(day => (day.date, Int(day.minutes))) == [(on("04-01"), 480)]
-}
-
-test "outer hours that pass midnight leave out their own date's early morning" with scenarios {
-  booked = late_mina.with_booking("03-22", "01:00-02:00")
-  with_tool(() => {
-    expect printed_rows("statement", late_mina.with_work("03-13", "01:00-03:00 10:00-16:00"))
-      .has("Sat 2027-03-13 0:00 6:00 37:20 6:00 earned in crunch; 2:00 outside the outer hours")
-    expect run_on("statement", booked) == CommandResult { stdout: mina_statement }
-    expect run_on("suggest", booked) == refused(
-      "2027-03-22 has time off outside its outer hours, 07:00-04:00; "
-        + "give just the time that would have been worked"
-    )
-    expect suggest(late_mina.with_booking("03-22", "20:00-24:00").sheet())
-      == suggest(mina.with_booking("03-22", "20:00-24:00").sheet())
-  })
-}
-
-test "a worked span with equal ends, a start at 24:00 or a later end is refused" with scenarios {
-  input =
-    late_mina.with_work("03-11", each("09:00-09:00", "00:00-00:00", "24:00-03:00", "22:00-27:00"))
-  with_tool(() => {
-    expect run_on("statement", input)
-      == refused(`"days.2027-03-11.worked[0], line 32": ` + not_a_span)
-  })
-}
-
-test "a + span that doesn't end later than it starts is refused" with scenarios {
-  input = late_mina.with_work("03-11", each("+03:00-01:00", "+01:00-01:00", "+22:00-00:00"))
-  with_tool(() => {
-    expect run_on("statement", input)
-      == refused(`"days.2027-03-11.worked[0], line 32": ` + not_a_span)
-  })
-}
-
-test "only a worked span may have a +" with scenarios {
-  span = "+01:00-02:00"
-  (input, place) = each(
-    (late_mina.with_booking("03-11", span), "days.2027-03-11.off, line 32"),
-    (late_mina.with_monday_core(span), "policy.week.monday.core"),
-    (late_mina.with_outer_hours(span), "policy.outer_hours"),
-    (late_mina.with_crunch_hours(span), "policy.crunch_outer_hours"),
-  )
-  with_tool(() => {
-    expect run_on("statement", input)
-      == refused("\"{place}\": can't have a +, which is only for `worked`")
-  })
-}
-
-test "time off, core hours and the usual outer hours can't be a night" with scenarios {
-  night = "22:00-03:00"
-  (input, message) = each(
-    (late_mina.with_booking("03-11", night), `"days.2027-03-11.off, line 32": must be spans`),
-    (late_mina.with_monday_core(night), `"policy.week.monday.core": must be spans`),
-    (late_mina.with_outer_hours(night), `"policy.outer_hours": must be a span`),
-  )
-  with_tool(() => {
-    expect run_on("statement", input)
-      == refused("{message} within one day, such as 09:00-17:30 or 22:00-24:00")
-  })
-}
-
-// Every command refuses the timesheet with this message, and so does the library.
-fn expect_mistake(input: SheetFile, message: Str) {
-  write_file("wrong.json", input.text)
-  expect run_command("statement wrong.json") == refused(message)
-  expect run_command("suggest wrong.json") == refused(message)
-  expect run_command("team --cover 1 wrong.json") == refused("wrong.json: {message}")
-  expect statements(input.sheet()) fails Mistake(mistake) and "{mistake}" == message
-}
-
-test "an hour that's worked under two dates is refused" with scenarios {
-  input = late_mina.with_work("03-11", "20:00-08:00").with_work("03-12", "07:00-15:00")
-  with_tool(() => {
-    expect_mistake(input, "07:00-08:00 on 2027-03-12 is also worked in the night of 2027-03-11")
-  })
-}
-
-test "the next date's work may begin just as the night ends" with scenarios {
-  input = late_mina.with_work("03-11", "20:00-08:00").with_work("03-12", "08:00-16:00")
-  with_tool(() => {
-    rows = printed_rows("statement", input)
-    notes = "missed core 10:00-12:00; missed core 14:00-16:00; 4:00 outside the outer hours"
-    expect rows.has("Thu 2027-03-11 8:00 8:00 24:50 {notes}")
-    expect rows.has("Fri 2027-03-12 8:00 8:00 24:50")
-    expect rows.has("Closing balance 17:20")
-  })
-}
-
 test "crunch outer hours that leave out any of the usual ones are refused" with scenarios {
   (crunch, usual) = each(
     ("20:00-04:00", "07:00-20:00"),
@@ -599,91 +431,6 @@ test "crunch outer hours may be the usual ones, or wider" with scenarios {
     expect printed_rows("statement", mina.with_crunch_hours(crunch))
       .has("Closing balance {closing}")
   })
-}
-
-const evening_until_a_break = "09:00-12:30 13:00-00:15"
-
-test "work after a break past midnight is part of the approved night" with scenarios {
-  input = late_mina.with_work("03-11", "{evening_until_a_break} +00:30-03:00")
-  with_tool(() => {
-    rows = printed_rows("statement", input)
-    expect rows.has("Thu 2027-03-11 8:00 17:15 34:05 9:15 earned in crunch")
-    expect rows.has("Fri 2027-03-12 8:00 8:00 34:05")
-    expect rows.has("Closing balance 26:35")
-    expect rows.has("Crunch of 2027-03-11 9:15 use by 2027-04-10")
-    expect printed_rows("suggest", input)[8..12] == [
-      "Thu 2027-03-18 8:00 whole day",
-      "Tue 2027-03-23 8:00 whole day",
-      "Wed 2027-03-24 0:35 part of the day",
-      "",
-    ]
-  })
-}
-
-test "a + span has its night's outer hours, and one without is that date's morning" with scenarios {
-  (last, figures) = each(
-    ("+00:30-05:00", "18:15 35:05 10:15 earned in crunch; 1:00"),
-    ("00:30-03:00", "14:45 31:35 6:45 earned in crunch; 2:30"),
-  )
-  with_tool(() => {
-    expect printed_rows("statement", late_mina.with_work("03-11", "{evening_until_a_break} {last}"))
-      .has("Thu 2027-03-11 8:00 {figures} outside the outer hours")
-  })
-}
-
-test "a + span has the approval of the date that it's under, and not the next's" with scenarios {
-  with_tool(() => {
-    saturday = printed_rows("statement", late_mina.with_work("03-13", "+01:00-03:00"))
-    expect saturday.has("Sat 2027-03-13 0:00 2:00 33:20 2:00 earned in crunch")
-    expect not saturday.any(row => row.contains("2027-03-14"))
-    expect saturday.has("Closing balance 19:50")
-
-    friday = printed_rows(
-      "statement",
-      late_mina.with_work("03-12", "09:00-12:30 13:00-17:30 +01:00-03:00"),
-    )
-    expect friday.has("Fri 2027-03-12 8:00 8:00 31:20 2:00 outside the outer hours")
-    expect friday.has("Sat 2027-03-13 0:00 6:00 37:20 6:00 earned in crunch")
-  })
-}
-
-test "the next date's work may fill a night's break, but not repeat its + span" with scenarios {
-  night = late_mina.with_work("03-11", "{evening_until_a_break} +00:30-03:00")
-  with_tool(() => {
-    rows = printed_rows("statement", night.with_work("03-12", "00:15-00:30 09:00-17:00"))
-    expect rows.has("Fri 2027-03-12 8:00 8:00 34:05 0:15 outside the outer hours")
-    expect rows.has("Closing balance 26:35")
-    expect_mistake(
-      night.with_work("03-12", "02:59-10:00"),
-      "02:59-03:00 on 2027-03-12 is also worked in the night of 2027-03-11",
-    )
-  })
-}
-
-test "a night of over 12 hours that outlasts its outer hours is refused" with scenarios {
-  (date, start, end) = each(
-    ("03-11", "09:00", "05:30"),
-    ("03-11", "13:00", "04:01"),
-    ("03-12", "13:00", "05:00"),
-    ("03-12", "13:00", "01:01"),
-    ("03-13", "17:30", "13:00"),
-  )
-  message = "2027-{date} has {start}-{end}, which lasts over 12 hours and ends after the outer "
-    + "hours; if that's true, split it at midnight, as {start}-24:00 and +00:00-{end}"
-  with_tool(() => expect_mistake(late_mina.with_work(date, "{start}-{end}"), message))
-}
-
-test "a long span is accepted if it's split, or ends by the outer hours or by midnight" {
-  (date, worked, credited, outside) = each(
-    ("03-11", "13:00-04:00", 15 * 60, 0),
-    ("03-11", "09:00-24:00 +00:00-05:30", 19 * 60, 90),
-    ("03-12", "13:00-01:00", 7 * 60, 5 * 60),
-    ("03-12", "09:00-00:00", 11 * 60, 4 * 60),
-    ("03-13", "17:30-24:00 +00:00-13:00", 10 * 60 + 30, 9 * 60),
-  )
-  month = statements(late_mina.with_work(date, worked).sheet())[0]
-  day = month.lines[on(date).day - 1].attendance
-  expect day.credited == credited and day.uncredited == outside
 }
 
 // A timesheet under Mina's policy, whose only entry meets the target on its last day.

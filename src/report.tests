@@ -1,24 +1,15 @@
 // Reads the printed reports back, as a tester would.
 import ./advice { Outlook, suggest }
 import ./bank { Overdrawn }
-import ./helpers { lot_of, on, sheet_for, spans_of }
+import ./helpers { lot_of, on, sheet_for, spans_of, squeezed_lines }
 import ./statement { Totals, statements }
 import ./story { Crew, Plan, Story }
 import ./team { plan_team }
 import ./timesheet { Duty, Entry, Opening, Timesheet }
 
-// The lines of each paragraph, with a single space between words.
 fn paragraphs(text: Str) -> List<List<Text>> {
-  var found: List<List<Text>> = [[]]
-  for line in text.lines() {
-    if line.is_empty() {
-      found.push([])
-    } else {
-      found[found.size - 1].push(line.words().list().join(" "))
-    }
-  }
-
-  found
+  lines = squeezed_lines(text)
+  lines.split_where(line => line.is_empty()).map(paragraph => copy paragraph)
 }
 
 fn read_hours(word: Str) -> Int {

@@ -1,7 +1,6 @@
 import json
 import ./bank { Overdrawn }
 import ./helpers { lot_of, on, sheet_for, span_of, spans_of, work_weekdays }
-import ./span { Span }
 import ./story { Story, after }
 import ./timesheet { Entry, Mistake, Opening }
 
@@ -74,62 +73,6 @@ test "the calendar's last day has a statement, but a lot can't outlast it" {
   expect statements(sheet)[0].closing.total() == 60
   sheet.crunch_dates.add(last)
   expect statements(sheet) fails ExpiryOutOfRange { .. }
-}
-
-test "a night's credit makes up any time owed, and the rest expires with its date's lot" {
-  var sheet = sheet_for("03-13", "03-14")
-  (owed, lasts) = (each(0, 45), each(0, 1))
-  sheet.opening.ordinary = -owed
-  sheet.policy.crunch_lasts_days = lasts
-  sheet.policy.crunch_outer_hours = span_of("07:00-04:00")
-  sheet.crunch_dates.add(on("03-13"))
-  sheet.days[on("03-13")] = Entry { worked: spans_of("22:00-03:00") }
-  expect statements(sheet)[0].lines[lasts].forfeit.expired == 300 - owed
-}
-
-// Thursday, March 11 is a crunch date with outer hours until 04:00, and Friday isn't one.
-fn night_and_next_day(night: Str, next: Str) -> List<Attendance> {
-  var sheet = sheet_for("03-11", "03-12")
-  sheet.policy.crunch_outer_hours = span_of("07:00-04:00")
-  sheet.crunch_dates.add(on("03-11"))
-  sheet.days[on("03-11")] = Entry { worked: spans_of(night) }
-  sheet.days[on("03-12")] = Entry { worked: spans_of(next) }
-  statements(sheet)[0].lines.map(line => line.attendance)
-}
-
-test "a night does nothing toward the next date's target or core hours" {
-  friday =
-    night_and_next_day(each("20:00-24:00 +00:00-17:00", "23:00-11:00", "+09:00-17:00"), "")[1]
-  expect friday.used == 480 and friday.missed_core == spans_of("10:00-12:00 14:00-16:00")
-}
-
-test "a morning that repeats the night is refused, whichever date's outer hours take it in" {
-  (night, next) = each(
-    ("20:00-05:00", "00:00-05:30"),
-    ("23:00-11:00", "09:00-17:00"),
-    ("20:00-05:00", "04:59-05:00"),
-  )
-  expect night_and_next_day(night, next) fails Mistake(:worked_twice(_, _, _))
-}
-
-test "a slip is named ahead of the overlap that it causes" {
-  expect night_and_next_day("17:30-13:00", "09:00-17:00") fails Mistake(:likely_slip(_, _))
-}
-
-test "a minute under two dates is refused across a month's end" {
-  var sheet = sheet_for("03-31", "04-01")
-  sheet.days[on("03-31")] = Entry { worked: spans_of("23:00-10:30") }
-  sheet.days[on("04-01")] = Entry { worked: spans_of("09:00-17:00") }
-  expect statements(sheet) fails Mistake(mistake)
-    and mistake == :worked_twice(on("03-31"), on("04-01"), span_of("09:00-10:30"))
-}
-
-test "the calendar's first and last days can each have a night" {
-  date = each(Date { year: 0, month: 1, day: 1 }, Date { year: 9999, month: 12, day: 31 })
-  var sheet = Timesheet { ..sheet_for("03-01", "03-01"), from: date, through: date }
-  sheet.days[date] = Entry { worked: [Span { start: 19 * 60, end: 3 * 60 }] }
-  day = statements(sheet)[0].lines[0].attendance
-  expect (day.credited, day.uncredited) == (60, 420)
 }
 
 test "opening lots are refused just when two share a date, whatever their amounts and expiry" (
