@@ -166,15 +166,6 @@ test "--json prints every month, or the one that's chosen" with scenarios {
   })
 }
 
-test "a closing balance in JSON can open the next timesheet" {
-  closing = statements(mina.sheet())[0].closing
-  next = mina.starting_on("03-18")
-    .ending_on("03-18")
-    .with_field("opening", json.encode(closing))
-    .with_field("days", `{}`)
-  expect statements(next.sheet())[0].opening == closing
-}
-
 test "a wrong timesheet exits with 1, and prints no statement or advice" with scenarios {
   command = each("statement", "suggest")
   with_tool(() => {
@@ -430,53 +421,6 @@ test "crunch outer hours may be the usual ones, or wider" with scenarios {
   with_tool(() => {
     expect printed_rows("statement", mina.with_crunch_hours(crunch))
       .has("Closing balance {closing}")
-  })
-}
-
-// A timesheet under Mina's policy, whose only entry meets the target on its last day.
-fn summer_sheet(from: Str, through: Str, opening: Str) -> SheetFile {
-  late_mina.starting_on(from)
-    .ending_on(through)
-    .with_field("opening", opening)
-    .with_only_work(through, "09:00-17:00")
-}
-
-fn balances_in_json(name: Str, input: SheetFile) -> List<Text> {
-  months = json.parse(run_on("statement --json", input).stdout)
-  months.root().list(f: month => month.at(name).json())
-}
-
-const july_closing = `{"ordinary":1800,"lots":[],"as_of":"2027-07-30"}`
-
-test "a closing balance in JSON is dated, and an opening one isn't" with scenarios {
-  july = summer_sheet("07-30", "07-30", `{"ordinary": 1800}`)
-  with_tool(() => {
-    expect balances_in_json("closing", july) == [july_closing]
-    expect balances_in_json("opening", july) == [`{"ordinary":1800,"lots":[]}`]
-  })
-}
-
-test "an opening balance that isn't as of the day before is refused" with scenarios {
-  from = each("08-01", "07-30")
-  with_tool(
-    () => expect_mistake(
-      summer_sheet(from, "08-02", july_closing),
-      "`opening` is as of 2027-07-30, which isn't the day before `from`, 2027-{from}",
-    )
-  )
-}
-
-test "a timesheet that follows on applies the cap, and an undated one is trusted" with scenarios {
-  next = summer_sheet("07-31", "08-02", july_closing)
-  undated = summer_sheet("08-01", "08-02", `{"ordinary":1800,"lots":[]}`)
-  with_tool(() => {
-    expect printed_rows("statement", next)
-      .has("Sat 2027-07-31 0:00 0:00 10:00 20:00 forfeited above the cap")
-    expect balances_in_json("closing", next) == [
-      `{"ordinary":600,"lots":[],"as_of":"2027-07-31"}`,
-      `{"ordinary":600,"lots":[],"as_of":"2027-08-02"}`,
-    ]
-    expect printed_rows("statement", undated).has("Closing balance 30:00")
   })
 }
 

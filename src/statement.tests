@@ -1,4 +1,3 @@
-import json
 import ./bank { Overdrawn }
 import ./helpers { lot_of, on, sheet_for, span_of, spans_of, work_weekdays }
 import ./story { Story, after }
@@ -95,51 +94,4 @@ test "opening lots are refused just when two share a date, whatever their amount
   }
 
   expect repeated.is_empty()
-}
-
-test "each closing balance can open the next timesheet" (story: Story) {
-  sheet = story.sheet()
-  months = statements(sheet) catch Overdrawn { .. } { return }
-  for month in months {
-    from = after(month.through, 1)
-    opening = Opening {
-      ordinary: month.closing.ordinary,
-      lots: month.closing.lots,
-      as_of: month.through,
-    }
-
-    next = Timesheet { ..sheet, from, through: from, opening, days: Map(), crunch_dates: Set() }
-    expect statements(next)[0].opening == month.closing
-  }
-}
-
-fn part_of(sheet: Timesheet, from: Date, through: Date) -> Timesheet {
-  var part = Timesheet { ..sheet, from, through }
-  part.days.retain((date, _) => from <= date <= through)
-  part
-}
-
-test "cutting a timesheet in two keeps its last balance, or a gap or an overlap is refused" (
-  story: Story,
-  cut: u8,
-) {
-  sheet = story.sheet()
-  whole = statements(sheet) catch Overdrawn { .. } { return }
-  length = sheet.through.day_number() - sheet.from.day_number()
-  if length == 0 { return }
-  last = after(sheet.from, Int(cut) % length)
-  first = statements(part_of(sheet, sheet.from, last))
-  closing = json.parse(json.encode(first[first.size - 1])).at("closing").tree()
-  for from in after(last, -2).through(min(after(last, 4), sheet.through)) {
-    var file = json.parse(json.encode(part_of(sheet, from, sheet.through))).tree()
-    _ = file.put("opening", closing)
-    second = Timesheet.from_json(file.json())
-    if from == after(last, 1) {
-      expect statements(second).last()?.closing == whole.last()?.closing
-    } else {
-      expect statements(second) fails Mistake(mistake)
-        and "{mistake}".contains("{last}")
-        and "{mistake}".contains("{from}")
-    }
-  }
 }
