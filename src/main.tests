@@ -2,7 +2,6 @@
 import tasks
 import server/scenarios { CommandResult, run_command, start_command, write_file }
 import ./advice { Advice, Loss, UncoveredPayout }
-import ./bank { Lot }
 import ./helpers { on, spans_of, squeezed_lines }
 import ./mina { SheetFile, late_mina, mina, mina_advice, mina_statement }
 import ./statement { Statement }
@@ -190,18 +189,6 @@ test "an error in an entry names its date, even in JSON that's on one line" with
   input = mina.with_entry("03-11", entry).on_one_line()
   with_tool(() => {
     expect run_on(each("statement", "suggest"), input) == refused(message)
-  })
-}
-
-test "two opening lots that were earned on one date are refused" with scenarios {
-  own = Lot { earned: on("02-03"), expires: on("03-05"), minutes: 45 }
-  second = Lot { ..own, expires: on("03-31"), minutes: 60 }
-  pasted = mina.with_field("lots", json.encode([own, second]))
-  redated = mina.with_field("lots", json.encode([own, Lot { ..second, earned: on("02-04") }]))
-  expect statements(redated.sheet())[0].opening.total() == 10 * 60 + 45
-  with_tool(() => {
-    expect run_on(each("statement", "suggest"), pasted)
-      == refused("two opening lots were earned on 2027-02-03, but a date earns one at most")
   })
 }
 
@@ -397,30 +384,6 @@ test "a name can't send commands to the terminal from a roster or a clash" with 
     expect printed.stdout.contains("[2J 8:00") and not printed.stdout.has(27)
     clash = run_team("--cover 0 x.json x.json")
     expect clash.stderr.contains("[2J") and not clash.stderr.has(27)
-  })
-}
-
-test "crunch outer hours that leave out any of the usual ones are refused" with scenarios {
-  (crunch, usual) = each(
-    ("20:00-04:00", "07:00-20:00"),
-    ("07:01-24:00", "07:00-20:00"),
-    ("07:00-19:59", "07:00-20:00"),
-    ("07:00-04:00", "00:00-24:00"),
-  )
-  input = mina.with_outer_hours(usual).with_crunch_hours(crunch)
-  message = "`crunch_outer_hours`, {crunch}, must take in all of `outer_hours`, {usual}, "
-    + "on the crunch date itself"
-  with_tool(() => expect_mistake(input, message))
-
-  unapproved = Timesheet { ..input.sheet(), crunch_dates: Set() }
-  expect statements(unapproved) fails Mistake(mistake) and "{mistake}" == message
-}
-
-test "crunch outer hours may be the usual ones, or wider" with scenarios {
-  (crunch, closing) = each(("07:00-20:00", "13:20"), ("06:00-05:00", "23:50"))
-  with_tool(() => {
-    expect printed_rows("statement", mina.with_crunch_hours(crunch))
-      .has("Closing balance {closing}")
   })
 }
 

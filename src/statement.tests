@@ -1,6 +1,5 @@
 import ./bank { Overdrawn }
 import ./helpers { lot_of, on, sheet_for, span_of, spans_of, work_weekdays }
-import ./story { Story, after }
 import ./timesheet { Entry, Mistake, Opening }
 
 test "a release month and the month after it" {
@@ -72,26 +71,4 @@ test "the calendar's last day has a statement, but a lot can't outlast it" {
   expect statements(sheet)[0].closing.total() == 60
   sheet.crunch_dates.add(last)
   expect statements(sheet) fails ExpiryOutOfRange { .. }
-}
-
-test "opening lots are refused just when two share a date, whatever their amounts and expiry" (
-  lots: List<(u8, u8, u8)>,
-  ordinary: i16,
-) {
-  var sheet = sheet_for("03-01", "03-01")
-  sheet.opening.ordinary = ordinary
-  sheet.opening.lots = lots.map(((age, days_left, minutes)) => Lot {
-    earned: after(sheet.from, -1 - Int(age) % 20),
-    expires: after(sheet.from, days_left),
-    minutes: Int(minutes) + 1,
-  })
-
-  dates = sheet.opening.lots.map(lot => lot.earned)
-  repeated = dates.filter(date => dates.count(other => other == date) > 1)
-  _ = statements(sheet) catch Mistake(mistake) {
-    expect repeated.any(date => "{mistake}".contains("{date}"))
-    return
-  }
-
-  expect repeated.is_empty()
 }

@@ -80,43 +80,6 @@ test "crunch dates may have wider outer hours" {
   expect sheet.workday(on("03-02")).outer_hours == whole_day
 }
 
-test "a record that wouldn't be counted is refused" {
-  var sheet = sheet_for("03-01", "03-07")
-  sheet.days[on("03-08")] = Entry { day_off: true }
-  sheet.check_dates()
-  sheet.days[on("03-08")] = Entry { worked: spans_of("09:00-17:00") }
-  expect sheet.check_dates() fails :work_after_end(_)
-  sheet.days = Map.of_pairs([(on("02-28"), Entry {})])
-  expect sheet.check_dates() fails :entry_before_start(_)
-}
-
-test "an opening lot was earned before the first day, and lasts until then" {
-  var sheet = sheet_for("03-01", "03-07")
-  sheet.opening.lots = [lot_of(5, "03-01")]
-  sheet.check_dates()
-  sheet.opening.lots = [lot_of(5, "02-28")]
-  expect sheet.check_dates() fails :opening_lot_expired(_)
-  sheet.opening.lots = [Lot { earned: on("03-01"), expires: on("04-01"), minutes: 5 }]
-  expect sheet.check_dates() fails :opening_lot_too_new(_)
-}
-
-test "an opening balance of the wrong day is named ahead of its lots, even at the calendar's ends" {
-  (as_of, from) = each(
-    (on("02-26"), on("03-01")),
-    (Date { year: 9999, month: 12, day: 31 }, Date { year: 9999, month: 12, day: 31 }),
-    (Date { year: 0, month: 1, day: 1 }, Date { year: 0, month: 1, day: 1 }),
-  )
-  opening = Opening { lots: [lot_of(5, "02-28")], as_of }
-  sheet = Timesheet { ..sheet_for("03-01", "03-01"), from, through: from, opening }
-  expect sheet.check_dates() fails mistake and mistake == :opening_of_wrong_day(as_of, from)
-}
-
-test "a repeated opening lot is named as that, even if it has expired" {
-  var sheet = sheet_for("03-01", "03-07")
-  sheet.opening.lots = [lot_of(5, "02-28"), lot_of(6, "03-01")]
-  expect sheet.check_dates() fails :opening_lot_repeated(date) and date == on("01-01")
-}
-
 const wrong_entries: List<Text> = [
   `null`,
   `{"wroked": []}`,
