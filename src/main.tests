@@ -1,11 +1,13 @@
-// These tests run the real main on a simulated machine.
+// The command: its options, what it prints and its exit codes. These tests run the real main on a
+// simulated machine. The rules are tested by subject, in files such as nights.tests, and those that
+// go through the command use the `pub` helpers here.
 import tasks
 import server/scenarios { CommandResult, run_command, start_command, write_file }
-import ./advice { Advice, Loss, UncoveredPayout }
-import ./helpers { on, spans_of, squeezed_lines }
-import ./mina { SheetFile, late_mina, mina, mina_advice, mina_statement }
+import ./advice { Advice }
+import ./helpers { squeezed_lines }
+import ./mina { SheetFile, mina, mina_advice, mina_statement }
 import ./statement { Statement }
-import ./timesheet { Entry, Mistake, Opening }
+import ./timesheet { Mistake }
 
 pub const not_a_span: Text = "must be a span such as 09:00-17:30 or 22:00-24:00, "
   + "or 22:00-03:00 for a night's work, or +00:30-03:00 for its part after midnight"
@@ -17,6 +19,13 @@ pub fn with_tool(scene: fn()) {
 // Runs a command with the timesheet on standard input.
 pub fn run_on(arguments: Str, file: SheetFile) -> CommandResult {
   run_command("{arguments} -", input: file.text)
+}
+
+// Runs `team` on copies of Mina's timesheet. Ben's and Cho's are these, with their own names.
+fn run_team(arguments: Str, ben: SheetFile = mina, cho: SheetFile = mina) -> CommandResult {
+  write_file("ben.json", ben.named("Ben").text)
+  write_file("cho.json", cho.named("Cho").text)
+  run_command("team {arguments}")
 }
 
 pub fn refused(message: Str) -> CommandResult {
@@ -39,6 +48,8 @@ pub fn expect_mistake(file: SheetFile, message: Str) {
   expect statements(file.sheet()) fails Mistake(mistake) and "{mistake}" == message
 }
 
+// ---- statement ----
+
 test "a statement is printed from a file or from standard input" with scenarios {
   with_tool(() => {
     expect run_command("statement mina.json") == CommandResult { stdout: mina_statement }
@@ -60,6 +71,8 @@ test "--month chooses one of the statements" with scenarios {
   })
 }
 
+// ---- suggest ----
+
 test "days off are suggested" with scenarios {
   with_tool(() => {
     expect run_command("suggest mina.json") == CommandResult { stdout: mina_advice }
@@ -77,22 +90,8 @@ test "advice says when nothing is at risk, and when credit can't be saved" with 
   })
 }
 
-test "time off that's booked outside the outer hours gets no advice" with scenarios {
-  off = each("12:00-24:00", "16:00-20:01", "06:59-09:00")
-  input = mina.with_booking("03-23", off)
-  with_tool(() => {
-    expect run_on(each("suggest", "suggest --json"), input) == refused(
-      "2027-03-23 has time off outside its outer hours, 07:00-20:00; "
-        + "give just the time that would have been worked"
-    )
-    expect run_on("statement", input) == CommandResult { stdout: mina_statement }
-  })
-}
-
-test "time off that's booked within that date's outer hours counts in full" {
-  (date, off) = each(("03-23", "16:00-20:00"), ("03-22", "20:00-24:00"))
-  expect suggest(mina.with_booking(date, off).sheet()).at_risk
-    == [Loss { date: on("04-10"), minutes: 230 }, Loss { date: on("04-12"), minutes: 360 }]
+fn uncovered_in_json(input: SheetFile) -> Text {
+  json.parse(run_on("suggest --json", input).stdout).at("uncovered_payouts").json()
 }
 
 test "a payout that can't be made is printed first, as a warning" with scenarios {
@@ -113,129 +112,7 @@ test "a payout that can't be made is printed first, as a warning" with scenarios
   })
 }
 
-fn uncovered_in_json(input: SheetFile) -> Text {
-  json.parse(run_on("suggest --json", input).stdout).at("uncovered_payouts").json()
-}
-
-test "a payout meets the balance after that day's time off, and before its forfeits" {
-  expect suggest(
-    mina.with_entry("03-25", `{"day_off": true, "paid": 950}`).sheet()
-  ).uncovered_payouts.is_empty()
-  expect suggest(
-    mina.with_entry("03-25", `{"day_off": true, "paid": 951}`).sheet()
-  ).uncovered_payouts == [UncoveredPayout { date: on("03-25"), minutes: 951, balance: 950 }]
-
-  advice = suggest(mina.with_entry("04-12", `{"paid": 960}`).sheet())
-  expect advice.uncovered_payouts.is_empty()
-  expect advice.at_risk
-    == [Loss { date: on("04-09"), minutes: 80 }, Loss { date: on("04-10"), minutes: 390 }]
-}
-
-test "payouts after the last loss are listed by date, and the rest of the advice is the same" {
-  out_of_order = mina
-    .with_entry("06-01", `{"paid": 601}`)
-    .with_entry("06-03", `{"paid": 0}`)
-    .with_entry("06-02", `{"paid": 60}`)
-  expect suggest(out_of_order.sheet()) == Advice {
-    ..suggest(mina.sheet()),
-    uncovered_payouts: [
-      UncoveredPayout { date: on("06-01"), minutes: 601, balance: 600 },
-      UncoveredPayout { date: on("06-02"), minutes: 60, balance: -1 },
-    ],
-  }
-}
-
-test "--json prints all that the library returns" with scenarios {
-  sheet = mina.sheet()
-  with_tool(() => {
-    months = run_command("statement mina.json --json").stdout
-    expect json.decode<List<Statement>>(months) == statements(sheet)
-    expect json.decode<Advice>(run_command("suggest mina.json --json").stdout) == suggest(sheet)
-  })
-}
-
-test "--json prints every month, or the one that's chosen" with scenarios {
-  longer = mina.ending_on("05-01")
-  months = statements(longer.sheet())
-  with_tool(() => {
-    all = run_on("statement --json", longer).stdout
-    expect months.size == 3 and json.decode<List<Statement>>(all) == months
-    april = run_on("statement --month 2027-04 --json", longer).stdout
-    expect json.decode<List<Statement>>(april) == [months[1]]
-  })
-}
-
-test "a wrong timesheet exits with 1, and prints no statement or advice" with scenarios {
-  command = each("statement", "suggest")
-  with_tool(() => {
-    expect run_on(command, mina.with_payout(1551))
-      == refused("can't pay 1551 minutes on 2027-03-17, when the balance is 1550")
-    expect run_on(command, mina.ending_on("03-16"))
-      == refused("2027-03-17 has worked spans, but is after `through`")
-    expect run_on(command, mina.with_work("03-11", "09:00-12:30 13:00-26:00"))
-      == refused(`"days.2027-03-11.worked[1], line 32": ` + not_a_span)
-  })
-}
-
-test "an error in an entry names its date, even in JSON that's on one line" with scenarios {
-  (entry, message) = each(
-    (`{"worked": ["13:00-13:00"]}`, `"days.2027-03-11.worked[0]": ` + not_a_span),
-    (
-      `{"wroked": []}`,
-      `"days.2027-03-11.wroked": line 1: wroked isn't allowed here. Did you mean worked?`,
-    ),
-    (`{"paid": -1}`, `"days.2027-03-11.paid": must be 0 to 5259492000`),
-  )
-  input = mina.with_entry("03-11", entry).on_one_line()
-  with_tool(() => {
-    expect run_on(each("statement", "suggest"), input) == refused(message)
-  })
-}
-
-test "a wrong command line or a missing file exits with 2" with scenarios {
-  with_tool(() => {
-    expect run_command("statement x")
-      == CommandResult { exit_code: 2, stderr: "hours: \"x\": no such file or folder\n" }
-    expect run_command("statement mina.json --month March").exit_code == 2
-    expect run_command("--help").stdout.contains("usage")
-  })
-}
-
-test "a tester's name can't send commands to the terminal" with scenarios {
-  with_tool(() => {
-    printed = run_on(each("statement", "suggest"), mina.named("\u{1b}[2J"))
-    expect printed.exit_code == 0 and not printed.stdout.has(27)
-  })
-}
-
-test "nor can a name that's quoted in an error" with scenarios {
-  input = mina.with_entry("03-23", "\{\"\u{9b}2J\": 1}")
-  with_tool(() => {
-    printed = run_on("statement", input)
-    expect printed.stderr.contains("2027-03-23") and printed.stderr.is_ascii()
-  })
-}
-
-// Changes one byte of a valid timesheet, or truncates it there. It may be refused, but a panic or a
-// loop that stops making progress fails this test.
-test "damaged input doesn't crash or hang the program" (position: u16, new_byte: u8?) {
-  set_time_limit(120s)  // One changed digit can make the timesheet thousands of years long.
-  var input = copy mina.text.bytes
-  index = Int(position) % input.size
-  if new_byte is some(byte) { input[index] = byte } else { input.truncate(index) }
-  _ = tasks.isolated(limits: tasks.Limits { cpu: :total(60s), memory: 1 << 32 }, () => {
-    statement_output(Timesheet.from_json(input), Selection { month: none }, false).size catch _ {
-      0
-    }
-  })
-}
-
-// Runs `team` on copies of Mina's timesheet. Ben's and Cho's are these, with their own names.
-fn run_team(arguments: Str, ben: SheetFile = mina, cho: SheetFile = mina) -> CommandResult {
-  write_file("ben.json", ben.named("Ben").text)
-  write_file("cho.json", cho.named("Cho").text)
-  run_command("team {arguments}")
-}
+// ---- team ----
 
 const mina_at_risk = """
   Mina: looking ahead from 2027-03-17
@@ -317,6 +194,28 @@ test "what's lost to cover is printed after the tester's losses" with scenarios 
   })
 }
 
+// ---- --json ----
+
+test "--json prints all that the library returns" with scenarios {
+  sheet = mina.sheet()
+  with_tool(() => {
+    months = run_command("statement mina.json --json").stdout
+    expect json.decode<List<Statement>>(months) == statements(sheet)
+    expect json.decode<Advice>(run_command("suggest mina.json --json").stdout) == suggest(sheet)
+  })
+}
+
+test "--json prints every month, or the one that's chosen" with scenarios {
+  longer = mina.ending_on("05-01")
+  months = statements(longer.sheet())
+  with_tool(() => {
+    all = run_on("statement --json", longer).stdout
+    expect months.size == 3 and json.decode<List<Statement>>(all) == months
+    april = run_on("statement --month 2027-04 --json", longer).stdout
+    expect json.decode<List<Statement>>(april) == [months[1]]
+  })
+}
+
 test "a team's JSON has the roster and each tester's advice" with scenarios {
   sooner = `{"date":"2027-04-09","minutes":80},{"date":"2027-04-10","minutes":390}`
   expected = `{"roster":[{"date":"2027-04-12","at_work":0,"needed":0,`
@@ -328,6 +227,47 @@ test "a team's JSON has the roster and each tester's advice" with scenarios {
   with_tool(() => {
     printed = run_team("--cover 1 --cover-on 2027-04-12=0 --json mina.json").stdout
     expect json.parse(printed).json() == expected.replace("SOONER", sooner)
+  })
+}
+
+// ---- Refusals, which exit with 1 ----
+
+test "a wrong timesheet exits with 1, and prints no statement or advice" with scenarios {
+  command = each("statement", "suggest")
+  with_tool(() => {
+    expect run_on(command, mina.with_payout(1551))
+      == refused("can't pay 1551 minutes on 2027-03-17, when the balance is 1550")
+    expect run_on(command, mina.ending_on("03-16"))
+      == refused("2027-03-17 has worked spans, but is after `through`")
+    expect run_on(command, mina.with_work("03-11", "09:00-12:30 13:00-26:00"))
+      == refused(`"days.2027-03-11.worked[1], line 32": ` + not_a_span)
+  })
+}
+
+test "an error in an entry names its date, even in JSON that's on one line" with scenarios {
+  (entry, message) = each(
+    (`{"worked": ["13:00-13:00"]}`, `"days.2027-03-11.worked[0]": ` + not_a_span),
+    (
+      `{"wroked": []}`,
+      `"days.2027-03-11.wroked": line 1: wroked isn't allowed here. Did you mean worked?`,
+    ),
+    (`{"paid": -1}`, `"days.2027-03-11.paid": must be 0 to 5259492000`),
+  )
+  input = mina.with_entry("03-11", entry).on_one_line()
+  with_tool(() => {
+    expect run_on(each("statement", "suggest"), input) == refused(message)
+  })
+}
+
+test "time off that's booked outside the outer hours gets no advice" with scenarios {
+  off = each("12:00-24:00", "16:00-20:01", "06:59-09:00")
+  input = mina.with_booking("03-23", off)
+  with_tool(() => {
+    expect run_on(each("suggest", "suggest --json"), input) == refused(
+      "2027-03-23 has time off outside its outer hours, 07:00-20:00; "
+        + "give just the time that would have been worked"
+    )
+    expect run_on("statement", input) == CommandResult { stdout: mina_statement }
   })
 }
 
@@ -357,6 +297,17 @@ test "two timesheets that clash are both named" with scenarios {
   })
 }
 
+// ---- Other exit codes ----
+
+test "a wrong command line or a missing file exits with 2" with scenarios {
+  with_tool(() => {
+    expect run_command("statement x")
+      == CommandResult { exit_code: 2, stderr: "hours: \"x\": no such file or folder\n" }
+    expect run_command("statement mina.json --month March").exit_code == 2
+    expect run_command("--help").stdout.contains("usage")
+  })
+}
+
 test "a team's wrong command line or missing file exits with 2, and prints no plan" with scenarios {
   arguments = each(
     "--cover 1",
@@ -377,6 +328,31 @@ test "a team's wrong command line or missing file exits with 2, and prints no pl
   })
 }
 
+test "a reader that goes away ends the tool with 141" with scenarios {
+  with_tool(() => {
+    process = start_command("statement mina.json")
+    process.close_output()
+    expect process.wait_for_exit(1m) == 141
+  })
+}
+
+// ---- Hostile input ----
+
+test "a tester's name can't send commands to the terminal" with scenarios {
+  with_tool(() => {
+    printed = run_on(each("statement", "suggest"), mina.named("\u{1b}[2J"))
+    expect printed.exit_code == 0 and not printed.stdout.has(27)
+  })
+}
+
+test "nor can a name that's quoted in an error" with scenarios {
+  input = mina.with_entry("03-23", "\{\"\u{9b}2J\": 1}")
+  with_tool(() => {
+    printed = run_on("statement", input)
+    expect printed.stderr.contains("2027-03-23") and printed.stderr.is_ascii()
+  })
+}
+
 test "a name can't send commands to the terminal from a roster or a clash" with scenarios {
   with_tool(() => {
     write_file("x.json", mina.named("\u{1b}[2J").text)
@@ -387,10 +363,16 @@ test "a name can't send commands to the terminal from a roster or a clash" with 
   })
 }
 
-test "a reader that goes away ends the tool with 141" with scenarios {
-  with_tool(() => {
-    process = start_command("statement mina.json")
-    process.close_output()
-    expect process.wait_for_exit(1m) == 141
+// Changes one byte of a valid timesheet, or truncates it there. It may be refused, but a panic or a
+// loop that stops making progress fails this test.
+test "damaged input doesn't crash or hang the program" (position: u16, new_byte: u8?) {
+  set_time_limit(120s)  // One changed digit can make the timesheet thousands of years long.
+  var input = copy mina.text.bytes
+  index = Int(position) % input.size
+  if new_byte is some(byte) { input[index] = byte } else { input.truncate(index) }
+  _ = tasks.isolated(limits: tasks.Limits { cpu: :total(60s), memory: 1 << 32 }, () => {
+    statement_output(Timesheet.from_json(input), Selection { month: none }, false).size catch _ {
+      0
+    }
   })
 }
