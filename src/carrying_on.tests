@@ -3,7 +3,7 @@ import json
 import time { Date }
 import server/scenarios
 import ./bank { Overdrawn }
-import ./main { expect_mistake, printed_rows, run_on, with_tool }
+import ./main { balances_in_json, expect_mistake, printed_rows, with_tool }
 import ./mina { SheetFile, late_mina, mina }
 import ./statement { statements }
 import ./story { Story, after }
@@ -17,11 +17,6 @@ fn summer_sheet(from: Str, through: Str, opening: Str) -> SheetFile {
     .ending_on(through)
     .with_field("opening", opening)
     .with_only_work(through, "09:00-17:00")
-}
-
-fn balances_in_json(name: Str, input: SheetFile) -> List<Text> {
-  months = json.parse(run_on("statement --json", input).stdout)
-  months.root().list(f: month => month.at(name).json())
 }
 
 fn part_of(sheet: Timesheet, from: Date, through: Date) -> Timesheet {
@@ -68,6 +63,18 @@ test "a timesheet that follows on applies the cap, and an undated one is trusted
       `{"ordinary":600,"lots":[],"as_of":"2027-08-02"}`,
     ]
     expect printed_rows("statement", undated).has("Closing balance 30:00")
+  })
+}
+
+test "an opening balance that owes time draws on its lots before the first day" with scenarios {
+  owing = mina.with_field("ordinary", "-30")
+  lot = `{"earned":"2027-02-03","expires":"2027-03-05","minutes":15}`
+  with_tool(() => {
+    expect balances_in_json("opening", owing) == [`{"ordinary":0,"lots":[` + lot + "]}"]
+    rows = printed_rows("statement", owing)
+    expect rows.has("Opening balance 0:15")
+    expect rows.has("Fri 2027-03-05 8:00 8:00 1:50 0:15 expired")
+    expect rows.has("Closing balance 14:50")
   })
 }
 

@@ -39,6 +39,12 @@ pub fn printed_rows(arguments: Str, file: SheetFile) -> List<Text> {
   squeezed_lines(printed.stdout)
 }
 
+// Each statement's `opening` or `closing`, as --json prints it.
+pub fn balances_in_json(name: Str, file: SheetFile) -> List<Text> {
+  months = json.parse(run_on("statement --json", file).stdout)
+  months.root().list(f: month => month.at(name).json())
+}
+
 // Every command refuses the timesheet with this message, and so does the library.
 pub fn expect_mistake(file: SheetFile, message: Str) {
   write_file("wrong.json", file.text)
@@ -170,6 +176,16 @@ test "--cover-on can be given for several dates" with scenarios {
   })
 }
 
+test "the last --cover counts" with scenarios {
+  with_tool(() => {
+    one = run_team("--cover 1 mina.json ben.json")
+    expect one.stdout.lines()[3] == "Thu 2027-03-18        1       1  Mina 8:00"
+    expect run_team("--cover 2 --cover 1 mina.json ben.json") == one
+    expect run_team("--cover 1 --cover 2 mina.json ben.json").stdout.lines()[2]
+      == "No time off is suggested."
+  })
+}
+
 test "a short date is shown, and still exits with 0" with scenarios {
   ben = mina.with_booking("03-18", "09:00-10:00")
   arguments = "--cover 2 --cover-on 2027-03-18=3 mina.json ben.json cho.json"
@@ -268,6 +284,18 @@ test "time off that's booked outside the outer hours gets no advice" with scenar
         + "give just the time that would have been worked"
     )
     expect run_on("statement", input) == CommandResult { stdout: mina_statement }
+  })
+}
+
+test "a payout is refused ahead of a booking, even one on a day with no target" with scenarios {
+  booked = mina.with_booking("03-20", "06:00-08:00")
+  with_tool(() => {
+    expect run_on("suggest", booked.with_payout(1551))
+      == refused("can't pay 1551 minutes on 2027-03-17, when the balance is 1550")
+    expect run_on("suggest", booked) == refused(
+      "2027-03-20 has time off outside its outer hours, 07:00-20:00; "
+        + "give just the time that would have been worked"
+    )
   })
 }
 

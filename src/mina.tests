@@ -37,13 +37,18 @@ pub fn SheetFile.with_monday_core(self, span: Str) -> SheetFile {
   @with_field("core", json.encode([span]))
 }
 
+// Dates her opening balance.
+pub fn SheetFile.with_as_of(self, date: Str) -> SheetFile {
+  @with_first_member("opening", "\"as_of\": {quoted(date)}")
+}
+
 // Replaces her payout of 03-17.
 pub fn SheetFile.with_payout(self, minutes: Int) -> SheetFile { @with_field("paid", "{minutes}") }
 
 // Replaces a date's entry with this JSON. A new date goes ahead of all the others.
 pub fn SheetFile.with_entry(self, date: Str, entry: Str) -> SheetFile {
   if @text.contains("{quoted(date)}: ") { return @with_field("2027-{date}", entry) }
-  SheetFile { text: @text.replace(`"days": {`, `"days": {` + "{quoted(date)}: {entry}, ") }
+  @with_first_member("days", "{quoted(date)}: {entry}")
 }
 
 // Replaces a date's entry with these worked spans, which have spaces between them.
@@ -68,6 +73,12 @@ pub fn SheetFile.with_field(self, name: Str, value: Str) -> SheetFile {
   key = "\"{name}\": "
   (before, some(rest)) = @text.cut_text(key) else panic("the file has no such field")
   SheetFile { text: "{before}{key}{value}{rest[value_size(rest)..]}" }
+}
+
+fn SheetFile.with_first_member(self, object: Str, member: Str) -> SheetFile {
+  start = "\"{object}\": \{"
+  (before, some(rest)) = @text.cut_text(start) else panic("the file has no such object")
+  SheetFile { text: "{before}{start}{member}, {rest}" }
 }
 
 // A value ends at the first comma or closing bracket that's outside its own brackets.

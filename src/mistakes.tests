@@ -11,6 +11,35 @@ import ./statement { statements }
 import ./story { after }
 import ./timesheet { Entry, Mistake, Opening, Timesheet }
 
+test "of six mistakes the first is named, and then the next as each is undone" with scenarios {
+  payout = mina.with_payout(9999)
+  overlap = payout.with_work("03-02", "08:30-12:30 22:00-09:30")
+  slip = overlap.with_work("03-12", "13:00-05:00")
+  narrow = slip.with_crunch_hours("08:00-24:00")
+  early = narrow.with_entry("02-26", `{}`)
+  misdated = early.with_as_of("02-27")
+  with_tool(() => {
+    expect_mistake(
+      misdated,
+      "`opening` is as of 2027-02-27, which isn't the day before `from`, 2027-03-01",
+    )
+    expect_mistake(early, "2027-02-26 has an entry, but is before `from`")
+    expect_mistake(
+      narrow,
+      "`crunch_outer_hours`, 08:00-24:00, must take in all of `outer_hours`, 07:00-20:00, "
+        + "on the crunch date itself",
+    )
+    expect_mistake(
+      slip,
+      "2027-03-12 has 13:00-05:00, which lasts over 12 hours and ends after the outer hours; "
+        + "if that's true, split it at midnight, as 13:00-24:00 and +00:00-05:00",
+    )
+    expect_mistake(overlap, "09:00-09:30 on 2027-03-03 is also worked in the night of 2027-03-02")
+    expect run_on("statement", payout)
+      == refused("can't pay 9999 minutes on 2027-03-17, when the balance is 1550")
+  })
+}
+
 test "an opening balance of the wrong day is named ahead of its lots, even at the calendar's ends" {
   (as_of, from) = each(
     (on("02-26"), on("03-01")),

@@ -6,7 +6,9 @@ import ./advice { suggest }
 import ./attendance { Attendance }
 import ./bank { Lot }
 import ./helpers { has_minute, on, sheet_for, span_of, spans_of }
-import ./main { expect_mistake, not_a_span, printed_rows, refused, run_on, with_tool }
+import ./main {
+  balances_in_json, expect_mistake, not_a_span, printed_rows, refused, run_on, with_tool,
+}
 import ./mina { late_mina, mina, mina_advice, mina_statement }
 import ./span { DaySpan, OuterHours, Span }
 import ./statement { statements }
@@ -312,6 +314,30 @@ test "a + span has the approval of the date that it's under, and not the next's"
     )
     expect friday.has("Fri 2027-03-12 8:00 8:00 31:20 2:00 outside the outer hours")
     expect friday.has("Sat 2027-03-13 0:00 6:00 37:20 6:00 earned in crunch")
+  })
+}
+
+test "an hour that's in both a night and its + span counts once" with scenarios {
+  input = late_mina.with_work("03-11", "09:00-12:30 13:00-03:00 +02:00-04:00")
+  with_tool(() => {
+    rows = printed_rows("statement", input)
+    expect rows.has("Thu 2027-03-11 8:00 18:30 35:20 10:30 earned in crunch")
+    expect rows.has("Closing balance 27:50")
+  })
+}
+
+test "a + span on a month's last day goes into that day's lot, beside the cap" with scenarios {
+  input = late_mina.starting_on("03-31")
+    .ending_on("03-31")
+    .with_field("crunch_dates", `["2027-03-31"]`)
+    .with_field("opening", `{"ordinary": 660}`)
+    .with_only_work("03-31", "09:00-17:00 +01:00-03:00")
+  lot = `{"earned":"2027-03-31","expires":"2027-04-30","minutes":120}`
+  with_tool(() => {
+    expect printed_rows("statement", input)
+      .has("Wed 2027-03-31 8:00 10:00 12:00 2:00 earned in crunch; 1:00 forfeited above the cap")
+    expect balances_in_json("closing", input)
+      == [`{"ordinary":600,"lots":[` + lot + `],"as_of":"2027-03-31"}`]
   })
 }
 

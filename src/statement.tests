@@ -1,6 +1,9 @@
+import server/scenarios
 import ./bank { Overdrawn }
-import ./helpers { lot_of, on, sheet_for, span_of, spans_of, work_weekdays }
-import ./timesheet { Entry, Mistake, Opening }
+import ./helpers { lot_of, on, sheet_for, spans_of, work_weekdays }
+import ./main { printed_rows, with_tool }
+import ./mina { mina }
+import ./timesheet { Entry, Opening }
 
 test "a release month and the month after it" {
   var sheet = sheet_for("03-01", "04-09")
@@ -45,6 +48,15 @@ test "a working day with no entry is an absence" {
   line = statements(sheet_for("03-01", "03-01"))[0].lines[0]
   expect line.balance == -480
   expect line.attendance.missed_core == spans_of("10:00-12:00 14:00-16:00")
+}
+
+test "time off that's made up on the same day uses nothing" with scenarios {
+  entry = `{"worked": ["07:00-13:00", "17:30-19:30"], "off": ["13:00-17:30"]}`
+  with_tool(() => {
+    rows = printed_rows("statement", mina.with_entry("03-16", entry))
+    expect rows.has("Tue 2027-03-16 8:00 8:00 29:20")
+    expect rows.has("Closing balance 27:20")
+  })
 }
 
 test "a payout may include that day's work, and no more" {

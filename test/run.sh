@@ -34,3 +34,13 @@ expect_text err 'no such file or folder'
 
 expect_exit 0 "$PROGRAM" --help
 expect_text out usage
+
+# Writing to /dev/full fails as it does on a full disk. Not every system has one.
+to_full_disk() { "$@" > /dev/full; }
+
+if [ -c /dev/full ]; then
+  for command in statement suggest 'team --cover 1'; do
+    expect_exit 3 to_full_disk "$PROGRAM" $command "$examples/mina.json"
+    expect_text err 'the output is incomplete'
+  done
+fi
