@@ -1,8 +1,8 @@
 import ./bank { Lot, Overdrawn, SignedMinutes }
-import ./helpers { lot_of, on, sheet_for, span_of, spans_of, work_weekdays }
+import ./helpers { after, lot_of, on, sheet_for, span_of, spans_of, work_weekdays }
 import ./mina { mina }
 import ./statement { Line }
-import ./story { Plan, Story, after }
+import ./story { Plan, Story }
 import ./timesheet { Duty, Entry, Opening }
 
 // Ends on Sunday, March 7, with this balance. Each lot is given its own day of January.
@@ -189,7 +189,7 @@ fn losses_in(lines: [Line]) -> List<Loss> {
 test "later statements bear the advice out, and following it gets no payout refused" (
   story: Story,
 ) {
-  sheet = story.sheet_with_clear_bookings()
+  sheet = story.sheet_for_advice()
   ignored = lines_ahead(sheet, []) catch Overdrawn { .. } { return }
   advice = suggest(sheet)
   followed = lines_ahead(sheet, advice.days_off)
@@ -203,7 +203,7 @@ test "the first payout that's warned of is the first refused, with or without th
   story: Story,
   plans: List<Plan>,
 ) {
-  sheet = story.sheet_with_plans(plans)
+  sheet = story.sheet_for_advice(plans)
   advice = suggest(sheet) catch Overdrawn { .. } { return }
   for days_off in [[], advice.days_off] {
     if advice.uncovered_payouts.first() is some(UncoveredPayout { date, minutes, balance }) {

@@ -3,10 +3,11 @@ import json
 import time { Date }
 import server/scenarios
 import ./bank { Overdrawn }
+import ./helpers { after }
 import ./main { balances_in_json, expect_mistake, printed_rows, with_tool }
 import ./mina { SheetFile, late_mina, mina }
 import ./statement { statements }
-import ./story { Story, after }
+import ./story { Story }
 import ./timesheet { Mistake, Opening, Timesheet }
 
 const july_closing = `{"ordinary":1800,"lots":[],"as_of":"2027-07-30"}`
@@ -79,7 +80,7 @@ test "an opening balance that owes time draws on its lots before the first day" 
 }
 
 test "each closing balance can open the next timesheet" (story: Story) {
-  sheet = story.sheet()
+  sheet = story.sheet_for_statements()
   months = statements(sheet) catch Overdrawn { .. } { return }
   for month in months {
     from = after(month.through, 1)
@@ -98,7 +99,7 @@ test "cutting a timesheet in two keeps its last balance, or a gap or an overlap 
   story: Story,
   cut: u8,
 ) {
-  sheet = story.sheet()
+  sheet = story.sheet_for_statements()
   whole = statements(sheet) catch Overdrawn { .. } { return }
   length = sheet.through.day_number() - sheet.from.day_number()
   if length == 0 { return }

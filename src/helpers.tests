@@ -23,6 +23,8 @@ pub fn has_minute(spans: [Span], minute: Int) -> Bool {
 // Reads a day of 2027, such as 03-31. March 1 is a Monday.
 pub fn on(text: Str) -> Date { Date.parse("2027-{text}") else panic("that isn't a date") }
 
+pub fn after(date: Date, days: Int) -> Date { date.plus_days(days) else panic("that's a date") }
+
 pub fn lot_of(minutes: Minutes, expires: Str) -> Lot {
   Lot { earned: on("01-01"), expires: on(expires), minutes }
 }
@@ -38,6 +40,18 @@ pub fn sheet_for(from: Str, through: Str) -> Timesheet {
   }
 
   Timesheet { tester: "Mina", from: on(from), through: on(through), policy }
+}
+
+// These two look things up without the program's `workday`.
+pub fn weekday_duty(week: Week, date: Date) -> Duty {
+  Week { monday, tuesday, wednesday, thursday, friday, saturday, sunday } = week
+  duties = [monday, tuesday, wednesday, thursday, friday, saturday, sunday]
+  duties[date.weekday() - 1] else Duty { target: 0 }
+}
+
+pub fn outer_hours_on(sheet: Timesheet, date: Date) -> Span {
+  usual = sheet.policy.outer_hours
+  if sheet.crunch_dates.has(date) { sheet.policy.crunch_outer_hours else usual } else { usual }
 }
 
 // Records the same spans on each weekday of the timesheet.

@@ -4,11 +4,10 @@ import json
 import time { Date }
 import server/scenarios
 import ./bank { Lot }
-import ./helpers { lot_of, on, sheet_for, spans_of }
+import ./helpers { after, lot_of, on, sheet_for, spans_of }
 import ./main { expect_mistake, printed_rows, refused, run_on, with_tool }
 import ./mina { mina }
 import ./statement { statements }
-import ./story { after }
 import ./timesheet { Entry, Mistake, Opening, Timesheet }
 
 test "of six mistakes the first is named, and then the next as each is undone" with scenarios {

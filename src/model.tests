@@ -2,10 +2,10 @@
 import time { Date }
 import ./advice { Advice, DayOff, Loss, Outlook, UnclearBooking, UncoveredPayout, suggest }
 import ./bank { Lot, Overdrawn }
-import ./helpers { has_minute }
+import ./helpers { after, has_minute, outer_hours_on, weekday_duty }
 import ./span { Span }
 import ./statement { Line, Statement, Totals, statements }
-import ./story { Crew, Plan, Story, after, weekday_duty }
+import ./story { Crew, Plan, Story }
 import ./team { Cover, RosterDay, TeamPlan, TesterAdvice, TimeOff, plan_team }
 import ./timesheet { Duty, Entry, Mistake, Opening, Timesheet }
 
@@ -99,11 +99,6 @@ fn duty_on(sheet: Timesheet, date: Date) -> Duty {
 }
 
 fn target_on(sheet: Timesheet, date: Date) -> Int { duty_on(sheet, date).target }
-
-fn outer_hours_on(sheet: Timesheet, date: Date) -> Span {
-  usual = sheet.policy.outer_hours
-  if sheet.crunch_dates.has(date) { sheet.policy.crunch_outer_hours else usual } else { usual }
-}
 
 fn Model.live(edit self, sheet: Timesheet, date: Date) -> Outcome {
   entry = sheet.days.get(date) else Entry {}
@@ -252,7 +247,7 @@ test "statements agree with the model" (story: Story) {
   var sheet = story.draft()
   if has_mistake(sheet) {
     expect statements(sheet) fails Mistake(_)
-    sheet = story.sheet()
+    sheet = story.sheet_for_statements()
   }
 
   var model = Model.open(sheet)
@@ -298,7 +293,7 @@ fn future(take model: Model, sheet: Timesheet, extra_off: fn(Date) -> Int) -> Fu
 }
 
 test "suggested days off save all that can be saved, and cost nothing else" (story: Story) {
-  sheet = story.sheet_with_clear_bookings()
+  sheet = story.sheet_for_advice()
   var model = Model.open(sheet)
   _ = model.months(sheet) catch _ {
     expect suggest(sheet) fails Overdrawn { .. }
@@ -322,7 +317,7 @@ test "suggested days off save all that can be saved, and cost nothing else" (sto
 }
 
 test "the advice lists each payout that the model can't cover" (story: Story, plans: List<Plan>) {
-  sheet = story.sheet_with_plans(plans)
+  sheet = story.sheet_for_advice(plans)
   var model = Model.open(sheet)
   _ = model.months(sheet) catch _ { return }
   expect suggest(sheet).uncovered_payouts == future(model, sheet, _ => 0).uncovered
@@ -342,7 +337,7 @@ fn first_unclear_booking(sheet: Timesheet) -> Date? {
 test "advice is refused for the first booking with a minute outside the outer hours" (
   story: Story,
 ) {
-  sheet = story.sheet()
+  sheet = story.sheet_for_statements()
   _ = statements(sheet) catch Overdrawn { .. } { return }
   if first_unclear_booking(sheet) is some(date) {
     expect suggest(sheet) fails UnclearBooking(refusal)

@@ -5,14 +5,14 @@ import server/scenarios { CommandResult, write_file }
 import ./advice { suggest }
 import ./attendance { Attendance }
 import ./bank { Lot }
-import ./helpers { has_minute, on, sheet_for, span_of, spans_of }
+import ./corrections { correct_mistakes, split_likely_slips }
+import ./helpers { after, has_minute, on, sheet_for, span_of, spans_of }
 import ./main {
   balances_in_json, expect_mistake, not_a_span, printed_rows, refused, run_on, with_tool,
 }
 import ./mina { late_mina, mina, mina_advice, mina_statement }
 import ./span { DaySpan, OuterHours, Span }
 import ./statement { statements }
-import ./story { after, mend, split_long_nights }
 import ./timesheet { Entry, Mistake, Opening, Timesheet }
 
 type Minute = Int where 0 <= it <= 1439
@@ -27,7 +27,7 @@ fn two_days(outer_hours: DaySpan, crunch_outer_hours: OuterHours?, is_crunch: Bo
   sheet.policy.outer_hours = outer_hours
   sheet.policy.crunch_outer_hours = crunch_outer_hours
   if is_crunch { sheet.crunch_dates.add(sheet.from) }
-  mend(edit sheet)
+  correct_mistakes(edit sheet)
   sheet
 }
 
@@ -207,7 +207,7 @@ test "each minute within a date's outer hours is credited once" (
     if is_crunch { sheet.crunch_dates.add(after(sheet.from, at)) }
   }
 
-  mend(edit sheet)
+  correct_mistakes(edit sheet)
   for at, date in sheet.from.through(sheet.through) {
     day = sheet.workday(date)
     for minute in 0..2880 {
@@ -422,7 +422,7 @@ test "the lines show each minute at work once, or two dates that share one are n
     at_work.add_all(moments_worked(sheet, after(sheet.from, at)))
   }
 
-  split_long_nights(edit sheet)
+  split_likely_slips(edit sheet)
   months = statements(sheet) catch Mistake(mistake) {
     [first, second] = sheet.days.keys().filter(date => "{mistake}".contains("{date}"))
       else panic("two dates are named")

@@ -97,7 +97,7 @@ test "hours read back as the same minutes" (minutes: i32) {
 }
 
 test "a printed statement has every figure, and adds up" (story: Story) {
-  months = statements(story.sheet()) catch Overdrawn { .. } { return }
+  months = statements(story.sheet_for_statements()) catch Overdrawn { .. } { return }
   for month in months { expect_printed(month) }
 }
 
@@ -161,8 +161,8 @@ fn expected_payouts(payouts: [UncoveredPayout]) -> List<Text> {
 }
 
 test "printed advice has every warning, loss and day off" (story: Story, plans: List<Plan>) {
-  expect_printed_advice(story.sheet_with_clear_bookings())
-  expect_printed_advice(story.sheet_with_plans(plans))
+  expect_printed_advice(story.sheet_for_advice())
+  expect_printed_advice(story.sheet_for_advice(plans))
 }
 
 fn expect_printed_advice(sheet: Timesheet) {

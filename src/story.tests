@@ -1,15 +1,22 @@
 // Builds timesheets from generated values, so that credit is earned, used, paid and lost in them.
+// A test takes a `Story`, and asks it for the timesheet that it needs:
+// - `draft()`, to test what's refused. It may have mistakes.
+// - `sheet_for_statements()`, which has none. `suggest` may still refuse one of its bookings.
+// - `sheet_for_advice(plans)`, whose bookings are all clear too.
+// Any of them may be refused for a payout. A test of a team takes a `Crew`.
 import time { Date }
 import ./attendance { DayMinutes }
 import ./bank { Lot, Overdrawn }
-import ./helpers { sheet_for, span_of, spans_of }
-import ./span { DaySpan, OuterHours, Span }
+import ./corrections { correct_bookings, correct_mistakes }
+import ./helpers { after, sheet_for, span_of, spans_of, weekday_duty }
+import ./span { DaySpan, Span }
 import ./statement { statements }
 import ./team { Cover }
 import ./timesheet { Duty, Entry, Opening, Timesheet, Week }
 
 type Days = Int where 0 <= it <= 45
 type DaysAhead = Int where 1 <= it <= 92
+type Few = Int where 0 <= it <= 4
 type Period = Int where 2 <= it <= 20
 type Amount = Int where 1 <= it <= 1500
 type Ordinary = Int where -600 <= it <= 1500
@@ -63,14 +70,6 @@ pub type Story {
 // A payout or a day off in the three months after the last day.
 pub type Plan = pay(DaysAhead, Amount) | day_off(DaysAhead)
 
-pub fn after(date: Date, days: Int) -> Date { date.plus_days(days) else panic("that's a date") }
-
-pub fn weekday_duty(week: Week, date: Date) -> Duty {
-  Week { monday, tuesday, wednesday, thursday, friday, saturday, sunday } = week
-  duties = [monday, tuesday, wednesday, thursday, friday, saturday, sunday]
-  duties[date.weekday() - 1] else Duty { target: 0 }
-}
-
 fn Stretch.span(self) -> Span {
   match self {
     :exactly(span) => span
@@ -116,10 +115,37 @@ fn Terms.apply(self, edit sheet: Timesheet) {
 }
 
 // Meets the target if the outer hours allow it, starting as near to 09:00 as will fit.
-pub fn work_for(target: Int, outer_hours: Span) -> List<Span> {
+fn work_for(target: Int, outer_hours: Span) -> List<Span> {
   if target == 0 { return [] }
   start = max(min(9 * 60, outer_hours.end - target), outer_hours.start)
   [Span { start, end: min(start + target, outer_hours.end) }]
+}
+
+fn Event.apply(self, edit sheet: Timesheet, date: Date) {
+  var entry = sheet.days.swap_remove(date) else Entry {}
+  match self {
+    :work(shifts) | :crunch_work(shifts) => entry.worked = shifts.map(shift => shift.span())
+    :overnight(first, next) => {
+      entry.worked = [first.span()]
+      Event.work([next]).apply(edit sheet, after(date, 1))
+    }
+    :long_day | :crunch_day => entry.worked = spans_of("10:30-13:00 13:30-23:30")
+    :off(stretches) => entry = Entry {
+      ..entry,
+      worked: spans_of("09:00-11:00"),
+      off: spans(stretches),
+    }
+    :off_twice => entry.off = spans([:morning, :midday])
+    :day_off => entry = Entry { day_off: true }
+    :holiday => entry.duty = Duty { target: 0 }
+    :own_duty(demand) => entry.duty = demand.duty()
+    :no_entry => return
+    :pay(minutes) => entry.paid = minutes / 10
+  }
+
+  if self is :crunch_day | :crunch_work(_) | :overnight(_, _) { sheet.crunch_dates.add(date) }
+  if date > sheet.through { entry.worked = [] }
+  sheet.days[date] = entry
 }
 
 fn Story.timeline(self) -> List<(Int, Event)> {
@@ -132,7 +158,6 @@ fn Story.timeline(self) -> List<(Int, Event)> {
   timeline
 }
 
-// The timesheet as it was first written, which may have mistakes.
 pub fn Story.draft(self) -> Timesheet {
   from = after(Date { year: 2028, month: 1, day: 25 }, @start)
   var lots = List<Lot>()
@@ -168,71 +193,16 @@ pub fn Story.draft(self) -> Timesheet {
   sheet
 }
 
-pub fn Story.sheet(self) -> Timesheet {
+pub fn Story.sheet_for_statements(self) -> Timesheet {
   var sheet = @draft()
-  mend(edit sheet)
+  correct_mistakes(edit sheet)
   sheet
 }
 
-// Corrects a timesheet's mistakes, as its manager might.
-pub fn mend(edit sheet: Timesheet) {
-  if sheet.opening.as_of is not none { sheet.opening.as_of = after(sheet.from, -1) }
-  usual = sheet.policy.outer_hours
-  sheet.policy.crunch_outer_hours =
-    sheet.policy.crunch_outer_hours.map(hours => widened(hours, usual))
-  var night_end = 0
-  for date in sheet.from.through(sheet.through) {
-    worked = sheet.entry(date).worked.filter_map(span => part_from(night_end, span))
-    night_end = worked
-        .map(span => if span.is_next_day or span.end < span.start { span.end } else { 0 })
-        .max()
-      else 0
-    if edit sheet.days.get(date) is some(entry) { entry.worked = worked }
-  }
-
-  split_long_nights(edit sheet)
-}
-
-// Splits each span that would be taken for a slip.
-pub fn split_long_nights(edit sheet: Timesheet) {
-  for date in sheet.days.keys() {
-    day = sheet.workday(date)
-    sheet.days[date].worked = day.worked.flat_map(span => if span.is_likely_slip(day.outer_hours) {
-      [Span { ..span, end: 1440 }, Span { start: 0, end: span.end, is_next_day: true }]
-    } else {
-      [span]
-    })
-  }
-}
-
-fn widened(hours: OuterHours, usual: DaySpan) -> OuterHours {
-  start = min(hours.start, usual.start)
-  if hours.start < hours.end { return Span { start, end: max(hours.end, usual.end) } }
-  Span { start, end: if start == 0 { 1440 } else { min(hours.end, start - 1) } }
-}
-
-fn part_from(start: Int, span: Span) -> Span? {
-  if span.is_next_day or start <= span.start { return span }
-  if start == 1440 or span.start < span.end <= start { none } else { Span { start, end: span.end } }
-}
-
-// The same timesheet, with the time off that's planned cut down to each date's outer hours.
-pub fn Story.sheet_with_clear_bookings(self) -> Timesheet {
-  var sheet = @sheet()
-  for date in sheet.planned_dates() {
-    outer_hours = sheet.workday(date).outer_hours
-    edit entry = sheet.days[date]
-    if not entry.day_off {
-      entry.off = entry.off.filter_map(span => overlap(span, outer_hours))
-    }
-  }
-
-  sheet
-}
-
-// The same again, with more plans. Their payouts are often more than the balance.
-pub fn Story.sheet_with_plans(self, plans: [Plan]) -> Timesheet {
-  var sheet = @sheet_with_clear_bookings()
+// `plans` are added to the story's own. Their payouts are often more than the balance.
+pub fn Story.sheet_for_advice(self, plans: [Plan] = []) -> Timesheet {
+  var sheet = @sheet_for_statements()
+  correct_bookings(edit sheet)
   for plan in plans {
     :pay(days, _) | :day_off(days) = plan
     edit entry = sheet.days.get_or_insert(after(sheet.through, days), Entry {})
@@ -248,7 +218,6 @@ pub fn Story.sheet_with_plans(self, plans: [Plan]) -> Timesheet {
 // A tester with no story of their own shares the last one, so that testers often tie. `backlog` is
 // two more lots, which outlast the timesheet by these days.
 data Colleague { story: Story?, plans: List<Plan>, backlog: [(Days, Amount); 2]? }
-type Few = Int where 0 <= it <= 4
 
 // Testers whose timesheets end on the same day. Each cover is given as how many may be away.
 pub type Crew {
@@ -267,7 +236,7 @@ pub fn Crew.sheets(self) -> List<Timesheet> {
       story = Story { ..own, start: @story.start, length: @story.length }
     }
 
-    var sheet = Timesheet { ..story.sheet_with_plans(colleague.plans), tester: "Tester{who}" }
+    var sheet = Timesheet { ..story.sheet_for_advice(colleague.plans), tester: "Tester{who}" }
     for at, (days, minutes) in colleague.backlog else @backlog {
       earned = after(sheet.from, -1000 - at)
       sheet.opening.lots.push(Lot {
@@ -293,37 +262,4 @@ pub fn Crew.cover(self, sheets: [Timesheet]) -> Cover {
   }
 
   cover
-}
-
-fn overlap(first: Span, second: Span) -> Span? {
-  start = max(first.start, second.start)
-  end = min(first.end, second.end)
-  if start < end { Span { start, end } } else { none }
-}
-
-fn Event.apply(self, edit sheet: Timesheet, date: Date) {
-  var entry = sheet.days.swap_remove(date) else Entry {}
-  match self {
-    :work(shifts) | :crunch_work(shifts) => entry.worked = shifts.map(shift => shift.span())
-    :overnight(first, next) => {
-      entry.worked = [first.span()]
-      Event.work([next]).apply(edit sheet, after(date, 1))
-    }
-    :long_day | :crunch_day => entry.worked = spans_of("10:30-13:00 13:30-23:30")
-    :off(stretches) => entry = Entry {
-      ..entry,
-      worked: spans_of("09:00-11:00"),
-      off: spans(stretches),
-    }
-    :off_twice => entry.off = spans([:morning, :midday])
-    :day_off => entry = Entry { day_off: true }
-    :holiday => entry.duty = Duty { target: 0 }
-    :own_duty(demand) => entry.duty = demand.duty()
-    :no_entry => return
-    :pay(minutes) => entry.paid = minutes / 10
-  }
-
-  if self is :crunch_day | :crunch_work(_) | :overnight(_, _) { sheet.crunch_dates.add(date) }
-  if date > sheet.through { entry.worked = [] }
-  sheet.days[date] = entry
 }
