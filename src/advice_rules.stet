@@ -3,7 +3,7 @@
 import time { Date, epoch_day }
 import ./advice { Advice, DayOff, Loss, UncoveredPayout }
 import ./bank { Bank, at_risk, balance }
-import ./span { covered_count, covers, end_of }
+import ./span { covered_count, covers, end_number_of }
 import ./timesheet { Timesheet, duty_on, off_on, outer_hours_for, paid_on }
 
 pub spec fn date_at(sheet: Timesheet, ahead: Int) -> Date {
@@ -25,7 +25,7 @@ pub spec fn is_unclear_booking(sheet: Timesheet, date: Date) -> Bool {
   entry = sheet.days.get(date) else return false
   hours = outer_hours_for(sheet, date)
   date > sheet.through and not entry.day_off and any minute: Int {
-    covers(entry.off, minute) and not (hours.start <= minute < end_of(hours))
+    covers(entry.off, minute) and not (hours.start <= minute < end_number_of(hours))
   }
 }
 

@@ -1,7 +1,7 @@
 // Sets one day's work against what was asked of it.
 import ./span {
-  DaySpans, OuterHours, Span, are_apart, covered_count, covers, end_of, gaps, minutes_covered,
-  minutes_per_day, minutes_within, whole_day,
+  DaySpans, OwnDateSpan, Span, are_apart, covered_count, covers, end_number_of, gaps,
+  minutes_per_day, minutes_within, total_minutes, whole_day,
 }
 
 pub type DayMinutes = Int where 0 <= it <= minutes_per_day
@@ -12,7 +12,7 @@ pub type WorkedMinutes = Int where 0 <= it <= 2 * minutes_per_day
 pub data Workday {
   target: DayMinutes,
   core: DaySpans,
-  outer_hours: OuterHours,
+  outer_hours: OwnDateSpan,
   is_crunch: Bool,
   worked: List<Span>,
   off: DaySpans,  // Approved time off, which excuses core hours.
@@ -28,7 +28,8 @@ pub data Attendance {
 }
 
 pub fn assess(day: Workday) -> Attendance {
-  claim result.credited == covered_count(day.worked, day.outer_hours.start, end_of(day.outer_hours))
+  claim result.credited
+    == covered_count(day.worked, day.outer_hours.start, end_number_of(day.outer_hours))
   claim result.credited + result.uncredited == covered_count(day.worked, 0, 48 * 60)
   claim result.earned_ordinary + result.earned_crunch == max(result.credited - day.target, 0)
   claim result.used == max(day.target - result.credited, 0)
@@ -47,7 +48,7 @@ pub fn assess(day: Workday) -> Attendance {
   surplus = max(credited - day.target, 0)
   Attendance {
     credited,
-    uncredited: minutes_covered(day.worked) - credited,
+    uncredited: total_minutes(day.worked) - credited,
     earned_ordinary: if day.is_crunch { 0 } else { surplus },
     earned_crunch: if day.is_crunch { surplus } else { 0 },
     used: max(day.target - credited, 0),

@@ -2,7 +2,7 @@
 // so a test can have one either way, and many end up just short of being refused. Nothing here asks
 // the program what's a mistake, or a wrong check would have its own inputs made to fit it.
 import ./helpers { after, has_minute, outer_hours_on }
-import ./span { DaySpan, OuterHours, Span }
+import ./span { DaySpan, OwnDateSpan, Span }
 import ./timesheet { Timesheet }
 
 const midnight = 24 * 60
@@ -18,7 +18,7 @@ pub fn correct_mistakes(edit sheet: Timesheet) {
   split_likely_slips(edit sheet)  // This is last, since it goes by the corrected hours and spans.
 }
 
-fn widened_to_take_in(hours: OuterHours, usual: DaySpan) -> OuterHours {
+fn widened_to_take_in(hours: OwnDateSpan, usual: DaySpan) -> OwnDateSpan {
   start = min(hours.start, usual.start)
   if hours.start < hours.end { return Span { start, end: max(hours.end, usual.end) } }
 

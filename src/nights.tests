@@ -11,7 +11,7 @@ import ./main {
   balances_in_json, expect_mistake, not_a_span, printed_rows, refused, run_on, with_tool,
 }
 import ./mina { late_mina, mina, mina_advice, mina_statement }
-import ./span { DaySpan, OuterHours, Span }
+import ./span { DaySpan, OwnDateSpan, Span }
 import ./statement { statements }
 import ./timesheet { Entry, Mistake, Opening, Timesheet }
 
@@ -22,7 +22,7 @@ const evening_until_a_break = "09:00-12:30 13:00-00:15"
 
 // Thursday, March 11 and the Friday, with no work yet. The crunch hours are widened if they have to
 // be, and only the Thursday can be a crunch date.
-fn two_days(outer_hours: DaySpan, crunch_outer_hours: OuterHours?, is_crunch: Bool) -> Timesheet {
+fn two_days(outer_hours: DaySpan, crunch_outer_hours: OwnDateSpan?, is_crunch: Bool) -> Timesheet {
   var sheet = sheet_for("03-11", "03-12")
   sheet.policy.outer_hours = outer_hours
   sheet.policy.crunch_outer_hours = crunch_outer_hours
@@ -197,7 +197,7 @@ test "a night's credit makes up any time owed, and the rest expires with its dat
 test "each minute within a date's outer hours is credited once" (
   days: [(List<Span>, Bool); 3],
   outer_hours: DaySpan,
-  crunch_outer_hours: OuterHours,
+  crunch_outer_hours: OwnDateSpan,
 ) {
   var sheet = sheet_for("03-01", "03-03"), minutes = Set<Int>()
   sheet.policy.outer_hours = outer_hours
@@ -346,7 +346,7 @@ test "a break costs only its own minutes, at whatever hour it's taken" (
   early_by: Minute,
   rest: Rest,
   outer_hours: DaySpan,
-  crunch_outer_hours: OuterHours,
+  crunch_outer_hours: OwnDateSpan,
   is_crunch: Bool,
 ) {
   sheet = two_days(outer_hours, crunch_outer_hours, is_crunch)
@@ -470,7 +470,7 @@ test "a slip is named ahead of the overlap that it causes" {
 test "an afternoon's end that's typed as the morning's is refused, unless the hours take it in" (
   start: Minute,
   outer_hours: DaySpan,
-  crunch_outer_hours: OuterHours?,
+  crunch_outer_hours: OwnDateSpan?,
   is_crunch: Bool,
 ) {
   sheet = two_days(outer_hours, crunch_outer_hours, is_crunch)
@@ -489,7 +489,7 @@ test "an afternoon's end that's typed as the morning's is refused, unless the ho
 test "a span that's refused is accepted when it's split as the message says" (
   span: Span,
   outer_hours: DaySpan,
-  crunch_outer_hours: OuterHours?,
+  crunch_outer_hours: OwnDateSpan?,
   is_crunch: Bool,
 ) {
   sheet = two_days(outer_hours, crunch_outer_hours, is_crunch)

@@ -69,7 +69,7 @@ test "gaps agree with a look at every minute" (period: DaySpan, spans: List<Span
 }
 
 test "a period that may be a night agrees with a look at every minute" (
-  period: OuterHours,
+  period: OwnDateSpan,
   spans: List<Span>,
 ) {
   var inside = 0, outside = 0

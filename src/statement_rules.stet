@@ -2,7 +2,7 @@
 // they judge.
 import time { Date, epoch_day }
 import ./bank { Bank, Forfeit, at_risk, balance, comes_from, count_earned, expiring_by, month_end }
-import ./span { are_apart, covered_count, covers, end_of }
+import ./span { are_apart, covered_count, covers, end_number_of }
 import ./statement { Line, Statement, Totals }
 import ./timesheet { Timesheet, duty_on, off_on, outer_hours_for, paid_on, worked_on }
 
@@ -14,7 +14,7 @@ pub spec fn adds_up(opening: Bank, totals: Totals, closing: Bank) -> Bool {
 
 pub spec fn credited_on(sheet: Timesheet, date: Date) -> Int {
   hours = outer_hours_for(sheet, date)
-  covered_count(worked_on(sheet, date), hours.start, end_of(hours))
+  covered_count(worked_on(sheet, date), hours.start, end_number_of(hours))
 }
 
 // The line reports what the timesheet says about its date.

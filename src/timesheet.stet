@@ -5,8 +5,8 @@ import time { Date, epoch_day }
 import ./attendance { DayMinutes, Workday }
 import ./bank { Lot, Minutes, SignedMinutes, count_earned }
 import ./span {
-  DaySpan, DaySpans, OuterHours, Span, all_within, clock_text, covers, overlaps, past_midnight,
-  start_of, whole_day,
+  DaySpan, DaySpans, OwnDateSpan, Span, all_within, clock_text, covers, parts_in_both,
+  past_midnight, start_number_of, whole_day,
 }
 import ./work_rules {
   has_each_minute_once, has_no_slip, has_wider_crunch_hours, is_night_repeated,
@@ -26,7 +26,7 @@ pub data Timesheet {
 pub data Policy {
   week: Week,
   outer_hours: DaySpan,
-  crunch_outer_hours: OuterHours? = none,  // Widens `outer_hours` on crunch dates.
+  crunch_outer_hours: OwnDateSpan? = none,  // Widens `outer_hours` on crunch dates.
   carryover_cap: Minutes,
   crunch_lasts_days: Size,  // A lot expires this many days after the day it's earned.
 }
@@ -201,9 +201,9 @@ fn Timesheet.check_night(self, eve: Date, worked: [Span]) {
   night = past_midnight(worked)
   if night.is_empty() { return }
   date = eve.plus_days(1) else return
-  repeated = overlaps(night, @entry(date).worked)
+  repeated = parts_in_both(night, @entry(date).worked)
   if repeated.first() is some(span) {
-    prove covers(repeated, start_of(span))
+    prove covers(repeated, start_number_of(span))
     fail Mistake.worked_twice(eve, date, span)
   }
 }
@@ -224,7 +224,7 @@ pub spec fn duty_on(sheet: Timesheet, date: Date) -> Duty {
   duties[date.weekday() - 1] else Duty { target: 0, core: [] }
 }
 
-pub spec fn outer_hours_for(sheet: Timesheet, date: Date) -> OuterHours {
+pub spec fn outer_hours_for(sheet: Timesheet, date: Date) -> OwnDateSpan {
   if not sheet.crunch_dates.has(date) { return sheet.policy.outer_hours }
   sheet.policy.crunch_outer_hours else sheet.policy.outer_hours
 }
@@ -277,7 +277,7 @@ pub fn Timesheet.workday(self, date: Date) -> Workday {
   }
 }
 
-fn Policy.outer_hours_on(self, is_crunch: Bool) -> OuterHours {
+fn Policy.outer_hours_on(self, is_crunch: Bool) -> OwnDateSpan {
   if is_crunch and @crunch_outer_hours is some(hours) { hours } else { @outer_hours }
 }
 

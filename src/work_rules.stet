@@ -1,7 +1,7 @@
 // What must hold of the time that's worked. Only claims use these, and they're kept apart from the
 // code that they judge.
 import time { Date, epoch_day }
-import ./span { covers, end_of, start_of }
+import ./span { covers, end_number_of, start_number_of }
 import ./statement { statements }
 import ./statement_rules { credited_on }
 import ./timesheet { Policy, Timesheet, outer_hours_for, worked_on }
@@ -32,8 +32,9 @@ pub proof fn only_neighbors_overlap(sheet: Timesheet) {
 pub spec fn has_no_slip(sheet: Timesheet) -> Bool {
   every date, entry in sheet.days {
     every span in entry.worked {
-      if start_of(span) < 24 * 60 < end_of(span) {
-        end_of(span) <= max(start_of(span) + 12 * 60, end_of(outer_hours_for(sheet, date)))
+      if start_number_of(span) < 24 * 60 < end_number_of(span) {
+        end_number_of(span)
+          <= max(start_number_of(span) + 12 * 60, end_number_of(outer_hours_for(sheet, date)))
       }
     }
   }
@@ -41,7 +42,7 @@ pub spec fn has_no_slip(sheet: Timesheet) -> Bool {
 
 pub spec fn has_wider_crunch_hours(policy: Policy) -> Bool {
   hours = policy.crunch_outer_hours else return true
-  hours.start <= policy.outer_hours.start and policy.outer_hours.end <= end_of(hours)
+  hours.start <= policy.outer_hours.start and policy.outer_hours.end <= end_number_of(hours)
 }
 
 // `credited_on` is what a statement's line shows.
@@ -56,7 +57,7 @@ pub proof fn approval_lowers_no_credit(sheet: Timesheet, approved: Timesheet, da
 spec fn is_credited(sheet: Timesheet, date: Date, moment: Int) -> Bool {
   hours = outer_hours_for(sheet, date)
   has_moment(sheet, date, moment)
-    and hours.start <= moment - 24 * 60 * epoch_day(date) < end_of(hours)
+    and hours.start <= moment - 24 * 60 * epoch_day(date) < end_number_of(hours)
 }
 
 // Under one policy no two dates credit the same minute, even if they're in different timesheets.
