@@ -38,16 +38,14 @@ fn Span.start_number(self) -> Int {
 }
 
 // The number of the first minute after the span.
-fn Span.end_number(self) -> Int {
+pub fn Span.end_number(self) -> Int {
   if @is_night() or @is_next_day { @end + minutes_per_day } else { @end }
 }
 
 pub fn Span.minutes(self) -> Int { @end_number() - @start_number() }
 
-// An afternoon's end that's typed as the morning's makes a night of more than 12 hours.
-pub fn Span.is_likely_slip(self, outer_hours: OwnDateSpan) -> Bool {
-  @is_night() and @end > 0 and @minutes() > 12 * 60 and @end_number() > outer_hours.end_number()
-}
+// 22:00-00:00 is written as a night, but stops at midnight. A + span doesn't start before it.
+pub fn Span.runs_past_midnight(self) -> Bool { @is_night() and @end > 0 }
 
 pub Span is Shown {
   fn text(self) -> Text {

@@ -6,8 +6,9 @@ import ./attendance { Attendance, DayMinutes, assess }
 import ./bank {
   Bank, Forfeit, Lot, Minutes, at_risk, balance, comes_from, count_earned, expiring_by, month_end,
 }
+import ./mistake_rules { can_open_on, has_no_mistake }
 import ./statement_rules as rules
-import ./timesheet { Timesheet, can_open_on, has_no_mistake }
+import ./timesheet { Timesheet }
 
 pub data Line {
   date: Date,
