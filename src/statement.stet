@@ -1,4 +1,6 @@
 // Runs a timesheet through the bank, and reports each month.
+part statement_json
+
 import format { Flat }
 import json { Json }
 import time { Date, epoch_day }
@@ -39,37 +41,6 @@ pub type Statement {
   pub readonly lines: List<Line>,
 }
   claim rules.adds_up(@opening, @totals, @closing)
-
-// A statement's form in JSON. Its closing balance is dated, for the next timesheet to check.
-pub type WrittenStatement {
-  from: Date,
-  through: Date,
-  opening: Bank,
-  totals: Totals,
-  closing: DatedBalance,
-  lines: List<Line>,
-}
-  claim rules.adds_up(@opening, @totals, @closing.bank.value)
-
-data DatedBalance { bank: Flat<Bank>, as_of: Date }
-
-pub WrittenStatement is Json
-
-pub Statement is StandIn {
-  rejection = "its closing balance must be as of its last day"
-
-  fn stand_in(self) -> WrittenStatement {
-    Statement { from, through, opening, totals, closing, lines } = self
-    dated = DatedBalance { bank: Flat(closing), as_of: through }
-    WrittenStatement { from, through, opening, totals, closing: dated, lines }
-  }
-
-  fn from_stand_in(take written: WrittenStatement) -> Statement? {
-    WrittenStatement { from, through, opening, totals, closing, lines } = take written
-    if closing.as_of != through { return none }
-    Statement { from, through, opening, totals, closing: closing.bank.value, lines }
-  }
-}
 
 pub data ExpiryOutOfRange { earned: Date }
 

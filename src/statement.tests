@@ -84,3 +84,12 @@ test "the calendar's last day has a statement, but a lot can't outlast it" {
   sheet.crunch_dates.add(last)
   expect statements(sheet) fails ExpiryOutOfRange { .. }
 }
+
+test "a statement in JSON isn't read back if it's misdated, or doesn't add up" {
+  written = json.encode(statements(mina.sheet())[0])
+  misdated = written.replace(`"as_of":"2027-03-17"`, `"as_of":"2027-03-16"`)
+  expect json.decode<Statement>(misdated) fails json.Error(e)
+    and e.reason == "its closing balance must be as of its last day"
+  less_used = written.replace(`"used":690`, `"used":689`)
+  expect json.decode<Statement>(less_used) fails json.Error { .. }
+}
