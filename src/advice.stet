@@ -45,24 +45,19 @@ pub data Decision { off: DayMinutes, still_lost: Int, is_denied: Bool }
 
 // Looks ahead from the timesheet's last day. It assumes that the tester meets each target exactly,
 // apart from the time off that's booked.
-pub fn suggest(sheet: Timesheet) -> Advice {
-  claim if statements(sheet) fails { fails }
-  claim if statements(sheet) returns _ { succeeds == rules.has_clear_bookings(sheet) }
-  claim if succeeds and statements(sheet) returns months {
+pub fn suggest(take sheet: Timesheet) -> Advice {
+  claim if statements(old sheet) fails { fails }
+  claim if statements(old sheet) returns _ { succeeds == rules.has_clear_bookings(old sheet) }
+  claim if succeeds and statements(old sheet) returns months {
     bank = months[months.size - 1].closing
-    rules.takes_only_free_time(result, sheet)
-      and rules.are_in_order(result.at_risk, sheet)
-      and rules.are_in_order(result.still_lost, sheet)
-      and rules.lists_every_loss(result, sheet, bank)
-      and rules.spends_no_safe_credit(result, sheet, bank)
-      and rules.gives_up_last(result.days_off, sheet, bank)
-      and rules.lists_uncovered(result.uncovered_payouts, sheet, bank)
-      and rules.costs_no_payout(result.days_off, sheet, bank)
+    rules.is_sound(result, old sheet, bank)
+      and rules.gives_up_last(result.days_off, old sheet, bank)
   }
 
-  bank = starting_bank(sheet)
-  days = forecast(sheet, bank)
-  advise(sheet, bank, days, decide(days))
+  // A team's plan is measured against this.
+  claim if succeeds and Outlook(old sheet) returns outlook { result == outlook.own_advice() }
+
+  Outlook(sheet).own_advice()
 }
 
 // What lies ahead of a tester, for a plan that may deny them some of their days off.
@@ -73,7 +68,7 @@ pub type Outlook {
 }
   claim is_forecast(@days, @sheet, @bank)
 
-// Refuses the timesheets that `suggest` does, for the same reasons.
+// Starts from the last closing balance. Fails as `statements` does, or else for an unclear booking.
 pub fn Outlook.new(take sheet: Timesheet) -> Outlook {
   claim if statements(old sheet) fails { fails }
   claim if statements(old sheet) returns _ { succeeds == rules.has_clear_bookings(old sheet) }
@@ -81,7 +76,9 @@ pub fn Outlook.new(take sheet: Timesheet) -> Outlook {
     identical(result.sheet, old sheet) and result.bank == months[months.size - 1].closing
   }
 
-  bank = starting_bank(sheet)
+  months = statements(sheet)
+  check_bookings(sheet)
+  bank = months[months.size - 1].closing
   days = forecast(sheet, bank)
   Outlook { sheet, bank, days }
 }
@@ -122,19 +119,6 @@ pub fn Outlook.own_advice(self) -> Advice {
   claim rules.gives_up_last(result.days_off, @sheet, @bank)
 
   advise(@sheet, @bank, @days, decide(@days))
-}
-
-pub proof fn own_advice_is_what_suggest_gives(sheet: Timesheet) {
-  claim if Outlook(sheet) returns outlook and suggest(sheet) returns advice {
-    outlook.own_advice() == advice
-  }
-}
-
-// The last closing balance, if the timesheet is fit for advice.
-fn starting_bank(sheet: Timesheet) -> Bank {
-  months = statements(sheet)
-  check_bookings(sheet)
-  months[months.size - 1].closing
 }
 
 fn check_bookings(sheet: Timesheet) {
@@ -182,17 +166,11 @@ pub spec fn follows(
 fn advise(sheet: Timesheet, bank: Bank, days: [Prospect], decisions: [Decision]) -> Advice {
   proved require is_forecast(days, sheet, bank)
   proved require decisions.size == days.size and are_sound(decisions, days)
-  claim rules.takes_only_free_time(result, sheet)
-  claim rules.are_in_order(result.at_risk, sheet) and rules.are_in_order(result.still_lost, sheet)
-  claim rules.lists_every_loss(result, sheet, bank)
-  claim rules.spends_no_safe_credit(result, sheet, bank)
+  claim rules.is_sound(result, sheet, bank)
+  claim follows(result.days_off, decisions, sheet, bank)
   claim if decisions.all(decision => not decision.is_denied) {
     rules.gives_up_last(result.days_off, sheet, bank)
   }
-
-  claim follows(result.days_off, decisions, sheet, bank)
-  claim rules.lists_uncovered(result.uncovered_payouts, sheet, bank)
-  claim rules.costs_no_payout(result.days_off, sheet, bank)
 
   var advice = Advice { uncovered_payouts: [], at_risk: [], days_off: [], still_lost: [] }
   for at, decision in decisions {

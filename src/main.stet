@@ -71,10 +71,11 @@ fn statement_output(sheet: Timesheet, selection: Selection, as_json: Bool) -> Te
   months.map(month => report.statement_text(sheet.tester, month)).join("\n")
 }
 
-fn advice_output(sheet: Timesheet, as_json: Bool) -> Text {
+fn advice_output(take sheet: Timesheet, as_json: Bool) -> Text {
+  (tester, through) = (sheet.tester, sheet.through)
   advice = suggest(sheet)
   if as_json { return "{json.pretty(json.encode(advice))}\n" }
-  report.advice_text(sheet.tester, sheet.through, advice)
+  report.advice_text(tester, through, advice)
 }
 
 fn team_output(files: Files, staffing: Staffing, as_json: Bool) -> Text {
