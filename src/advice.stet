@@ -4,11 +4,12 @@ part proofs/advice, proofs/payouts
 import json { Json }
 import time { Date }
 import ./advice_rules as rules
-import ./attendance { DayMinutes, Workday }
-import ./bank { Bank, Minutes, at_risk, balance, month_end }
-import ./span { Span, all_within, minutes_within, whole_day }
+import ./attendance { DayMinutes }
+import ./bank { Bank, Minutes, at_risk, balance }
+import ./bookings { booked_minutes, check_bookings }
+import ./forecast { Prospect, forecast, is_forecast, is_prospect, nothing_due_after }
 import ./statement { statements }
-import ./timesheet { Timesheet, duty_on, paid_on }
+import ./timesheet { Timesheet, paid_on }
 
 pub data Advice {
   uncovered_payouts: List<UncoveredPayout>,  // The rest of the advice counts these as paid.
@@ -27,18 +28,8 @@ pub data Loss { date: Date, minutes: Int }
 // `minutes` is on top of any time off that's already booked for that date.
 pub data DayOff { date: Date, minutes: DayMinutes, is_whole_day: Bool }
 
-// Time off that's booked outside the outer hours doesn't say how much would have been worked.
-pub data UnclearBooking { date: Date, outer_hours: Span }
-
-pub UnclearBooking is Shown {
-  fn text(self) -> Text {
-    "{@date} has time off outside its outer hours, {@outer_hours}; "
-      + "give just the time that would have been worked"
-  }
-}
-
-// A day to come. `free` is the part of its target that could still be taken off.
-pub data Prospect { date: Date, target: DayMinutes, free: DayMinutes, lost: Size }
+// What `suggest` fails with, if it isn't for the statements.
+pub type UnclearBooking = bookings.UnclearBooking
 
 // `is_denied` means that the tester wanted time off, and had to work.
 pub data Decision { off: DayMinutes, still_lost: Int, is_denied: Bool }
@@ -119,21 +110,6 @@ pub fn Outlook.own_advice(self) -> Advice {
   claim rules.gives_up_last(result.days_off, @sheet, @bank)
 
   advise(@sheet, @bank, @days, decide(@days))
-}
-
-fn check_bookings(sheet: Timesheet) {
-  claim succeeds == rules.has_clear_bookings(sheet)
-
-  dates = sheet.planned_dates()
-  for at, date in dates {
-    invariant every done in dates[..at] { not rules.is_unclear_booking(sheet, done) }
-
-    entry = sheet.days[date]
-    outer_hours = sheet.workday(date).outer_hours
-    if not entry.day_off and not all_within(outer_hours, entry.off) {
-      fail UnclearBooking { date, outer_hours }
-    }
-  }
 }
 
 // What was decided for a day, where the first is 0. Past the last, nothing is wanted.
@@ -226,78 +202,6 @@ fn uncovered_payouts(sheet: Timesheet, bank: Bank, lost: Int) -> List<UncoveredP
 
   proof no_later_plan(sheet, dates)
   payouts
-}
-
-spec fn is_prospect(day: Prospect, sheet: Timesheet, bank: Bank, ahead: Int) -> Bool {
-  rules.days_ahead(sheet, day.date) == ahead
-    and day.date == rules.date_at(sheet, ahead)
-    and day.target == duty_on(sheet, day.date).target
-    and day.free == rules.free_on(sheet, day.date)
-    and day.lost == rules.lost_on(sheet, bank, [], ahead)
-}
-
-// Nothing is left to lose after the last of these days.
-spec fn is_forecast(days: [Prospect], sheet: Timesheet, bank: Bank) -> Bool {
-  (every at, day in days { is_prospect(day, sheet, bank, at + 1) })
-    and nothing_due_after(sheet, bank, days.size)
-}
-
-// Runs the bank on until it holds nothing that could be lost.
-fn forecast(sheet: Timesheet, take bank: Bank) -> List<Prospect> {
-  claim is_forecast(result, sheet, old bank)
-
-  cap = sheet.policy.carryover_cap
-  var days = List<Prospect>(), date = sheet.through
-  while not bank.lots.is_empty() or bank.ordinary > cap {
-    invariant rules.days_ahead(sheet, date) == days.size
-    invariant every at, day in days { is_prospect(day, sheet, old bank, at + 1) }
-    invariant is_left_after(bank, sheet, old bank, days.size)
-
-    spec morning = bank
-    spec ahead = days.size + 1
-    date = date.plus_days(1) else panic("nothing that could be lost outlasts the calendar")
-    prove date == rules.date_at(sheet, ahead) and rules.days_ahead(sheet, date) == ahead
-    day = sheet.workday(date)
-    booked = booked_minutes(day)
-    bank.draw(booked, date, cap)
-
-    // A planned payout isn't refused here, since it may count on credit that's yet to be earned.
-    bank.draw(sheet.entry(date).paid, date, cap)
-    spec evening = bank
-    prove every deadline: Date {
-      at_risk(evening, date, cap, deadline)
-        == max(at_risk(morning, date, cap, deadline) - rules.planned(sheet, ahead), 0)
-    }
-
-    forfeit = bank.close_day(date, cap)
-    prove forfeit.expired + forfeit.over_cap == rules.lost_on(sheet, old bank, [], ahead)
-    proof next_day(sheet, ahead)
-    prove every deadline: Date {
-      at_risk(bank, date, cap, deadline)
-        == at_risk(bank, rules.date_at(sheet, ahead + 1), cap, deadline)
-    }
-
-    days.push(Prospect {
-      date,
-      target: day.target,
-      free: if day.is_crunch { 0 } else { day.target - booked },
-      lost: forfeit.expired + forfeit.over_cap,
-    })
-  }
-
-  prove every ahead: Int {
-    if ahead > days.size {
-      rules.due_by(sheet, old bank, ahead) <= rules.gone_by(sheet, old bank, [], days.size)
-    }
-  } by {
-    dates_are_in_order(sheet, days.size + 1, ahead)
-  }
-
-  days
-}
-
-fn booked_minutes(day: Workday) -> DayMinutes {
-  min(minutes_within(whole_day, day.off), day.target)
 }
 
 // The time off in the first `count` days that goes toward losses after them.

@@ -1,6 +1,7 @@
 import ./bank { Lot, Overdrawn, SignedMinutes }
 import ./helpers { after, lot_of, on, sheet_for, span_of, spans_of, work_weekdays }
 import ./mina { mina }
+import ./span { minutes_within, whole_day }
 import ./statement { Line }
 import ./story { Plan, Story }
 import ./timesheet { Duty, Entry, Opening }
