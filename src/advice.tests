@@ -56,11 +56,10 @@ test "credit that can't be used in time is reported, and later lots are still sa
 
 test "a day that's denied gets no time off, and later days save what they still can" {
   sheet = sheet_with_balance(0, [lot_of(600, "03-09"), lot_of(60, "03-31")])
-  bank = statements(sheet)[0].closing
-  days = forecast(sheet, bank)
-  var planner = Planner(days)
-  for day in days { planner.decide_next(day.date != on("03-08")) }
-  expect advise(sheet, bank, days, planner.decisions) == Advice {
+  outlook = Outlook(sheet)
+  var planner = Planner(outlook.days)
+  for day in outlook.days { planner.decide_next(day.date != on("03-08")) }
+  expect outlook.advice(planner) == Advice {
     ..suggest(sheet),
     days_off: [whole("03-09"), part("03-10", 60)],
     still_lost: [loss("03-09", 120)],

@@ -3,9 +3,10 @@ part proofs/team
 
 import json { Json }
 import time { Date }
-import ./advice { Advice, Decision, Outlook, Planner, decided, follows }
+import ./advice { Advice, Outlook, follows }
 import ./advice_rules { date_at, days_ahead, is_sound }
 import ./attendance { DayMinutes }
+import ./planner { Decision, Planner, decided }
 import ./team_rules as rules
 import ./timesheet { Timesheet }
 

@@ -187,22 +187,3 @@ proof fn nothing_is_left_in_hand(
     }
   }
 }
-
-// There's only one way to decide the days if none is denied.
-proof fn undenied_decisions_agree(
-  days: [Prospect],
-  one: [Decision],
-  other: [Decision],
-  count: Int,
-) {
-  require one.size == days.size, are_sound(one, days), one.all(decision => not decision.is_denied)
-  require other.size == days.size,
-    are_sound(other, days),
-    other.all(decision => not decision.is_denied)
-  require 0 <= count <= days.size
-  claim every at in 0..count { one[at] == other[at] }
-  claim in_hand(days, one, count) == in_hand(days, other, count)
-  decreases count
-
-  if count > 0 { undenied_decisions_agree(days, one, other, count - 1) }
-}
