@@ -1,13 +1,16 @@
-// Suggests days off that would use credit before it's lost.
-part proofs/advice, proofs/payouts
+// Suggests days off that would use credit before it's lost. All advice comes from an
+// `Outlook`, which checks the bookings and makes a forecast. A `Planner` then decides each day, and
+// `advise` lists what was decided, with the warnings from payouts.stet.
+part proofs/advice, proofs/advice_payouts
 
 import json { Json }
 import time { Date }
 import ./advice_rules as rules
 import ./attendance { DayMinutes }
 import ./bank { Bank, Minutes, at_risk, balance }
-import ./bookings { booked_minutes, check_bookings }
+import ./bookings { check_bookings }
 import ./forecast { Prospect, forecast, is_forecast, is_prospect, nothing_due_after }
+import ./payouts { can_deduct_first, dates_ahead, planned_by, uncovered_payouts }
 import ./planner {
   Decision, Planner, are_sound, decide, decided, in_hand, undenied_decisions_agree,
 }
@@ -74,6 +77,14 @@ pub fn Outlook.new(take sheet: Timesheet) -> Outlook {
   Outlook { sheet, bank, days }
 }
 
+// The advice if no day is denied.
+pub fn Outlook.own_advice(self) -> Advice {
+  claim rules.is_sound(result, @sheet, @bank)
+  claim rules.gives_up_last(result.days_off, @sheet, @bank)
+
+  advise(@sheet, @bank, @days, decide(@days))
+}
+
 // How many days ahead the last loss is, with no time off.
 pub fn Outlook.days_at_risk(self) -> Size {
   claim result <= @days.size and (result == 0 or rules.lost_on(@sheet, @bank, [], result) > 0)
@@ -102,14 +113,6 @@ pub fn Outlook.advice(self, planner: Planner) -> Advice {
   }
 
   advise(@sheet, @bank, @days, planner.decisions)
-}
-
-// The advice if no day is denied.
-pub fn Outlook.own_advice(self) -> Advice {
-  claim rules.is_sound(result, @sheet, @bank)
-  claim rules.gives_up_last(result.days_off, @sheet, @bank)
-
-  advise(@sheet, @bank, @days, decide(@days))
 }
 
 // These are the days off that were decided. Nothing is lost unless all the free time up to that day
@@ -169,32 +172,4 @@ fn advise(sheet: Timesheet, bank: Bank, days: [Prospect], decisions: [Decision])
   proof decisions_keep_the_rules(advice, sheet, bank, days, decisions)
   proof decisions_keep_the_payouts(advice, sheet, bank, days, decisions)
   Advice { ..advice, uncovered_payouts: uncovered_payouts(sheet, bank, days.sum(day => day.lost)) }
-}
-
-// `lost` is all that's at risk. It can be deducted at the start, since a payout that comes before a
-// loss is covered without that credit. So only the days that have a plan need to be visited.
-fn uncovered_payouts(sheet: Timesheet, bank: Bank, lost: Int) -> List<UncoveredPayout> {
-  proved require can_deduct_first(lost, sheet, bank)
-  claim rules.lists_uncovered(result, sheet, bank)
-
-  dates = sheet.planned_dates()
-  var payouts = List<UncoveredPayout>(), left = bank.total() - lost
-  for at, date in dates {
-    invariant left == balance(bank) - lost - planned_by(sheet, last_visited(sheet, dates, at))
-    invariant lists_visited(payouts, sheet, bank, last_visited(sheet, dates, at))
-
-    proof next_plan(sheet, dates, at)
-    left -= booked_minutes(sheet.workday(date))
-    paid = sheet.entry(date).paid
-    prove rules.is_uncovered(sheet, bank, [], date) == (paid > max(left, 0))
-    prove if paid > max(left, 0) { left == rules.balance_met(sheet, bank, [], date) }
-    if paid > max(left, 0) {
-      payouts.push(UncoveredPayout { date, minutes: paid, balance: left })
-    }
-
-    left -= paid
-  }
-
-  proof no_later_plan(sheet, dates)
-  payouts
 }
