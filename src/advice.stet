@@ -34,7 +34,7 @@ pub data Loss { date: Date, minutes: Int }
 // `minutes` is on top of any time off that's already booked for that date.
 pub data DayOff { date: Date, minutes: DayMinutes, is_whole_day: Bool }
 
-// What `suggest` fails with, if it isn't for the statements.
+// The one refusal that advice adds to those of the statements.
 pub type UnclearBooking = bookings.UnclearBooking
 
 // Looks ahead from the timesheet's last day. It assumes that the tester meets each target exactly,
@@ -54,7 +54,8 @@ pub fn suggest(take sheet: Timesheet) -> Advice {
   Outlook(sheet).own_advice()
 }
 
-// What lies ahead of a tester, for a plan that may deny them some of their days off.
+// What lies ahead of a tester. It gives their own advice, or that of a team's plan, which may deny
+// them some of their days off.
 pub type Outlook {
   pub readonly sheet: Timesheet,
   pub readonly bank: Bank,
@@ -70,11 +71,16 @@ pub fn Outlook.new(take sheet: Timesheet) -> Outlook {
     identical(result.sheet, old sheet) and result.bank == months[months.size - 1].closing
   }
 
-  months = statements(sheet)
+  bank = last_closing(sheet)
   check_bookings(sheet)
-  bank = months[months.size - 1].closing
   days = forecast(sheet, bank)
   Outlook { sheet, bank, days }
+}
+
+// The statements can be large, so they're dropped here, before the forecast is made.
+fn last_closing(sheet: Timesheet) -> Bank {
+  months = statements(sheet)
+  months[months.size - 1].closing
 }
 
 // The advice if no day is denied.
